@@ -1,0 +1,51 @@
+// Places in the controller's memory, and what the status says when the cursor is at each.
+//
+// The bus has no checksum. But the status holds the cursor's address, and after a slip its halves
+// come back swapped, so reading it shows whether anything was lost. That fails at a few addresses,
+// which this module names so that the driver can steer around them.
+
+pub const cell_count = 80
+pub const slot_count = 8
+pub const rows_per_slot = 8
+
+// The cells form a ring, in the order that the cursor passes them. Some may be off the screen.
+pub type Cell = Int where 0 <= it < cell_count
+pub type Slot = Int where 0 <= it < slot_count
+pub type PatternRow = Int where 0 <= it < slot_count * rows_per_slot
+pub type Address = text(Cell) | pattern(PatternRow)
+
+// The status here is 0x48. Swapped halves only give a low half of 8 or more if the controller is
+// busy, so a controller that reports this address is in step, whatever came before.
+pub const beacon: Address = :text(48)
+
+// Returns the status of an idle controller whose cursor is here.
+pub fn Address.status(self) -> u8 {
+  match self {
+    :text(cell) => u8(if cell < 40 { cell } else { cell - 40 + 0x40 })
+    :pattern(row) => u8(row)
+  }
+}
+
+// Returns where the cursor goes after a read or a write here.
+pub fn Address.next(self) -> Address {
+  match self {
+    :text(cell) => :text((cell + 1) % cell_count)
+    :pattern(row) => :pattern((row + 1) % (slot_count * rows_per_slot))
+  }
+}
+
+// Whether the status is worth reading here. A lost read gives 0xF, so if the status ends in 0xF
+// anyway, the read could put the bus out of step and still look right.
+pub fn Address.can_check(self) -> Bool { @status() % 16 != 0xf }
+
+// Whether the cursor can be left here between refreshes. If the two halves of the status were the
+// same, it would look right after a stray pulse or a brown-out.
+pub fn Address.can_rest(self) -> Bool { @can_check() and swapped(@status()) != @status() }
+
+// Whether a move has to go by way of the beacon. A move that loses a half leaves the old status
+// with its halves swapped, and one that loses both leaves it as it was. Either might equal the new.
+pub fn needs_detour(from: Address, to: Address) -> Bool {
+  to.status() == swapped(from.status()) or (to.status() == from.status() and to != from)
+}
+
+fn swapped(status: u8) -> u8 { status % 16 * 16 + status / 16 }
