@@ -83,6 +83,11 @@ pub fn move_cycles(from: Address, to: Address) -> Int {
   jumps * (write_cycles + check_cycles)
 }
 
+// Returns the bus cycles that `rest` takes once the run has been checked.
+pub fn rest_cycles(at: Address) -> Int {
+  if at.can_rest() { 0 } else { move_cycles(at, beacon) }
+}
+
 fn Bus.end_run(edit self) {
   if @is_in_run { @check() }
   @is_in_run = false

@@ -1,0 +1,87 @@
+// Chooses between moving the cursor and rewriting cells that are already right.
+//
+// Skipping a gap costs a check, a move and another check, so a short gap is cheaper to write over.
+// The choices affect each other, since a run can't begin or end at some addresses, and some moves
+// cost double. So the plan is found by dynamic programming, in one pass back over the cells.
+
+import ./address { Address, Cell, cell_count }
+import ./bus { check_cycles, move_cycles, rest_cycles, write_cycles }
+
+// A plan goes once around the ring of cells, and a step is a distance from where it starts.
+type Step = Int where 0 <= it <= cell_count
+
+const finished: Step = cell_count
+
+// Beginning a run any earlier than this would cost more than the move that it could save.
+const longest_lead = 2
+
+// The cells to write, in order.
+pub type Plan { order: [Cell; cell_count] = [0; cell_count], size: Step = 0 }
+
+pub fn Plan.cells(self) -> [Cell] { @order[..@size] }
+
+// Which step to write next, and the bus cycles from now until the cursor is at rest.
+data Choice { step: Step, cycles: Int }
+
+// Returns the plan with the fewest bus cycles that writes every stale cell, out of those that go
+// once around from the cursor.
+pub fn cheapest(cursor: Address, is_stale: [Bool; cell_count]) -> Plan {
+  origin: Cell = if cursor is :text(cell) { cell } else { 0 }
+
+  // For each step, the best thing to do after writing it.
+  var after = [Choice { step: finished, cycles: 0 }; cell_count], next_stale = finished
+  for step in reverse 0..cell_count {
+    cell = cell_at(origin, step)
+    after[step] = choose(Address.text(cell).next(), step + 1, next_stale, origin, after)
+    if is_stale[cell] { next_stale = step }
+  }
+
+  var plan = Plan {}, next = choose(cursor, 0, next_stale, origin, after).step
+  for step in 0..cell_count {
+    if step < next { continue }
+    plan.order[plan.size] = cell_at(origin, step)
+    plan.size += 1
+    next = after[step].step
+  }
+
+  plan
+}
+
+// Decides what to do once the steps before `here` are dealt with. `after` is known from there on.
+fn choose(
+  cursor: Address,
+  here: Step,
+  next_stale: Step,
+  origin: Cell,
+  after: [Choice; cell_count],
+) -> Choice {
+  end_run = if here > 0 { check_cycles } else { 0 }
+  stop = Choice { step: finished, cycles: end_run + rest_cycles(cursor) }
+  if here == finished { return stop }
+
+  var best = write_at(here, move_cycles(cursor, :text(cell_at(origin, here))), after)
+  if not cursor.can_check() { return best }
+  if next_stale == finished { return cheaper(stop, best) }
+
+  for step in max(here + 1, next_stale - longest_lead)..next_stale + 1 {
+    start = Address.text(cell_at(origin, step))
+    if start.can_check() {
+      best = cheaper(write_at(step, end_run + move_cycles(cursor, start), after), best)
+    }
+  }
+
+  best
+}
+
+fn write_at(step: Cell, cycles_to_reach: Int, after: [Choice; cell_count]) -> Choice {
+  Choice { step, cycles: cycles_to_reach + write_cycles + after[step].cycles }
+}
+
+// A tie goes to the first, so callers put first whichever writes fewer cells.
+fn cheaper(first: Choice, second: Choice) -> Choice {
+  if first.cycles <= second.cycles { first } else { second }
+}
+
+fn cell_at(origin: Cell, step: Cell) -> Cell {
+  if origin + step < cell_count { origin + step } else { origin + step - cell_count }
+}
