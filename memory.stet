@@ -1,0 +1,102 @@
+// Keeps a record of what the controller holds, and sends the differences from a new picture.
+
+import arrays
+import ./address { Address, Slot, cell_count, rows_per_slot, slot_count }
+import ./bitmap { Bitmap }
+import ./bus { Bus, Fault }
+import ./plan
+
+// What a cell holds: a slot's number, or a letter of the fixed alphabet. The controller also shows
+// the slots for 8 to 15, so those are ruled out.
+pub type Code = u8 where it < slot_count or it >= ' '
+
+const blank: Code = ' '
+
+// A slot's bitmap only matters if some cell has its code.
+pub data Picture { cells: [Code; cell_count], slots: [Bitmap; slot_count] }
+
+// After a fault the record can't be trusted, so get another Memory from `reset`.
+pub type Memory {
+  bus: Bus,
+  pub readonly cells: [Code; cell_count] = [blank; cell_count],
+  // A slot is none until it's first loaded.
+  pub readonly slots: [Bitmap?; slot_count] = [none; slot_count],
+}
+
+pub fn reset() -> Memory fails Fault { Memory { bus: bus.reset() } }
+
+pub fn Memory.update(edit self, picture: Picture) fails Fault {
+  // Noise may have struck since the last update, and then the first write could land anywhere.
+  @bus.check()
+  @load_hidden_slots(picture)
+
+  // The slots that remain are still on the screen, so their cells have to be rewritten first.
+  is_waiting: [Bool; slot_count] = arrays.filled_by(slot => @needs_loading(slot, picture))
+  if is_waiting.has(true) {
+    @write_cells(without_slots(picture.cells, @cells, is_waiting))
+    @load_hidden_slots(picture)
+  }
+
+  @write_cells(picture.cells)
+  @bus.rest()
+}
+
+// Returns as much of the wanted text as can be shown without the waiting slots. A cell that's to
+// show one of them stays as it is for now, or goes blank if it's showing one already.
+fn without_slots(
+  wanted: [Code; cell_count],
+  current: [Code; cell_count],
+  is_waiting: [Bool; slot_count],
+) -> [Code; cell_count] {
+  arrays.filled_by(cell => if not uses_any(wanted[cell], is_waiting) {
+    wanted[cell]
+  } else if not uses_any(current[cell], is_waiting) {
+    current[cell]
+  } else {
+    blank
+  })
+}
+
+fn uses_any(code: Code, slots: [Bool; slot_count]) -> Bool { code < slot_count and slots[code] }
+
+fn Memory.needs_loading(self, slot: Slot, picture: Picture) -> Bool {
+  @slots[slot] != picture.slots[slot] and picture.cells.has(Code(slot))
+}
+
+fn Memory.load_hidden_slots(edit self, picture: Picture) {
+  for slot in 0..slot_count {
+    if @needs_loading(slot, picture) and not @cells.has(Code(slot)) {
+      @load_slot(slot, picture.slots[slot])
+    }
+  }
+}
+
+// Writes one run, from the first row that differs to the last.
+fn Memory.load_slot(edit self, slot: Slot, bitmap: Bitmap) {
+  var start = 0, end = rows_per_slot
+  if @slots[slot] is some(loaded) {
+    while start < end and loaded.rows[start] == bitmap.rows[start] { start += 1 }
+    while start < end and loaded.rows[end - 1] == bitmap.rows[end - 1] { end -= 1 }
+  }
+
+  // The status can't be checked at the last row of every other slot.
+  if not row_address(slot, rows_per_slot - 1).can_check() {
+    if start == rows_per_slot - 1 { start -= 1 }
+    if end == rows_per_slot - 1 { end += 1 }
+  }
+
+  for row in start..end { @bus.write(row_address(slot, row), bitmap.rows[row]) }
+  @slots[slot] = bitmap
+}
+
+fn Memory.write_cells(edit self, wanted: [Code; cell_count]) {
+  if @cells == wanted { return }
+
+  route = plan.cheapest(@bus.cursor, arrays.filled_by(cell => @cells[cell] != wanted[cell]))
+  for cell in route.cells() {
+    @bus.write(:text(cell), wanted[cell])
+    @cells[cell] = wanted[cell]
+  }
+}
+
+fn row_address(slot: Slot, row: Int) -> Address { :pattern(slot * rows_per_slot + row) }
