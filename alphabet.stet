@@ -1,0 +1,55 @@
+// The controller's fixed alphabet, which the datasheet calls ROM code A00.
+
+import unicode
+import ./glyph { Letter }
+
+// Returns the code that shows a character without a slot, if there is one.
+pub fn letter_of(character: Char) -> Letter? {
+  match character {
+    // The alphabet has a yen sign where ASCII has a backslash.
+    '\\' => none
+    ' '..='}' => Letter(Int(character))
+    // Half-width katakana and their punctuation are in the same order as in Unicode.
+    '\u{ff61}'..='\u{ff9f}' => Letter(Int(character) - 0xff61 + 0xa1)
+    else => other_letter(character)
+  }
+}
+
+// Returns a Latin letter without its accents, or a question mark for anything else.
+pub fn plain_letter(character: Char) -> Letter {
+  var parts = List<Int>()
+  unicode.push_nfd_codes(edit parts, character)
+  if parts.first() is some(base) and u8.of(base) is some(byte) and byte.is_letter() {
+    return Letter(byte)
+  }
+
+  '?'
+}
+
+table other_letter(character: Char) -> Letter? {
+  // At five dots wide, typographers' spaces, quotes and dashes are the same as ASCII's.
+  '\u{a0}' or '\u{202f}'   => 0x20
+  '“' or '”'               => 0x22
+  '‘' or '’'               => 0x27
+  '‐' or '–' or '—' or '−' => 0x2d
+  '¥'                      => 0x5c
+  '→'                      => 0x7e
+  '←'                      => 0x7f
+  '·'                      => 0xa5
+  '°'                      => 0xdf
+  'α'                      => 0xe0
+  'ä'                      => 0xe1
+  'β'                      => 0xe2
+  'µ' or 'μ'               => 0xe4
+  '¢'                      => 0xec
+  'ñ'                      => 0xee
+  'ö'                      => 0xef
+  '∞'                      => 0xf3
+  'Ω'                      => 0xf4
+  'ü'                      => 0xf5
+  'π'                      => 0xf7
+  '円'                     => 0xfc
+  '÷'                      => 0xfd
+  '█'                      => 0xff
+  else                     => none
+}
