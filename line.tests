@@ -1,0 +1,15 @@
+// Puts a bar after each cell, and a star after one that's inexact.
+fn split(text: Str) -> Text {
+  pieces(text).map(piece => "{piece.character}{if piece.is_exact { "" } else { "*" }}|").join("")
+}
+
+test split {
+  ""                    => ""
+  "thé"                 => "t|h|é|"
+  "the\u{301}"          => "t|h|é|"
+  "q\u{303}\u{301}a"    => "q*|a|"
+  "\u{301}a"            => "\u{301}|a|"
+  "🌶\u{fe0f}so\u{ad}up" => "🌶|s|o|u|p|"
+  // The display has this voicing mark as a letter of its own.
+  "ｶﾞ"                  => "ｶ|ﾞ|"
+}
