@@ -1,3 +1,143 @@
-// A driver for HD44780 character displays on a four-bit bus.
+// A driver for HD44780 character displays on a four-bit bus. It shares the eight programmable slots
+// among the symbols on the screen, sends only what has changed, and recovers when the bus slips.
 
 pub module
+
+import ./address { Cell, cell_count }
+import ./alphabet
+import ./bitmap
+import ./bus
+import ./font
+import ./glyph { Glyph, Symbol }
+import ./line { Piece }
+import ./memory { Memory, Picture }
+import ./pins { Pins }
+import ./slots { Slots }
+
+pub type Bitmap = bitmap.Bitmap
+pub type BadDrawing = bitmap.BadDrawing
+pub type Row = bitmap.Row
+pub type Weight = glyph.Weight
+pub type Fault = bus.Fault
+
+// The controller ignores the bus for this long after it's switched on.
+const power_on_micros: u16 = 40_000
+
+const space: Glyph = :fixed(' ')
+
+// A call that's refused changes nothing.
+pub type Refusal =
+  | unsupported_size
+  | no_such_row(Int)
+  | too_long(Int)
+  | not_one_character
+  | not_in_alphabet(Char)
+
+Refusal is Shown {
+  fn text(self) -> Text {
+    match self {
+      :unsupported_size => "a display has 1 or 2 rows of up to 40 columns, or 3 or 4 of up to 20"
+      :no_such_row(row) => "the display has no row {row}"
+      :too_long(cells) => "the line takes {cells} cells, which is more than a row has"
+      :not_one_character => "a symbol has to be named by exactly one character"
+      :not_in_alphabet(substitute) => "the substitute {substitute} isn't in the fixed alphabet"
+    }
+  }
+}
+
+pub data Report {
+  // How many cells show a substitute in place of what was asked for.
+  substitutes: Int,
+}
+
+pub type Display {
+  pub readonly columns: Int,
+  pub readonly rows: Int,
+  symbols: Map<Char, Symbol> = Map(),
+  // What each cell was given, so that a symbol can be defined or redrawn while it's in use.
+  pieces: [Piece?; cell_count] = [none; cell_count],
+  glyphs: [Glyph; cell_count] = [space; cell_count],
+  slots: Slots = Slots(),
+  // This is none while the controller's state is unknown.
+  memory: Memory? = none,
+} where is_supported(columns, rows)
+
+// Returns a blank display. The pins aren't touched until the first refresh.
+pub fn Display.new(columns: Int, rows: Int) -> Display fails Refusal {
+  if not is_supported(columns, rows) { fail :unsupported_size }
+  Display { columns, rows }
+}
+
+// Gives a character a bitmap, in place of any that it had. The substitute is shown when it doesn't
+// get a slot, and more weight makes that less likely. The built-in letters have a weight of 1.
+pub fn Display.define(
+  edit self,
+  character: Str,
+  drawing: Bitmap,
+  substitute: Char,
+  weight: Weight = 1,
+) fails Refusal {
+  [piece] = line.pieces(character) else fail :not_one_character
+  if not piece.is_exact { fail :not_one_character }
+  letter = alphabet.letter_of(substitute) else fail :not_in_alphabet(substitute)
+
+  @symbols[piece.character] = Symbol { bitmap: drawing, substitute: letter, weight }
+  for cell in 0..cell_count {
+    if @pieces[cell] == piece { @put(cell, piece) }
+  }
+}
+
+// Replaces a row's text, and blanks the rest of the row. Rows are numbered from 0.
+pub fn Display.set_line(edit self, row: Int, text: Str) fails Refusal {
+  pieces = line.pieces(text)
+  if pieces.size > @columns { fail :too_long(pieces.size) }
+  @fill_row(row, pieces)
+}
+
+// Does the same, but drops whatever doesn't fit.
+pub fn Display.set_line_clipped(edit self, row: Int, text: Str) fails Refusal {
+  @fill_row(row, line.pieces(text))
+}
+
+// Makes the display show the current text.
+pub fn Display.refresh(edit self) -> Report fails Fault uses Pins {
+  @slots.assign(@glyphs)
+  @send(@slots.picture(@glyphs))
+  Report { substitutes: @glyphs.count(wanted => @slots.is_substituted(wanted)) }
+}
+
+fn Display.send(edit self, picture: Picture) fails Fault {
+  // The record is put back only on success, so a fault leaves the controller's state unknown.
+  var record = @memory.take() else {
+    Pins.pause(power_on_micros)
+    memory.reset()
+  }
+
+  record.update(picture)
+  @memory = record
+}
+
+fn Display.fill_row(edit self, row: Int, pieces: [Piece]) fails Refusal {
+  if not (0 <= row < @rows) { fail :no_such_row(row) }
+
+  // The controller has two lines of 40 cells. A third and a fourth row continue them.
+  start = row % 2 * 40 + if row >= 2 { @columns } else { 0 }
+  for column in 0..@columns {
+    @put(start + column, if column < pieces.size { pieces[column] } else { none })
+  }
+}
+
+fn Display.put(edit self, cell: Cell, piece: Piece?) {
+  @pieces[cell] = piece
+  @glyphs[cell] = if piece is some(given) { @glyph_of(given) } else { space }
+}
+
+fn Display.glyph_of(self, piece: Piece) -> Glyph {
+  if not piece.is_exact { return :undrawn(alphabet.plain_letter(piece.character)) }
+  if @symbols.get(piece.character) is some(symbol) { return :custom(symbol) }
+  font.glyph_of(piece.character)
+}
+
+fn is_supported(columns: Int, rows: Int) -> Bool {
+  1 <= rows <= 4 and 1 <= columns <= if rows <= 2 { 40 } else { 20 }
+}

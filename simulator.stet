@@ -59,6 +59,16 @@ pub fn Simulator.brown_out(edit self) {
 // Whether the controller is on four bits, and expects the first half of a byte.
 pub fn Simulator.is_in_step(self) -> Bool { not @controller.is_eight_bit and @first_half is none }
 
+// Returns what a row of a panel with this many columns holds. ⓪ to ⑦ stand for the slots.
+pub fn Simulator.line(self, row: Int, columns: Int) -> Text {
+  require 0 <= row < 4, 0 <= columns <= if row < 2 { 40 } else { 20 }
+
+  start = row % 2 * 0x40 + if row >= 2 { columns } else { 0 }
+  var text = ""
+  for code in @controller.text[start..start + columns] { text.push_char(alphabet[code]) }
+  text
+}
+
 pub Simulator is Pins {
   fn set(edit self, levels: Levels) {
     if @breaks_timing(levels) { @timing_errors += 1 }
@@ -134,3 +144,15 @@ fn Simulator.finish_byte(edit self, deciding: Levels, low_nibble: Nibble) {
 
   @busy_until = @micros + work
 }
+
+// The fixed alphabet, in the datasheet's order. A code that has no look-alike in Unicode is a ▯.
+const low_alphabet = "⓪①②③④⑤⑥⑦⓪①②③④⑤⑥⑦"
+  + "▯".repeat(16)
+  + ` !"#$%&'()*+,-./0123456789:;<=>?@ABCDEFGHIJKLMNOPQRSTUVWXYZ[¥]^_`
+  + "`abcdefghijklmnopqrstuvwxyz\{|}→←"
+
+const high_alphabet = "▯".repeat(33)
+  + "｡｢｣､·ｦｧｨｩｪｫｬｭｮｯｰｱｲｳｴｵｶｷｸｹｺｻｼｽｾｿﾀﾁﾂﾃﾄﾅﾆﾇﾈﾉﾊﾋﾌﾍﾎﾏﾐﾑﾒﾓﾔﾕﾖﾗﾘﾙﾚﾛﾜﾝﾞ°"
+  + "αäβεμσρg√▯j▯¢▯ñöpqθ∞ΩüΣπ▯y千万円÷▯█"
+
+const alphabet: List<Char> = (low_alphabet + high_alphabet).char_list()

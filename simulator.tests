@@ -88,3 +88,10 @@ test "hurried or overlapping edges are counted" {
 
   expect lcd.timing_errors == 3
 }
+
+test "a row is read as text, and the third row follows the first in memory" {
+  var lcd = on_four_bits()
+  for code in [u8('a'), 0x0a, 0xf5, 0xff] { lcd.send(code, is_data: true) }
+  expect lcd.line(0, 2) == "a②" and lcd.line(2, 2) == "ü█" and lcd.line(1, 2) == "  "
+  expect alphabet.size == 256
+}

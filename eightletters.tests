@@ -1,0 +1,114 @@
+import ./rig { Rig, accented }
+
+const chili = Bitmap { rows: [1, 2, 6, 14, 14, 12, 24, 0] }
+const leaf = Bitmap { rows: [3, 15, 31, 31, 30, 8, 16, 0] }
+
+test "accented names are shown as they're written" {
+  var rig = Rig()
+  lines: List<Text> = ["Crème brûlée", "Bœuf à la niçoise", "Käsespätzle 80°", "Jalapeño 4€"]
+  expect rig.show(lines).substitutes == 0
+  expect rig.screen() == lines
+  expect rig.lcd.timing_errors == 0 and rig.lcd.ignored_bytes == 0
+}
+
+test "with nine symbols, one that's used least gets a plain letter until there's room" {
+  var rig = Rig(16, 2)
+  expect rig.show(["ààââççééèè", "êêëëîïï"]).substitutes == 1
+  expect rig.screen() == ["ààââççééèè", "êêëëiïï"]
+  expect rig.show(["ââççééèè", "êêëëîïï"]).substitutes == 0
+  expect rig.screen() == ["ââççééèè", "êêëëîïï"]
+}
+
+test "a symbol with more weight wins a slot from the accents" {
+  var rig = Rig(16, 2)
+  rig.display.define("🌶️", chili, substitute: '!', weight: 10)
+  expect rig.show(["àâçéèêëî", "àâçéèêë 🌶"]).substitutes == 1
+  expect rig.screen() == ["àâçéèêëi", "àâçéèêë *"]
+}
+
+test "a character has a substitute until it's drawn, and can be redrawn while it's shown" {
+  var rig = Rig(8, 1)
+  expect rig.show(["phở☘\t"]).substitutes == 3
+  expect rig.screen() == ["pho??"]
+
+  for slot, drawing in [chili, leaf] {
+    rig.display.define("☘", drawing, substitute: 'v')
+    expect rig.refresh().substitutes == 2
+    expect rig.lcd.controller.text[3] == u8(slot) and rig.slot_holds(slot, drawing)
+  }
+}
+
+test "every letter of the fixed alphabet is shown without a slot" {
+  var rig = Rig(40, 1)
+  text = each(` !"#$%&'()*+,-./09:;<=>?@AZ[]^_az{|}`, "¥→←·°αäβμ¢ñö∞Ωüπ円÷█｡ｱﾝﾞ")
+  expect rig.show([text]).substitutes == 0
+  expect rig.screen() == [text]
+}
+
+test "each size of display has its rows in the right places" {
+  (columns, rows) = each((1, 1), (8, 2), (40, 2), (20, 3), (16, 4), (20, 4))
+  var rig = Rig(columns, rows)
+  lines = ["a", "b", "c", "d"][..rows].map(letter => letter.repeat(columns))
+  _ = rig.show(lines)
+  expect rig.screen() == lines
+  expect rig.lcd.controller.text.count(code => code != ' ') == columns * rows
+}
+
+test "a size that the controller can't drive is refused" {
+  (columns, rows) = each((0, 1), (16, 0), (41, 2), (21, 3), (16, 5), (-1, -1))
+  expect Display(columns, rows) fails :unsupported_size
+}
+
+test "a call that's refused changes nothing" {
+  var rig = Rig(4, 2)
+  _ = rig.show(["café"])
+  expect rig.display.set_line(0, "crème") fails :too_long(5)
+  expect rig.display.set_line(2, "thé") fails :no_such_row(2)
+  expect rig.display.set_line_clipped(-1, "thé") fails :no_such_row(-1)
+  expect rig.display.define(each("", "éé", "q\u{303}"), leaf, 'e') fails :not_one_character
+  expect rig.display.define("é", leaf, 'è') fails :not_in_alphabet('è')
+  _ = rig.refresh()
+  expect rig.screen() == ["café", ""]
+}
+
+test "a clipped line keeps the accent on its last letter" {
+  var rig = Rig(4, 2)
+  rig.display.set_line_clipped(0, "cafe\u{301} noir")
+  _ = rig.refresh()
+  expect rig.screen() == ["café", ""]
+}
+
+test "a refresh sends only what has changed" {
+  var rig = Rig()
+  _ = rig.show(["Table 12", "2 crêpes"])
+  before = rig.lcd.cycles
+  _ = rig.refresh()
+  expect rig.lcd.cycles - before == 2
+  _ = rig.show(["Table 12", "3 crêpes"])
+  expect rig.lcd.cycles - before == 2 + 10
+}
+
+type Pick = u8 where it < 16
+type Line = List<Pick> where it.size <= 16
+
+test "whatever came before, substitutes are used only if over eight symbols are needed" (
+  screens: List<(Line, Line)>,
+) {
+  characters = (accented + "xö").char_list()
+  plain = "aaceeeeiiouoEExö".char_list()
+  var rig = Rig(16, 2)
+  for (top, bottom) in screens {
+    lines = [top, bottom].map(picks => picks.map(pick => "{characters[pick]}").join(""))
+    report = rig.show(lines)
+
+    picks = top + bottom
+    seen = rig.screen().join("").char_list()
+    replaced = List.filled_by(picks.size, at => at).filter(at => seen[at] != characters[picks[at]])
+    needed = Set.of(picks.filter(pick => pick < 14)).size
+    expect seen.size == picks.size and report.substitutes == replaced.size
+    expect replaced.all(at => seen[at] == plain[picks[at]])
+    expect Set.of(replaced.map(at => picks[at])).size == max(needed - 8, 0)
+  }
+
+  expect rig.lcd.controller.shown_slot_writes == 0
+}

@@ -1,0 +1,53 @@
+// A display wired to a simulator, for tests that use the package as a caller would.
+
+import ./eightletters { Bitmap, Display, Report }
+import ./font
+import ./pins { Pins }
+import ./simulator { DecidingHalf, Simulator }
+
+pub data Rig { display: Display, lcd: Simulator }
+
+pub fn Rig.new(columns: Int = 20, rows: Int = 4, deciding_half: DecidingHalf = :second) -> Rig {
+  Rig { display: Display(columns, rows), lcd: Simulator(deciding_half) }
+}
+
+pub fn Rig.refresh(edit self) -> Report {
+  with Pins = edit @lcd { @display.refresh() }
+}
+
+// Sets the first rows to these lines, blanks the others, and refreshes.
+pub fn Rig.show(edit self, lines: [Text]) -> Report {
+  for row in 0..@display.rows {
+    @display.set_line(row, if row < lines.size { lines[row] } else { "" })
+  }
+
+  @refresh()
+}
+
+// The built-in symbols that tests use. No two look the same.
+pub const accented = "àâçéèêëîïôûœÉ€"
+
+// Returns what a person would read, going by the dots in the simulator's slots. A * is a symbol
+// that isn't in `accented`.
+pub fn Rig.screen(self) -> List<Text> {
+  List.filled_by(@display.rows, row => {
+    cells = @lcd.line(row, @display.columns).char_list()
+    text = cells.map(cell => "{@read(cell)}").join("")
+    copy text.trim_end()
+  })
+}
+
+fn Rig.read(self, cell: Char) -> Char {
+  slot = "⓪①②③④⑤⑥⑦".char_list().find(cell) else return cell
+  for character in accented.chars {
+    if font.glyph_of(character) is :custom(symbol) and @slot_holds(slot, symbol.bitmap) {
+      return character
+    }
+  }
+
+  '*'
+}
+
+pub fn Rig.slot_holds(self, slot: Int, bitmap: Bitmap) -> Bool {
+  @lcd.controller.patterns[slot * 8..slot * 8 + 8] == bitmap.rows
+}
