@@ -1,4 +1,6 @@
-fn custom(substitute: Char, drawing: Str) -> Glyph { :custom(symbol_of(substitute, drawing)) }
+fn custom(substitute: u8, drawing: Str) -> Glyph {
+  :custom(Symbol { bitmap: Bitmap.parse(drawing), substitute })
+}
 
 test glyph_of {
   'e'  => :fixed('e')
