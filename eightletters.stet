@@ -45,14 +45,22 @@ Refusal is Shown {
   }
 }
 
+pub data Options {
+  // How many times one refresh may reset the display after a fault, before it fails.
+  retries: Size = 8,
+}
+
 pub data Report {
   // How many cells show a substitute in place of what was asked for.
   substitutes: Int,
+  // How many faults were found and overcome.
+  recoveries: Int,
 }
 
 pub type Display {
   pub readonly columns: Int,
   pub readonly rows: Int,
+  options: Options,
   symbols: Map<Char, Symbol> = Map(),
   // What each cell was given, so that a symbol can be defined or redrawn while it's in use.
   pieces: [Piece?; cell_count] = [none; cell_count],
@@ -60,12 +68,14 @@ pub type Display {
   slots: Slots = Slots(),
   // This is none while the controller's state is unknown.
   memory: Memory? = none,
+  has_started: Bool = false,
 } where is_supported(columns, rows)
 
 // Returns a blank display. The pins aren't touched until the first refresh.
-pub fn Display.new(columns: Int, rows: Int) -> Display fails Refusal {
+pub fn Display.new(columns: Int, rows: Int, options: Options = Options {}) -> Display
+    fails Refusal {
   if not is_supported(columns, rows) { fail :unsupported_size }
-  Display { columns, rows }
+  Display { columns, rows, options }
 }
 
 // Gives a character a bitmap, in place of any that it had. The substitute is shown when it doesn't
@@ -99,20 +109,27 @@ pub fn Display.set_line_clipped(edit self, row: Int, text: Str) fails Refusal {
   @fill_row(row, line.pieces(text))
 }
 
-// Makes the display show the current text.
+// Makes the display show the current text. After a fault it resets the controller and redraws. If
+// that keeps failing then so does this, and the next call starts afresh.
 pub fn Display.refresh(edit self) -> Report fails Fault uses Pins {
+  if not @has_started { Pins.pause(power_on_micros) }
+  @has_started = true
+
   @slots.assign(@glyphs)
-  @send(@slots.picture(@glyphs))
-  Report { substitutes: @glyphs.count(wanted => @slots.is_substituted(wanted)) }
+  picture = @slots.picture(@glyphs)
+  substitutes = @glyphs.count(wanted => @slots.is_substituted(wanted))
+  for recoveries in 0..@options.retries {
+    @send(picture) catch _ { continue }
+    return Report { substitutes, recoveries }
+  }
+
+  @send(picture)
+  Report { substitutes, recoveries: @options.retries }
 }
 
 fn Display.send(edit self, picture: Picture) fails Fault {
   // The record is put back only on success, so a fault leaves the controller's state unknown.
-  var record = @memory.take() else {
-    Pins.pause(power_on_micros)
-    memory.reset()
-  }
-
+  var record = @memory.take() else memory.reset()
   record.update(picture)
   @memory = record
 }

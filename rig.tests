@@ -1,14 +1,19 @@
 // A display wired to a simulator, for tests that use the package as a caller would.
 
-import ./eightletters { Bitmap, Display, Report }
+import ./eightletters { Bitmap, Display, Options, Report }
 import ./font
 import ./pins { Pins }
 import ./simulator { DecidingHalf, Simulator }
 
 pub data Rig { display: Display, lcd: Simulator }
 
-pub fn Rig.new(columns: Int = 20, rows: Int = 4, deciding_half: DecidingHalf = :second) -> Rig {
-  Rig { display: Display(columns, rows), lcd: Simulator(deciding_half) }
+pub fn Rig.new(
+  columns: Int = 20,
+  rows: Int = 4,
+  deciding_half: DecidingHalf = :second,
+  options: Options = Options {},
+) -> Rig {
+  Rig { display: Display(columns, rows, options), lcd: Simulator(deciding_half) }
 }
 
 pub fn Rig.refresh(edit self) -> Report {
@@ -50,4 +55,22 @@ fn Rig.read(self, cell: Char) -> Char {
 
 pub fn Rig.slot_holds(self, slot: Int, bitmap: Bitmap) -> Bool {
   @lcd.controller.patterns[slot * 8..slot * 8 + 8] == bitmap.rows
+}
+
+// Whether every cell, shown slot and setting is as it is on a display that has had no faults.
+pub fn Rig.matches(self, unharmed: Rig) -> Bool {
+  (chip, model) = (@lcd.controller, unharmed.lcd.controller)
+  has_slots = model.text.filter(code => code < 8).all(code => {
+    start = Int(code) * 8
+    chip.patterns[start..start + 8] == model.patterns[start..start + 8]
+  })
+
+  has_settings = chip.is_on
+    and chip.has_two_lines
+    and chip.counts_up
+    and chip.scroll == 0
+    and not chip.shows_cursor
+    and not chip.scrolls_on_write
+
+  chip.text == model.text and has_slots and has_settings and @lcd.is_in_step()
 }

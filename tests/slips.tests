@@ -1,0 +1,125 @@
+// Loses half-bytes at every point of a refresh, and compares the result with a display that lost
+// none.
+
+import random
+import ../eightletters { Options }
+import ../rig { Rig, accented }
+import ../simulator { DecidingHalf }
+
+// These need all eight slots, and few of the same symbols, so shown slots have to be reloaded.
+const lunch: List<Text> = ["Pâté à l'ail 7€", "Crème brûlée", "Bœuf niçois", "Thé"]
+const dinner: List<Text> = ["Côte rôtie", "Crêpe de Noël", "Île, maïs, huîtres", "Éclair 3€ à part"]
+
+// Returns how a refresh of `ready` ends with no faults, and how many bus cycles it takes.
+fn without_faults(ready: Rig, lines: [Text]) -> (Rig, Int) {
+  var rig = ready
+  expect rig.show(lines).recoveries == 0
+  cycles = rig.lcd.cycles - ready.lcd.cycles
+  (rig, cycles)
+}
+
+fn expect_recovery(ready: Rig, lines: [Text], losses: [Int], unharmed: Rig) {
+  var rig = copy ready
+  for lost in losses { rig.lcd.lose_half_byte(lost) }
+  expect rig.show(lines).recoveries > 0
+  expect rig.matches(unharmed)
+  expect rig.lcd.controller.shown_slot_writes == 0 and rig.lcd.timing_errors == 0
+}
+
+test "any one half-byte can be lost from the first refresh" {
+  ready = Rig(deciding_half: each(DecidingHalf.all))
+  (unharmed, cycles) = without_faults(ready, lunch)
+  expect unharmed.screen() == lunch
+
+  // The first three half-bytes only repeat themselves, so losing one of them can do no harm.
+  for lost in 0..3 {
+    var rig = copy ready
+    rig.lcd.lose_half_byte(lost)
+    _ = rig.show(lunch)
+    expect rig.matches(unharmed)
+  }
+
+  for lost in 3..cycles { expect_recovery(ready, lunch, [lost], unharmed) }
+}
+
+test "any one half-byte can be lost while shown slots are reloaded" {
+  var ready = Rig(deciding_half: each(DecidingHalf.all))
+  _ = ready.show(lunch)
+  (unharmed, cycles) = without_faults(ready, dinner)
+  for lost in 0..cycles { expect_recovery(ready, dinner, [lost], unharmed) }
+}
+
+test "any two can be lost, even if the second is during the recovery" {
+  set_time_limit(120s)
+  var ready = Rig(8, 2, each(DecidingHalf.all))
+  _ = ready.show(["àâçéèêëî"])
+  lines: List<Text> = ["ô", "é"]
+  (unharmed, cycles) = without_faults(ready, lines)
+  for first in 0..cycles {
+    var once = copy ready
+    once.lcd.lose_half_byte(first)
+    _ = once.show(lines)
+    for second in first + 1..once.lcd.cycles - ready.lcd.cycles {
+      expect_recovery(ready, lines, [first, second], unharmed)
+    }
+  }
+}
+
+fn random_lines(edit rng: random.Rng) -> List<Text> {
+  characters = (accented + "abc      ").char_list()
+  var lines = List<Text>()
+  for _ in 0..4 {
+    var text = ""
+    for _ in 0..rng.below(21) { text.push_char(characters[rng.below(characters.size)]) }
+    lines.push(text)
+  }
+
+  lines
+}
+
+test "a long shift on a noisy bus shows what a quiet one would" (seed: u64, half: DecidingHalf) {
+  var rng = random.new(seed), noisy = Rig(deciding_half: half), quiet = Rig()
+  for _ in 0..20 {
+    // Losses come in bursts, and may fall in this refresh or a later one.
+    start = rng.below(400)
+    for _ in 0..rng.below(5) { noisy.lcd.lose_half_byte(start + rng.below(12)) }
+
+    lines = random_lines(edit rng)
+    expect noisy.show(lines).substitutes == quiet.show(lines).substitutes
+    expect noisy.matches(quiet)
+  }
+
+  expect noisy.lcd.controller.shown_slot_writes == 0
+}
+
+test "a stray pulse or a brown-out between refreshes is mended by the next" {
+  var rig = Rig(deciding_half: each(DecidingHalf.all))
+  _ = rig.show(lunch)
+  lines = each(lunch, dinner)
+  (unharmed, _) = without_faults(rig, lines)
+  if each(false, true) { rig.lcd.stray_pulse() } else { rig.lcd.brown_out() }
+  expect rig.show(lines).recoveries > 0
+  expect rig.matches(unharmed) and rig.lcd.controller.shown_slot_writes == 0
+}
+
+test "a refresh fails while the display is unplugged, and works once it's back" {
+  var rig = Rig()
+  _ = rig.show(lunch)
+  (unharmed, _) = without_faults(rig, dinner)
+  rig.lcd.is_plugged_in = false
+  expect rig.show(dinner) fails :no_answer
+
+  rig.lcd.is_plugged_in = true
+  if each(false, true) { rig.lcd.brown_out() }
+  _ = rig.refresh()
+  expect rig.matches(unharmed) and rig.lcd.controller.shown_slot_writes == 0
+}
+
+test "with no retries a slip fails the refresh, and the next one recovers" {
+  var rig = Rig(options: Options { retries: 0 })
+  _ = rig.show(dinner)
+  rig.lcd.lose_half_byte(9)
+  expect rig.show(lunch) fails :out_of_step
+  expect rig.refresh().recoveries == 0
+  expect rig.screen() == lunch
+}
