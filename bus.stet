@@ -17,19 +17,21 @@ const clear_micros: u16 = 2200
 const wake_micros: u16 = 4100
 
 const clear_display: u8 = 0x01
+const return_home: u8 = 0x02
 const count_up: u8 = 0x06
 const display_on: u8 = 0x0c
 const four_bits_two_lines: u8 = 0x28
 const move_in_patterns: u8 = 0x40
 const move_in_text: u8 = 0x80
 
-pub type Fault = no_answer | out_of_step
+pub type Fault = no_answer | out_of_step | wrong_memory
 
 Fault is Shown {
   fn text(self) -> Text {
     match self {
       :no_answer => "the display doesn't answer"
       :out_of_step => "the display's bus is out of step"
+      :wrong_memory => "the display's memory doesn't hold what was written"
     }
   }
 }
@@ -75,6 +77,29 @@ pub fn Bus.check(self) fails Fault {
   status = receive(is_data: false)
   if status == 0xff { fail :no_answer }
   if status != @cursor.status() { fail :out_of_step }
+}
+
+// Fails unless the memory from `start` on holds these bytes.
+pub fn Bus.read_back(edit self, start: Address, expected: [u8]) fails Fault {
+  // This moves even if the cursor is there already, since a read is stale unless it follows a move.
+  @move_to(start)
+
+  var is_right = true
+  for byte in expected {
+    if receive(is_data: true) != byte { is_right = false }
+    Pins.pause(byte_micros)
+    @cursor = @cursor.next()
+  }
+
+  // A slip would garble the reads too, so that's ruled out before the memory is blamed.
+  @check()
+  if not is_right { fail :wrong_memory }
+}
+
+// The settings and the scroll position can't be read back, so this sends them again instead.
+pub fn Bus.renew_settings(edit self) fails Fault {
+  @send_settings()
+  @go_home(return_home)
 }
 
 // Returns the bus cycles that it takes to begin a run at `to`.

@@ -45,7 +45,12 @@ Refusal is Shown {
   }
 }
 
+pub type Period = Int where it >= 1
+
 pub data Options {
+  // One refresh in this many reads the whole memory back, to catch upsets that leave the bus in
+  // step.
+  readback_period: Period = 16,
   // How many times one refresh may reset the display after a fault, before it fails.
   retries: Size = 8,
 }
@@ -69,6 +74,7 @@ pub type Display {
   // This is none while the controller's state is unknown.
   memory: Memory? = none,
   has_started: Bool = false,
+  refreshes_before_readback: Int = 0,
 } where is_supported(columns, rows)
 
 // Returns a blank display. The pins aren't touched until the first refresh.
@@ -127,10 +133,22 @@ pub fn Display.refresh(edit self) -> Report fails Fault uses Pins {
   Report { substitutes, recoveries: @options.retries }
 }
 
+// Makes the next refresh read the memory back, as you might after a motor or a solenoid has run.
+pub fn Display.request_readback(edit self) { @refreshes_before_readback = 0 }
+
 fn Display.send(edit self, picture: Picture) fails Fault {
+  // Whatever made a reset necessary may not be over, so a redraw is always read back.
+  is_readback_due = @memory is none or @refreshes_before_readback <= 0
+
   // The record is put back only on success, so a fault leaves the controller's state unknown.
   var record = @memory.take() else memory.reset()
   record.update(picture)
+  if is_readback_due {
+    record.read_back()
+    @refreshes_before_readback = @options.readback_period
+  }
+
+  @refreshes_before_readback -= 1
   @memory = record
 }
 

@@ -41,6 +41,18 @@ pub fn Memory.update(edit self, picture: Picture) fails Fault {
   @bus.rest()
 }
 
+// Fails unless the controller holds all that the record says, and mends any setting that has
+// changed.
+pub fn Memory.read_back(edit self) fails Fault {
+  @bus.renew_settings()
+  for slot in 0..slot_count {
+    if @slots[slot] is some(loaded) { @bus.read_back(row_address(slot, 0), loaded.rows) }
+  }
+
+  @bus.read_back(:text(0), @cells)
+  @bus.rest()
+}
+
 // Returns as much of the wanted text as can be shown without the waiting slots. A cell that's to
 // show one of them stays as it is for now, or goes blank if it's showing one already.
 fn without_slots(

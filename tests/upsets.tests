@@ -1,0 +1,104 @@
+// Changes the controller's state behind the driver's back, as an electrical upset would.
+
+import ../eightletters { Options }
+import ../pins { Levels, Nibble, Pins }
+import ../rig { Rig }
+import ../simulator { DecidingHalf }
+
+const menu: List<Text> = ["Pâté à l'ail 7€", "Crème brûlée", "Bœuf niçois", "Thé"]
+
+// The opening check, the settings, eight slots, the text, two detours, and a move to rest.
+const readback_cycles = 2 + 20 + 8 * (4 + 16 + 2) + (4 + 160 + 2) + 2 * 4 + 4
+
+fn showing_menu(options: Options = Options {}, half: DecidingHalf = :second) -> Rig {
+  var rig = Rig(deciding_half: half, options: options)
+  _ = rig.show(menu)
+  rig
+}
+
+test "a readback mends any flipped bit of any cell or slot" {
+  ready = showing_menu(Options { readback_period: 1 })
+  mask = u8(1) << each(0..8)
+  for at in 0..80 + 64 {
+    var rig = copy ready
+    edit chip = rig.lcd.controller
+    if at < 80 {
+      chip.text[at / 40 * 0x40 + at % 40] ^= mask
+    } else {
+      chip.patterns[at - 80] ^= mask
+    }
+
+    expect rig.refresh().recoveries == 1
+    expect rig.matches(ready)
+  }
+}
+
+test "a readback undoes any instruction that the driver didn't send" {
+  ready = showing_menu(Options { readback_period: 1 })
+  for instruction in 0..256 {
+    var rig = copy ready, unharmed = copy ready
+    _ = rig.lcd.controller.execute(u8(instruction))
+    _ = rig.show(["Crêpe de Noël"])
+    _ = unharmed.show(["Crêpe de Noël"])
+    expect rig.matches(unharmed)
+  }
+}
+
+test "one refresh in each period reads back" {
+  period = each(1, 2, 16)
+  var rig = showing_menu(Options { readback_period: period })
+  for _ in 0..3 {
+    rig.lcd.controller.text[0] = '#'
+    for _ in 1..period { expect rig.refresh().recoveries == 0 }
+    expect rig.refresh().recoveries == 1
+    expect rig.screen() == menu
+  }
+}
+
+test "a readback can be asked for, and writes nothing if all is well" {
+  var rig = showing_menu()
+  before = copy rig
+  rig.display.request_readback()
+  expect rig.refresh().recoveries == 0
+  expect rig.lcd.cycles - before.lcd.cycles == readback_cycles and rig.lcd.ignored_bytes == 0
+  expect rig.matches(before)
+}
+
+test "a symbol that's kept off the screen is read back too" {
+  var rig = showing_menu()
+  _ = rig.show([])
+  rig.lcd.controller.patterns[0] ^= 1
+  rig.display.request_readback()
+  expect rig.refresh().recoveries == 1
+  _ = rig.show(menu)
+  expect rig.screen() == menu
+}
+
+test "any half-byte can be lost from a readback" {
+  ready = showing_menu(Options { readback_period: 1 }, each(DecidingHalf.all))
+  for lost in 0..readback_cycles {
+    var rig = copy ready
+    rig.lcd.lose_half_byte(lost)
+    expect rig.refresh().recoveries == 1
+    expect rig.matches(ready) and rig.lcd.controller.shown_slot_writes == 0
+  }
+}
+
+// Passes everything on, except that D4 is stuck high whenever text or dots are written.
+type StuckPin {}
+
+StuckPin is Pins {
+  fn set(self, levels: Levels) {
+    Pins.set(Levels { ..levels, nibble: Nibble(levels.nibble | u8(levels.is_data)) })
+  }
+
+  forward sample, pause
+}
+
+test "a fault that garbles every redraw fails the refresh" {
+  var rig = Rig()
+  rig.display.set_line(0, "soup")
+  with Pins = edit rig.lcd {
+    with Pins = StuckPin {} { expect rig.display.refresh() fails :wrong_memory }
+  }
+}
