@@ -1,0 +1,10 @@
+import system { FakeLog, FakeStdout }
+
+test "the demo gives up one accent, and recovers twice" {
+  var stdout = FakeStdout.new()
+  code = with Console = edit stdout, Log = FakeLog.new() { main() }
+  printed = stdout.out.utf8_lossy()
+  expect code == 0
+  expect printed.contains("bus cycles: 10,") and printed.contains("│1 Creme br")
+  expect printed.count("recoveries: 1") == 2 and printed.count("│2 Soupe du jour ") == 2
+}
