@@ -1,8 +1,8 @@
 // Keeps a record of what the controller holds, and sends the differences from a new picture.
 
 import arrays
-import ./address { Address, Slot, cell_count, rows_per_slot, slot_count }
-import ./bitmap { Bitmap }
+import ./address { Address, PatternRow, Slot, cell_count, rows_per_slot, slot_count }
+import ./bitmap { Bitmap, Row }
 import ./bus { Bus, Fault }
 import ./plan
 
@@ -26,6 +26,8 @@ pub type Memory {
 pub fn reset() -> Memory fails Fault { Memory { bus: bus.reset() } }
 
 pub fn Memory.update(edit self, picture: Picture) fails Fault {
+  claim if succeeds { @holds(picture) }
+
   // Noise may have struck since the last update, and then the first write could land anywhere.
   @bus.check()
   @load_hidden_slots(picture)
@@ -76,7 +78,14 @@ fn Memory.needs_loading(self, slot: Slot, picture: Picture) -> Bool {
 }
 
 fn Memory.load_hidden_slots(edit self, picture: Picture) {
+  claim if succeeds {
+    every slot in 0..slot_count { @is_settled(slot, old self, picture) }
+  }
+
   for slot in 0..slot_count {
+    invariant every done in 0..slot { @is_settled(done, old self, picture) }
+    invariant every left in slot..slot_count { @slots[left] == (old @slots)[left] }
+
     if @needs_loading(slot, picture) and not @cells.has(Code(slot)) {
       @load_slot(slot, picture.slots[slot])
     }
@@ -85,6 +94,8 @@ fn Memory.load_hidden_slots(edit self, picture: Picture) {
 
 // Writes one run, from the first row that differs to the last.
 fn Memory.load_slot(edit self, slot: Slot, bitmap: Bitmap) {
+  proved require not @cells.has(Code(slot))
+
   var start = 0, end = rows_per_slot
   if @slots[slot] is some(loaded) {
     while start < end and loaded.rows[start] == bitmap.rows[start] { start += 1 }
@@ -97,18 +108,46 @@ fn Memory.load_slot(edit self, slot: Slot, bitmap: Bitmap) {
     if end == rows_per_slot - 1 { end += 1 }
   }
 
-  for row in start..end { @bus.write(row_address(slot, row), bitmap.rows[row]) }
+  for row in start..end { @write_row(slot * rows_per_slot + row, bitmap.rows[row]) }
   @slots[slot] = bitmap
 }
 
+// This is the only function that writes to a slot.
+fn Memory.write_row(edit self, row: PatternRow, dots: Row) {
+  // A slot is never redefined while a cell shows it.
+  proved require every code in @cells { Int(code) != row / rows_per_slot }
+
+  @bus.write(:pattern(row), dots)
+}
+
 fn Memory.write_cells(edit self, wanted: [Code; cell_count]) {
+  claim if succeeds { @cells == wanted }
+
   if @cells == wanted { return }
 
   route = plan.cheapest(@bus.cursor, arrays.filled_by(cell => @cells[cell] != wanted[cell]))
-  for cell in route.cells() {
+  for at, cell in route.cells() {
+    invariant every other in 0..cell_count {
+      @cells[other] == wanted[other] or route.cells()[at..].has(other)
+    }
+
     @bus.write(:text(cell), wanted[cell])
     @cells[cell] = wanted[cell]
   }
 }
 
 fn row_address(slot: Slot, row: Int) -> Address { :pattern(slot * rows_per_slot + row) }
+
+// Every cell has the picture's code, and every slot that's shown has the picture's bitmap.
+pub spec fn Memory.holds(self, picture: Picture) -> Bool {
+  @cells == picture.cells and every code in @cells {
+    if code < slot_count { @slots[code] == picture.slots[code] }
+  }
+}
+
+// A slot that still needs loading needed it before, and is on the screen.
+spec fn Memory.is_settled(self, slot: Slot, before: Memory, picture: Picture) -> Bool {
+  if @needs_loading(slot, picture) {
+    before.needs_loading(slot, picture) and @cells.has(Code(slot))
+  }
+}

@@ -26,11 +26,20 @@ data Choice { step: Step, cycles: Int }
 // Returns the plan with the fewest bus cycles that writes every stale cell, out of those that go
 // once around from the cursor.
 pub fn cheapest(cursor: Address, is_stale: [Bool; cell_count]) -> Plan {
+  claim every cell in 0..cell_count {
+    if is_stale[cell] { result.cells().has(cell) }
+  }
+
   origin: Cell = if cursor is :text(cell) { cell } else { 0 }
 
   // For each step, the best thing to do after writing it.
   var after = [Choice { step: finished, cycles: 0 }; cell_count], next_stale = finished
   for step in reverse 0..cell_count {
+    invariant step <= next_stale and is_fresh(is_stale, origin, step, next_stale)
+    invariant every done in step..cell_count {
+      is_fresh(is_stale, origin, done + 1, after[done].step)
+    }
+
     cell = cell_at(origin, step)
     after[step] = choose(Address.text(cell).next(), step + 1, next_stale, origin, after)
     if is_stale[cell] { next_stale = step }
@@ -38,6 +47,11 @@ pub fn cheapest(cursor: Address, is_stale: [Bool; cell_count]) -> Plan {
 
   var plan = Plan {}, next = choose(cursor, 0, next_stale, origin, after).step
   for step in 0..cell_count {
+    invariant plan.size <= step and is_fresh(is_stale, origin, step, next)
+    invariant every cell in 0..cell_count {
+      if is_stale[cell] and step_of(origin, cell) < step { plan.cells().has(cell) }
+    }
+
     if step < next { continue }
     plan.order[plan.size] = cell_at(origin, step)
     plan.size += 1
@@ -55,6 +69,9 @@ fn choose(
   origin: Cell,
   after: [Choice; cell_count],
 ) -> Choice {
+  require here <= next_stale
+  claim here <= result.step <= next_stale
+
   end_run = if here > 0 { check_cycles } else { 0 }
   stop = Choice { step: finished, cycles: end_run + rest_cycles(cursor) }
   if here == finished { return stop }
@@ -84,4 +101,15 @@ fn cheaper(first: Choice, second: Choice) -> Choice {
 
 fn cell_at(origin: Cell, step: Cell) -> Cell {
   if origin + step < cell_count { origin + step } else { origin + step - cell_count }
+}
+
+spec fn step_of(origin: Cell, cell: Int) -> Int {
+  if cell >= origin { cell - origin } else { cell - origin + cell_count }
+}
+
+// No cell from one step up to another is stale.
+spec fn is_fresh(is_stale: [Bool; cell_count], origin: Cell, from: Int, to: Int) -> Bool {
+  every cell in 0..cell_count {
+    if from <= step_of(origin, cell) < to { not is_stale[cell] }
+  }
 }
