@@ -118,6 +118,13 @@ pub fn Display.set_line_clipped(edit self, row: Int, text: Str) fails Refusal {
 // Makes the display show the current text. After a fault it resets the controller and redraws. If
 // that keeps failing then so does this, and the next call starts afresh.
 pub fn Display.refresh(edit self) -> Report fails Fault uses Pins {
+  claim if succeeds {
+    @memory is some(record) and record.holds(@slots.picture(@glyphs))
+  }
+
+  claim slots.is_chosen_for(@slots.picture(@glyphs), @glyphs)
+  claim @glyphs == old @glyphs
+
   if not @has_started { Pins.pause(power_on_micros) }
   @has_started = true
 
@@ -137,6 +144,8 @@ pub fn Display.refresh(edit self) -> Report fails Fault uses Pins {
 pub fn Display.request_readback(edit self) { @refreshes_before_readback = 0 }
 
 fn Display.send(edit self, picture: Picture) fails Fault {
+  claim if succeeds { @memory is some(record) and record.holds(picture) } else { @memory is none }
+
   // Whatever made a reset necessary may not be over, so a redraw is always read back.
   is_readback_due = @memory is none or @refreshes_before_readback <= 0
 

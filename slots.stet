@@ -13,13 +13,22 @@ pub type Slots {
   last_wanted: [Int; slot_count] = [0; slot_count],
   turn: Int = 0,
 }
+  // No slot is wasted on a bitmap that another one has.
+  claim every a in 0..slot_count {
+    every b in 0..a { @bitmaps[a] is none or @bitmaps[a] != @bitmaps[b] }
+  }
 
 pub fn Slots.new() -> Slots { Slots {} }
 
 // Gives the slots to the bitmaps that are worth most. On a tie, one that has a slot keeps it.
 pub fn Slots.assign(edit self, glyphs: [Glyph; cell_count]) {
+  claim @is_fair(glyphs, cell_count)
+
   var worths: [Int; slot_count] = arrays.filled_by(slot => worth(@bitmaps[slot], glyphs))
-  for glyph in glyphs {
+  for cell, glyph in glyphs {
+    invariant every slot in 0..slot_count { worths[slot] == worth(@bitmaps[slot], glyphs) }
+    invariant @is_fair(glyphs, cell)
+
     :custom(symbol) = glyph else continue
     if @slot_of(symbol.bitmap) is not none { continue }
 
@@ -40,6 +49,8 @@ pub fn Slots.assign(edit self, glyphs: [Glyph; cell_count]) {
 
 // Returns the chosen text, in which a symbol that has no slot is replaced by its substitute.
 pub fn Slots.picture(self, glyphs: [Glyph; cell_count]) -> Picture {
+  claim if @is_fair(glyphs, cell_count) { is_chosen_for(result, glyphs) }
+
   Picture {
     cells: arrays.filled_by(cell => @code_of(glyphs[cell])),
     // No cell shows an empty slot, so any bitmap will do for one.
@@ -80,10 +91,51 @@ fn worth(bitmap: Bitmap?, glyphs: [Glyph; cell_count]) -> Int {
 // Of the slots that are worth least, returns the one that has been off the screen longest. Taking
 // one that's still on the screen would cost extra writes to clear it.
 fn weakest(worths: [Int; slot_count], last_wanted: [Int; slot_count]) -> Slot {
+  claim every other in worths { worths[result] <= other }
+
   var best: Slot = 0
   for slot in 1..slot_count {
     if (worths[slot], last_wanted[slot]) < (worths[best], last_wanted[best]) { best = slot }
   }
 
   best
+}
+
+// If one of the first cells has a symbol with no slot, each slot has one that's worth as much.
+pub spec fn Slots.is_fair(self, glyphs: [Glyph; cell_count], cells: Int) -> Bool {
+  every cell, glyph in glyphs {
+    if cell < cells and glyph is :custom(symbol) and not @bitmaps.has(symbol.bitmap) {
+      every held in @bitmaps { worth(held, glyphs) >= worth(symbol.bitmap, glyphs) }
+    }
+  }
+}
+
+// Each cell has its letter or its symbol. It has a substitute for a symbol only if that lost its
+// slot to eight others.
+pub spec fn is_chosen_for(picture: Picture, glyphs: [Glyph; cell_count]) -> Bool {
+  every cell, code in picture.cells {
+    match glyphs[cell] {
+      :fixed(letter) | :undrawn(letter) => code == letter
+      :custom(symbol) => if code < slot_count {
+        picture.slots[code] == symbol.bitmap
+      } else {
+        code == symbol.substitute and is_outranked(symbol.bitmap, picture.slots, glyphs)
+      }
+    }
+  }
+}
+
+// The winners are all different, from each other and from the loser, and the text needs each of
+// them. So it needs at least nine symbols.
+spec fn is_outranked(
+  loser: Bitmap,
+  winners: [Bitmap; slot_count],
+  glyphs: [Glyph; cell_count],
+) -> Bool {
+  every slot, winner in winners {
+    winner != loser
+      and not winners[..slot].has(winner)
+      and (any glyph in glyphs { glyph is :custom(symbol) and symbol.bitmap == winner })
+      and worth(winner, glyphs) >= worth(loser, glyphs)
+  }
 }
