@@ -49,3 +49,16 @@ pub fn needs_detour(from: Address, to: Address) -> Bool {
 }
 
 fn swapped(status: u8) -> u8 { status % 16 * 16 + status / 16 }
+
+// A write can follow on from the last one, or else end one run and begin another.
+pub spec fn can_reach(from: Address, to: Address) -> Bool {
+  to == from or (from.can_check() and to.can_check())
+}
+
+// Returns where the cursor is after this many reads or writes.
+pub spec fn Address.after(self, count: Size) -> Address {
+  match self {
+    :text(cell) => :text((cell + count) % cell_count)
+    :pattern(row) => :pattern((row + count) % (slot_count * rows_per_slot))
+  }
+}

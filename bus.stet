@@ -4,7 +4,7 @@
 // run of writes. So a slip can garble the run that it happens in, but nothing is ever written until
 // the cursor is known to be in the right place.
 
-import ./address { Address, beacon, needs_detour }
+import ./address { Address, beacon, can_reach, needs_detour }
 import ./pins { Levels, Nibble, Pins }
 
 // Each of these takes two bus cycles, one for each half.
@@ -58,6 +58,9 @@ pub fn reset() -> Bus fails Fault {
 // Writes one byte. Writes to consecutive addresses make a run, which isn't known to have arrived
 // until the next move or `rest`. A run must begin and end where the status can be checked.
 pub fn Bus.write(edit self, at: Address, byte: u8) fails Fault {
+  proved require can_reach(@cursor, at)
+  claim if succeeds { @cursor == at.next() }
+
   if at != @cursor { @move_to(at) }
   send(byte, is_data: true)
   @cursor = at.next()
@@ -66,13 +69,16 @@ pub fn Bus.write(edit self, at: Address, byte: u8) fails Fault {
 
 // Confirms all that was written, and leaves the cursor where `check` will notice any slip.
 pub fn Bus.rest(edit self) fails Fault {
+  proved require @cursor.can_check()
+  claim if succeeds { @cursor.can_rest() }
+
   @end_run()
   if not @cursor.can_rest() { @move_to(beacon) }
 }
 
 // Fails unless the controller is idle, in step, and has its cursor where it should be.
 pub fn Bus.check(self) fails Fault {
-  require @cursor.can_check()
+  proved require @cursor.can_check()
 
   status = receive(is_data: false)
   if status == 0xff { fail :no_answer }
@@ -81,11 +87,18 @@ pub fn Bus.check(self) fails Fault {
 
 // Fails unless the memory from `start` on holds these bytes.
 pub fn Bus.read_back(edit self, start: Address, expected: [u8]) fails Fault {
+  proved require @cursor.can_check()
+    and start.can_check()
+    and start.after(expected.size).can_check()
+  claim if succeeds { @cursor.can_check() }
+
   // This moves even if the cursor is there already, since a read is stale unless it follows a move.
   @move_to(start)
 
   var is_right = true
-  for byte in expected {
+  for at, byte in expected {
+    invariant @cursor == start.after(at)
+
     if receive(is_data: true) != byte { is_right = false }
     Pins.pause(byte_micros)
     @cursor = @cursor.next()
@@ -98,6 +111,8 @@ pub fn Bus.read_back(edit self, start: Address, expected: [u8]) fails Fault {
 
 // The settings and the scroll position can't be read back, so this sends them again instead.
 pub fn Bus.renew_settings(edit self) fails Fault {
+  proved require @cursor.can_check()
+
   @send_settings()
   @go_home(return_home)
 }
@@ -114,17 +129,23 @@ pub fn rest_cycles(at: Address) -> Int {
 }
 
 fn Bus.end_run(edit self) {
+  proved require @cursor.can_check()
+
   if @is_in_run { @check() }
   @is_in_run = false
 }
 
 fn Bus.move_to(edit self, to: Address) {
+  proved require @cursor.can_check() and to.can_check()
+
   @end_run()
   if needs_detour(@cursor, to) { @jump(beacon) }
   @jump(to)
 }
 
 fn Bus.jump(edit self, to: Address) {
+  proved require to.can_check()
+
   send(to.status() | if to is :text(_) { move_in_text } else { move_in_patterns }, is_data: false)
   @cursor = to
   @check()
@@ -132,6 +153,8 @@ fn Bus.jump(edit self, to: Address) {
 
 // Each setting is checked alone, since two slips in a row would put the bus back in step.
 fn Bus.send_settings(edit self) {
+  proved require @cursor.can_check()
+
   @move_to(beacon)
   for setting in [four_bits_two_lines, count_up, display_on] {
     send(setting, is_data: false)

@@ -3,6 +3,8 @@
 
 pub module
 
+must only panic explicitly
+
 import ./address { Cell, cell_count }
 import ./alphabet
 import ./bitmap
@@ -76,6 +78,7 @@ pub type Display {
   has_started: Bool = false,
   refreshes_before_readback: Int = 0,
 } where is_supported(columns, rows)
+  claim if @memory is some(record) { record.is_between_runs() }
 
 // Returns a blank display. The pins aren't touched until the first refresh.
 pub fn Display.new(columns: Int, rows: Int, options: Options = Options {}) -> Display
@@ -124,6 +127,7 @@ pub fn Display.refresh(edit self) -> Report fails Fault uses Pins {
 
   claim slots.is_chosen_for(@slots.picture(@glyphs), @glyphs)
   claim @glyphs == old @glyphs
+  claim terminates
 
   if not @has_started { Pins.pause(power_on_micros) }
   @has_started = true

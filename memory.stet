@@ -23,10 +23,15 @@ pub type Memory {
   pub readonly slots: [Bitmap?; slot_count] = [none; slot_count],
 }
 
-pub fn reset() -> Memory fails Fault { Memory { bus: bus.reset() } }
+pub fn reset() -> Memory fails Fault {
+  claim if succeeds { result.is_between_runs() }
+
+  Memory { bus: bus.reset() }
+}
 
 pub fn Memory.update(edit self, picture: Picture) fails Fault {
-  claim if succeeds { @holds(picture) }
+  proved require @is_between_runs()
+  claim if succeeds { @holds(picture) and @is_between_runs() }
 
   // Noise may have struck since the last update, and then the first write could land anywhere.
   @bus.check()
@@ -46,8 +51,13 @@ pub fn Memory.update(edit self, picture: Picture) fails Fault {
 // Fails unless the controller holds all that the record says, and mends any setting that has
 // changed.
 pub fn Memory.read_back(edit self) fails Fault {
+  proved require @is_between_runs()
+  claim if succeeds { @is_between_runs() }
+
   @bus.renew_settings()
   for slot in 0..slot_count {
+    invariant @is_between_runs()
+
     if @slots[slot] is some(loaded) { @bus.read_back(row_address(slot, 0), loaded.rows) }
   }
 
@@ -78,11 +88,14 @@ fn Memory.needs_loading(self, slot: Slot, picture: Picture) -> Bool {
 }
 
 fn Memory.load_hidden_slots(edit self, picture: Picture) {
+  proved require @is_between_runs()
+  claim if succeeds { @is_between_runs() }
   claim if succeeds {
     every slot in 0..slot_count { @is_settled(slot, old self, picture) }
   }
 
   for slot in 0..slot_count {
+    invariant @is_between_runs()
     invariant every done in 0..slot { @is_settled(done, old self, picture) }
     invariant every left in slot..slot_count { @slots[left] == (old @slots)[left] }
 
@@ -94,7 +107,8 @@ fn Memory.load_hidden_slots(edit self, picture: Picture) {
 
 // Writes one run, from the first row that differs to the last.
 fn Memory.load_slot(edit self, slot: Slot, bitmap: Bitmap) {
-  proved require not @cells.has(Code(slot))
+  proved require @is_between_runs() and not @cells.has(Code(slot))
+  claim if succeeds { @is_between_runs() }
 
   var start = 0, end = rows_per_slot
   if @slots[slot] is some(loaded) {
@@ -108,7 +122,16 @@ fn Memory.load_slot(edit self, slot: Slot, bitmap: Bitmap) {
     if end == rows_per_slot - 1 { end += 1 }
   }
 
-  for row in start..end { @write_row(slot * rows_per_slot + row, bitmap.rows[row]) }
+  for row in start..end {
+    invariant if row == start {
+      @is_between_runs()
+    } else {
+      @bus.cursor == row_address(slot, row - 1).next()
+    }
+
+    @write_row(slot * rows_per_slot + row, bitmap.rows[row])
+  }
+
   @slots[slot] = bitmap
 }
 
@@ -116,17 +139,20 @@ fn Memory.load_slot(edit self, slot: Slot, bitmap: Bitmap) {
 fn Memory.write_row(edit self, row: PatternRow, dots: Row) {
   // A slot is never redefined while a cell shows it.
   proved require every code in @cells { Int(code) != row / rows_per_slot }
+  proved require address.can_reach(@bus.cursor, :pattern(row))
 
   @bus.write(:pattern(row), dots)
 }
 
 fn Memory.write_cells(edit self, wanted: [Code; cell_count]) {
-  claim if succeeds { @cells == wanted }
+  proved require @is_between_runs()
+  claim if succeeds { @cells == wanted and @is_between_runs() }
 
   if @cells == wanted { return }
 
   route = plan.cheapest(@bus.cursor, arrays.filled_by(cell => @cells[cell] != wanted[cell]))
   for at, cell in route.cells() {
+    invariant @bus.cursor == plan.cursor_after(old @bus.cursor, route.cells()[..at])
     invariant every other in 0..cell_count {
       @cells[other] == wanted[other] or route.cells()[at..].has(other)
     }
@@ -136,7 +162,11 @@ fn Memory.write_cells(edit self, wanted: [Code; cell_count]) {
   }
 }
 
-fn row_address(slot: Slot, row: Int) -> Address { :pattern(slot * rows_per_slot + row) }
+fn row_address(slot: Slot, row: Int) -> Address {
+  require 0 <= row < rows_per_slot
+
+  :pattern(slot * rows_per_slot + row)
+}
 
 // Every cell has the picture's code, and every slot that's shown has the picture's bitmap.
 pub spec fn Memory.holds(self, picture: Picture) -> Bool {
@@ -151,3 +181,5 @@ spec fn Memory.is_settled(self, slot: Slot, before: Memory, picture: Picture) ->
     before.needs_loading(slot, picture) and @cells.has(Code(slot))
   }
 }
+
+pub spec fn Memory.is_between_runs(self) -> Bool { @bus.cursor.can_check() }

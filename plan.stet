@@ -4,7 +4,7 @@
 // The choices affect each other, since a run can't begin or end at some addresses, and some moves
 // cost double. So the plan is found by dynamic programming, in one pass back over the cells.
 
-import ./address { Address, Cell, cell_count }
+import ./address { Address, Cell, can_reach, cell_count }
 import ./bus { check_cycles, move_cycles, rest_cycles, write_cycles }
 
 // A plan goes once around the ring of cells, and a step is a distance from where it starts.
@@ -26,6 +26,9 @@ data Choice { step: Step, cycles: Int }
 // Returns the plan with the fewest bus cycles that writes every stale cell, out of those that go
 // once around from the cursor.
 pub fn cheapest(cursor: Address, is_stale: [Bool; cell_count]) -> Plan {
+  proved require cursor.can_check()
+  claim is_checked(cursor, result.cells())
+  claim cursor_after(cursor, result.cells()).can_check()
   claim every cell in 0..cell_count {
     if is_stale[cell] { result.cells().has(cell) }
   }
@@ -35,6 +38,12 @@ pub fn cheapest(cursor: Address, is_stale: [Bool; cell_count]) -> Plan {
   // For each step, the best thing to do after writing it.
   var after = [Choice { step: finished, cycles: 0 }; cell_count], next_stale = finished
   for step in reverse 0..cell_count {
+    invariant every done in step..cell_count {
+      after[done].step > done
+        and can_follow(Address.text(cell_at(origin, done)).next(), origin, after[done].step)
+    }
+
+    invariant every done in step..cell_count { 0 <= after[done].cycles <= most_cycles(done + 1) }
     invariant step <= next_stale and is_fresh(is_stale, origin, step, next_stale)
     invariant every done in step..cell_count {
       is_fresh(is_stale, origin, done + 1, after[done].step)
@@ -47,6 +56,8 @@ pub fn cheapest(cursor: Address, is_stale: [Bool; cell_count]) -> Plan {
 
   var plan = Plan {}, next = choose(cursor, 0, next_stale, origin, after).step
   for step in 0..cell_count {
+    invariant step <= next and is_checked(cursor, plan.cells())
+    invariant can_follow(cursor_after(cursor, plan.cells()), origin, next)
     invariant plan.size <= step and is_fresh(is_stale, origin, step, next)
     invariant every cell in 0..cell_count {
       if is_stale[cell] and step_of(origin, cell) < step { plan.cells().has(cell) }
@@ -69,7 +80,9 @@ fn choose(
   origin: Cell,
   after: [Choice; cell_count],
 ) -> Choice {
-  require here <= next_stale
+  proved require here <= next_stale and can_follow(cursor, origin, here)
+  proved require every step in here..cell_count { 0 <= after[step].cycles <= most_cycles(step + 1) }
+  claim can_follow(cursor, origin, result.step) and 0 <= result.cycles <= most_cycles(here)
   claim here <= result.step <= next_stale
 
   end_run = if here > 0 { check_cycles } else { 0 }
@@ -91,6 +104,8 @@ fn choose(
 }
 
 fn write_at(step: Cell, cycles_to_reach: Int, after: [Choice; cell_count]) -> Choice {
+  proved require 0 <= cycles_to_reach <= 10 and 0 <= after[step].cycles <= most_cycles(step + 1)
+
   Choice { step, cycles: cycles_to_reach + write_cycles + after[step].cycles }
 }
 
@@ -113,3 +128,23 @@ spec fn is_fresh(is_stale: [Bool; cell_count], origin: Cell, from: Int, to: Int)
     if from <= step_of(origin, cell) < to { not is_stale[cell] }
   }
 }
+
+// Each run of these writes begins where the status can be checked, and so does each gap.
+pub spec fn is_checked(cursor: Address, cells: [Cell]) -> Bool {
+  every at, cell in cells { can_reach(cursor_after(cursor, cells[..at]), :text(cell)) }
+}
+
+pub spec fn cursor_after(cursor: Address, cells: [Cell]) -> Address {
+  if cells.last() is some(cell) { Address.text(cell).next() } else { cursor }
+}
+
+spec fn can_follow(cursor: Address, origin: Cell, step: Step) -> Bool {
+  if step == finished {
+    cursor.can_check()
+  } else {
+    can_reach(cursor, :text(cell_at(origin, step)))
+  }
+}
+
+// This loose bound only shows that the sums can't overflow.
+spec fn most_cycles(from: Int) -> Int { 12 * (cell_count + 1 - from) }
