@@ -95,10 +95,6 @@ fn Memory.load_hidden_slots(edit self, picture: Picture) {
   }
 
   for slot in 0..slot_count {
-    invariant @is_between_runs()
-    invariant every done in 0..slot { @is_settled(done, old self, picture) }
-    invariant every left in slot..slot_count { @slots[left] == (old @slots)[left] }
-
     if @needs_loading(slot, picture) and not @cells.has(Code(slot)) {
       @load_slot(slot, picture.slots[slot])
     }

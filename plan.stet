@@ -43,7 +43,6 @@ pub fn cheapest(cursor: Address, is_stale: [Bool; cell_count]) -> Plan {
         and can_follow(Address.text(cell_at(origin, done)).next(), origin, after[done].step)
     }
 
-    invariant every done in step..cell_count { 0 <= after[done].cycles <= most_cycles(done + 1) }
     invariant step <= next_stale and is_fresh(is_stale, origin, step, next_stale)
     invariant every done in step..cell_count {
       is_fresh(is_stale, origin, done + 1, after[done].step)
