@@ -1,6 +1,5 @@
 // Keeps a record of what the controller holds, and sends the differences from a new picture.
 
-import arrays
 import ./address { Address, PatternRow, Slot, cell_count, rows_per_slot, slot_count }
 import ./bitmap { Bitmap, Row }
 import ./bus { Bus, Fault }
@@ -38,7 +37,8 @@ pub fn Memory.update(edit self, picture: Picture) fails Fault {
   @load_hidden_slots(picture)
 
   // The slots that remain are still on the screen, so their cells have to be rewritten first.
-  is_waiting: [Bool; slot_count] = arrays.filled_by(slot => @needs_loading(slot, picture))
+  var is_waiting = [false; slot_count]
+  for slot in 0..slot_count { is_waiting[slot] = @needs_loading(slot, picture) }
   if is_waiting.has(true) {
     @write_cells(without_slots(picture.cells, @cells, is_waiting))
     @load_hidden_slots(picture)
@@ -72,13 +72,16 @@ fn without_slots(
   current: [Code; cell_count],
   is_waiting: [Bool; slot_count],
 ) -> [Code; cell_count] {
-  arrays.filled_by(cell => if not uses_any(wanted[cell], is_waiting) {
-    wanted[cell]
-  } else if not uses_any(current[cell], is_waiting) {
-    current[cell]
-  } else {
-    blank
-  })
+  claim every code in result { not uses_any(code, is_waiting) }
+
+  var codes = wanted
+  for cell in 0..cell_count {
+    if uses_any(wanted[cell], is_waiting) {
+      codes[cell] = if uses_any(current[cell], is_waiting) { blank } else { current[cell] }
+    }
+  }
+
+  codes
 }
 
 fn uses_any(code: Code, slots: [Bool; slot_count]) -> Bool { code < slot_count and slots[code] }
@@ -146,7 +149,10 @@ fn Memory.write_cells(edit self, wanted: [Code; cell_count]) {
 
   if @cells == wanted { return }
 
-  route = plan.cheapest(@bus.cursor, arrays.filled_by(cell => @cells[cell] != wanted[cell]))
+  var is_stale = [false; cell_count]
+  for cell in 0..cell_count { is_stale[cell] = @cells[cell] != wanted[cell] }
+
+  route = plan.cheapest(@bus.cursor, is_stale)
   for at, cell in route.cells() {
     invariant @bus.cursor == plan.cursor_after(old @bus.cursor, route.cells()[..at])
     invariant every other in 0..cell_count {

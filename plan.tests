@@ -1,10 +1,13 @@
-import arrays
 import random
 import ./address
 import ./pins { Pins }
 import ./simulator { Simulator }
 
-fn marked(cells: [Cell]) -> [Bool; cell_count] { arrays.filled_by(cell => cells.has(cell)) }
+fn marked(cells: [Cell]) -> [Bool; cell_count] {
+  var is_marked = [false; cell_count]
+  for cell in cells { is_marked[cell] = true }
+  is_marked
+}
 
 fn planned(cursor: Cell, stale: [Cell]) -> List<Cell> {
   copy cheapest(:text(cursor), marked(stale)).cells()

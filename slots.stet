@@ -1,6 +1,5 @@
 // Decides which symbols deserve the eight slots.
 
-import arrays
 import ./address { Slot, cell_count, slot_count }
 import ./bitmap { Bitmap }
 import ./glyph { Glyph }
@@ -24,7 +23,9 @@ pub fn Slots.new() -> Slots { Slots {} }
 pub fn Slots.assign(edit self, glyphs: [Glyph; cell_count]) {
   claim @is_fair(glyphs, cell_count)
 
-  var worths: [Int; slot_count] = arrays.filled_by(slot => worth(@bitmaps[slot], glyphs))
+  var worths = [0; slot_count]
+  for slot in 0..slot_count { worths[slot] = worth(@bitmaps[slot], glyphs) }
+
   for cell, glyph in glyphs {
     invariant every slot in 0..slot_count { worths[slot] == worth(@bitmaps[slot], glyphs) }
     invariant @is_fair(glyphs, cell)
@@ -51,11 +52,22 @@ pub fn Slots.assign(edit self, glyphs: [Glyph; cell_count]) {
 pub fn Slots.picture(self, glyphs: [Glyph; cell_count]) -> Picture {
   claim if @is_fair(glyphs, cell_count) { is_chosen_for(result, glyphs) }
 
-  Picture {
-    cells: arrays.filled_by(cell => @code_of(glyphs[cell])),
-    // No cell shows an empty slot, so any bitmap will do for one.
-    slots: arrays.filled_by(slot => @bitmaps[slot] else Bitmap { rows: [0; 8] }),
+  var picture = Picture { cells: [' '; cell_count], slots: [Bitmap { rows: [0; 8] }; slot_count] }
+  for cell in 0..cell_count {
+    invariant every done in 0..cell { picture.cells[done] == @code_of(glyphs[done]) }
+
+    picture.cells[cell] = @code_of(glyphs[cell])
   }
+
+  for slot in 0..slot_count {
+    invariant every done in 0..slot {
+      @bitmaps[done] is none or @bitmaps[done] == picture.slots[done]
+    }
+
+    if @bitmaps[slot] is some(bitmap) { picture.slots[slot] = bitmap }
+  }
+
+  picture
 }
 
 pub fn Slots.is_substituted(self, glyph: Glyph) -> Bool {

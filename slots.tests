@@ -4,12 +4,15 @@ import ./glyph { Symbol }
 // Each letter from a to z stands for a symbol whose substitute is that letter. A capital has the
 // same bitmap, and three times the weight.
 fn glyphs_of(text: Str) -> [Glyph; cell_count] {
-  arrays.filled_by(cell => if text.get(cell) is some(byte) and byte.is_letter() {
+  var glyphs = [Glyph.fixed(' '); cell_count]
+  for cell, byte in text.bytes {
+    if not byte.is_letter() { continue }
     bitmap = Bitmap { rows: [Row(byte.lower_ascii() - 'a'); 8] }
-    Glyph.custom(Symbol { bitmap, substitute: byte, weight: if byte < 'a' { 3 } else { 1 } })
-  } else {
-    Glyph.fixed(' ')
-  })
+    glyphs[cell] =
+      :custom(Symbol { bitmap, substitute: byte, weight: if byte < 'a' { 3 } else { 1 } })
+  }
+
+  glyphs
 }
 
 // Returns the chosen text, with a digit for each cell that has a slot.
