@@ -70,8 +70,8 @@ pub fn Controller.execute(edit self, instruction: u8) -> Int {
 // Stores a byte at the counter, and returns how many microseconds that takes.
 pub fn Controller.write(edit self, byte: u8) -> Int {
   if @is_in_patterns {
-    if @shows_slot(@counter / 8) { @shown_slot_writes += 1 }
-    @patterns[@counter] = byte
+    if @shows_slot(@pattern_row() / 8) { @shown_slot_writes += 1 }
+    @patterns[@pattern_row()] = byte
   } else {
     @text[@counter] = byte
     if @scrolls_on_write {
@@ -89,6 +89,9 @@ pub fn Controller.finish_read(edit self) -> Int {
   @prefetch()
   short_micros
 }
+
+// The patterns have only six address lines, which matters if an upset sets the seventh bit.
+fn Controller.pattern_row(self) -> Int { @counter % 64 }
 
 // The codes 8 to 15 show the same slots as 0 to 7.
 fn Controller.shows_slot(self, slot: Int) -> Bool {
@@ -108,7 +111,7 @@ fn Controller.move_to(edit self, address: Counter, is_in_patterns: Bool) {
 }
 
 fn Controller.prefetch(edit self) {
-  @prefetched = if @is_in_patterns { @patterns[@counter] } else { @text[@counter] }
+  @prefetched = if @is_in_patterns { @patterns[@pattern_row()] } else { @text[@counter] }
 }
 
 fn Controller.scroll_by(edit self, columns: Int) { @scroll = (@scroll + columns).floor_mod(40) }

@@ -44,6 +44,19 @@ test "a readback undoes any instruction that the driver didn't send" {
   }
 }
 
+test "an upset that sends a run of text to the slots is mended" {
+  var rig = showing_menu()
+  _ = rig.show(["", "", "", "Th"])
+  _ = rig.show(["", "", "", "Thé"])
+
+  // The status doesn't say which memory the cursor is in, and the next run needs no move.
+  rig.lcd.controller.is_in_patterns = true
+  lines: List<Text> = ["", "", "", "Thé vert"]
+  rig.display.request_readback()
+  expect rig.show(lines).recoveries == 1
+  expect rig.screen() == lines
+}
+
 test "one refresh in each period reads back" {
   period = each(1, 2, 16)
   var rig = showing_menu(Options { readback_period: period })
