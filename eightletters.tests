@@ -38,6 +38,12 @@ test "a character has a substitute until it's drawn, and can be redrawn while it
   }
 }
 
+test "an accent that can't be combined is counted as a substitute, but a curly quote isn't" {
+  var rig = Rig(16, 1)
+  expect rig.show(["“ẹ\u{301}wa”\u{a0}–\u{a0}2"]).substitutes == 1
+  expect rig.screen() == [`"ewa" - 2`]
+}
+
 test "every letter of the fixed alphabet is shown without a slot" {
   var rig = Rig(40, 1)
   text = each(` !"#$%&'()*+,-./09:;<=>?@AZ[]^_az{|}`, "¥→←·°αäβμ¢ñö∞Ωüπ円÷█｡ｱﾝﾞ")
