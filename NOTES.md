@@ -18,3 +18,20 @@
 4. A refresh sends only needed changes, by the cheapest mix of cursor moves and rewritten cells.
 5. An electrical upset doesn't outlast the next readback.
 6. A display that doesn't answer makes a refresh fail. It never hangs, and never reports success.
+
+## Other rules that a user would notice
+- On a tie, a symbol that has a slot keeps it, so a crowded screen doesn't flicker.
+- Symbols with the same bitmap share a slot, and their weights add up.
+- A symbol stays in its slot after it leaves the screen. The one that's been away longest goes first.
+- A cell whose slot is being reloaded goes blank for a moment. It isn't given a substitute.
+- Only a reset clears the screen. An ordinary refresh never does, even if that would take fewer cycles.
+- Every reset is followed by a readback, and any wrong byte in a readback causes a reset.
+- An undrawn Latin letter, such as ở, is shown without its accents. Any other undrawn character,
+  including a tab or a line break, is shown as `?`.
+- An accent may be encoded apart from its letter. Invisible characters take no cell.
+- Curly quotes, dashes and no-break spaces are shown as ASCII's, and don't count as substitutes.
+- `\` and `~` each need a slot, since the fixed alphabet lacks them. ä, ö, ü and ñ don't.
+- A substitute has to be in the fixed alphabet. That of ß is β.
+- The first refresh waits 40 ms for the controller to power up.
+- Writes are timed for the datasheet's slowest oscillator. A slower controller makes refreshes fail.
+- A one-row display is driven in two-line mode.
