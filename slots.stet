@@ -27,7 +27,11 @@ pub fn Slots.assign(edit self, glyphs: [Glyph; cell_count]) {
   for slot in 0..slot_count { worths[slot] = worth(@bitmaps[slot], glyphs) }
 
   for cell, glyph in glyphs {
+    // `worths` is kept up to date, so that it needn't be added up again for each cell.
     invariant every slot in 0..slot_count { worths[slot] == worth(@bitmaps[slot], glyphs) }
+
+    // One pass is enough: the weakest slot only gets stronger, so a symbol that loses can't win
+    // later.
     invariant @is_fair(glyphs, cell)
 
     :custom(symbol) = glyph else continue
