@@ -8,6 +8,9 @@ const blank: u8 = 0x20
 const short_micros = 57
 const long_micros = 2160
 
+// After power-on, the datasheet asks for longer waits after the first two requests for eight bits.
+const wake_micros = [4100, 100]
+
 pub type Counter = Int where 0 <= it < 128
 
 // The defaults are the state after power-on.
@@ -21,6 +24,8 @@ pub data Controller {
   // What the next read returns. Only a move or a read loads it, so it's stale after a write.
   prefetched: u8 = 0,
   is_eight_bit: Bool = true,
+  // How many of the waits in `wake_micros` have begun.
+  wakes: Size = 0,
   has_two_lines: Bool = false,
   is_on: Bool = false,
   shows_cursor: Bool = false,
@@ -59,6 +64,10 @@ pub fn Controller.execute(edit self, instruction: u8) -> Int {
     0x20..=0x3f => {
       @is_eight_bit = has_bit(instruction, 0x10)
       @has_two_lines = has_bit(instruction, 0x08)
+      if @is_eight_bit and @wakes < wake_micros.size {
+        @wakes += 1
+        return wake_micros[@wakes - 1]
+      }
     }
     0x40..=0x7f => @move_to(instruction & 0x3f, is_in_patterns: true)
     0x80..=0xff => @move_to(instruction & 0x7f, is_in_patterns: false)

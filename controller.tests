@@ -54,3 +54,8 @@ test "a write to a slot is counted only if a cell shows that slot" {
   _ = controller.write(0)
   expect controller.shown_slot_writes == 1
 }
+
+test "the first two requests for eight bits take longer" {
+  var controller = Controller {}
+  for micros in [4100, 100, 57] { expect controller.execute(0x30) == micros }
+}

@@ -1,3 +1,4 @@
+import ./pins { Levels, Nibble }
 import ./rig { Rig, accented }
 
 const chili = Bitmap { rows: [1, 2, 6, 14, 14, 12, 24, 0] }
@@ -117,4 +118,33 @@ test "whatever came before, substitutes are used only if over eight symbols are 
   }
 
   expect rig.lcd.controller.shown_slot_writes == 0
+}
+
+// Passes everything on, and notes when each half-byte is written.
+type Probe { micros: Int = 0, writes: List<(Int, Nibble)> = [] }
+
+Probe is Pins {
+  fn set(edit self, levels: Levels) {
+    if levels.is_enabled and not levels.is_read { @writes.push((@micros, levels.nibble)) }
+    Pins.set(levels)
+  }
+
+  fn pause(edit self, micros: u16) {
+    @micros += micros
+    Pins.pause(micros)
+  }
+
+  forward sample
+}
+
+test "the first refresh follows the datasheet's start-up, and its waits" {
+  var rig = Rig(), probe = Probe {}
+  with Pins = edit rig.lcd {
+    with Pins = edit probe { _ = rig.display.refresh() }
+  }
+
+  expect probe.writes[..6].map(write => write.1) == [3, 3, 3, 2, 2, 8]
+  times = probe.writes.map(write => write.0)
+  expect times[0] > 40_000 and times[1] - times[0] > 4100 and times[2] - times[1] > 100
+  expect rig.lcd.ignored_bytes == 0
 }
