@@ -79,6 +79,7 @@ pub type Display {
   refreshes_before_readback: Int = 0,
 } where is_supported(columns, rows)
   claim if @memory is some(record) { record.is_between_runs() }
+  claim 0 <= @refreshes_before_readback < @options.readback_period
 
 // Returns a blank display. The pins aren't touched until the first refresh.
 pub fn Display.new(columns: Int, rows: Int, options: Options = Options {}) -> Display
@@ -127,7 +128,16 @@ pub fn Display.refresh(edit self) -> Report fails Fault uses Pins {
 
   claim slots.is_chosen_for(@slots.picture(@glyphs), @glyphs)
   claim @glyphs == old @glyphs
+
+  // It only gives up after using every retry, and it reports those that it used.
   claim terminates
+  claim Display.send.calls.size == 1 + if succeeds { result.recoveries } else { @options.retries }
+  claim if succeeds { result.recoveries <= @options.retries }
+
+  // Each refresh reads the memory back, or else comes one nearer to doing so.
+  claim if succeeds {
+    Memory.read_back returned _ or @refreshes_before_readback == old @refreshes_before_readback - 1
+  }
 
   if not @has_started { Pins.pause(power_on_micros) }
   @has_started = true
@@ -145,10 +155,19 @@ pub fn Display.refresh(edit self) -> Report fails Fault uses Pins {
 }
 
 // Makes the next refresh read the memory back, as you might after a motor or a solenoid has run.
-pub fn Display.request_readback(edit self) { @refreshes_before_readback = 0 }
+pub fn Display.request_readback(edit self) {
+  claim @refreshes_before_readback == 0
+
+  @refreshes_before_readback = 0
+}
 
 fn Display.send(edit self, picture: Picture) fails Fault {
   claim if succeeds { @memory is some(record) and record.holds(picture) } else { @memory is none }
+  claim if succeeds {
+    Memory.read_back returned _
+      or (old @memory is not none
+        and @refreshes_before_readback == old @refreshes_before_readback - 1)
+  }
 
   // Whatever made a reset necessary may not be over, so a redraw is always read back.
   is_readback_due = @memory is none or @refreshes_before_readback <= 0

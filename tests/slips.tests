@@ -115,6 +115,32 @@ test "a refresh fails while the display is unplugged, and works once it's back" 
   expect rig.matches(unharmed) and rig.lcd.controller.shown_slot_writes == 0
 }
 
+// Unplugs the display for this many attempts at a refresh. With no display, an attempt ends at its
+// first check, which is ten cycles into the reset.
+fn miss_attempts(edit rig: Rig, attempts: Int) {
+  for lost in 0..attempts * 10 { rig.lcd.lose_half_byte(lost) }
+}
+
+test "a refresh overcomes as many faults as it has retries, and no more" {
+  (options, retries) = each(
+    (Options {}, 8),
+    (Options { retries: 0 }, 0),
+    (Options { retries: 1 }, 1),
+    (Options { retries: 30 }, 30),
+  )
+
+  faults = each(0..retries + 2)
+  var rig = Rig(options: options)
+  miss_attempts(edit rig, faults)
+  if faults <= retries {
+    expect rig.show(lunch).recoveries == faults
+    expect rig.screen() == lunch
+  } else {
+    expect rig.show(lunch) fails :no_answer
+    expect rig.lcd.cycles == faults * 10
+  }
+}
+
 test "with no retries a slip fails the refresh, and the next one recovers" {
   var rig = Rig(options: Options { retries: 0 })
   _ = rig.show(dinner)

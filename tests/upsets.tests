@@ -68,6 +68,15 @@ test "one refresh in each period reads back" {
   }
 }
 
+test "by default, one refresh in sixteen reads back" {
+  var rig = showing_menu()
+  for turn in 1..=48 {
+    before = rig.lcd.cycles
+    _ = rig.refresh()
+    expect rig.lcd.cycles - before == if turn % 16 == 0 { readback_cycles } else { 2 }
+  }
+}
+
 test "a readback can be asked for, and writes nothing if all is well" {
   var rig = showing_menu()
   before = copy rig
