@@ -22,6 +22,7 @@
 ## Other rules that a user would notice
 - On a tie, a symbol that has a slot keeps it, so a crowded screen doesn't flicker.
 - Symbols with the same bitmap share a slot, and their weights add up.
+- Under an accent, a capital O or Z is drawn the same as a small one, so Ó looks like ó.
 - A symbol stays in its slot after it leaves the screen. The one that's been away longest goes first.
 - A cell whose slot is being reloaded goes blank for a moment. It isn't given a substitute.
 - Only a reset clears the screen. An ordinary refresh never does, even if that would take fewer cycles.

@@ -32,3 +32,67 @@ test "the letters of these languages can all be shown, and none looks like anoth
     expect glyphs.all(glyph => glyphs.count(other => other == glyph) == 1)
   }
 }
+
+// Returns what's shown for each character when it has no slot.
+fn substitutes(text: Str) -> List<u8> {
+  text.char_list().filter_map(character => symbols.get(character)?.substitute)
+}
+
+test "an accented letter's substitute is that letter without its accent" {
+  for character, symbol in symbols {
+    parts = unicode.nfd("{character}").char_list()
+    if parts.size > 1 {
+      expect parts.size == 2 and Char(symbol.substitute) == parts[0]
+    }
+  }
+}
+
+test "each other character has the substitute that a reader would expect" {
+  others = symbols.keys().filter(character => unicode.nfd("{character}") == "{character}")
+  expect others == `æÆœŒøØßłŁđĐðÐþÞı€£×¡¿\~`.char_list()
+  expect substitutes(`æÆœŒøØłŁđĐðÐþÞı€£×¡¿\~`) == `aAoOoOlLdDdDpPiELx!?/-`.bytes
+  expect substitutes("ß") == [0xe2]
+}
+
+test "only the Ds with a stroke, and the two cases of o and z, look the same" {
+  for character, symbol in symbols {
+    twins = symbols.keys().filter(other => symbols.get(other)?.bitmap == symbol.bitmap)
+    if symbol.substitute is 'o' | 'O' | 'z' | 'Z' and twins.size > 1 {
+      expect twins == [unicode.lower_char(character), unicode.upper_char(character)]
+    } else {
+      expect twins == [character] or twins == ['Đ', 'Ð']
+    }
+  }
+}
+
+// Draws characters side by side, each under its name.
+fn specimen(text: Str) -> Text {
+  characters = text.char_list()
+  names = characters.map(character => "  {character}").join("    ")
+  rows = List.filled_by(8, row => {
+    characters
+      .filter_map(character => symbols.get(character)?.bitmap)
+      .map(bitmap => {
+        Int(bitmap.rows[row]).to_radix(2, 5).replace("0", " ").replace("1", "█")
+      })
+      .join("  ")
+  })
+
+  names + "\n" + rows.map(row => "{row.trim_end()}\n").join("")
+}
+
+// Between them, these use every body, every accent and every whole character.
+const samples = ["àçďéğîĺňőŕ", "šțūÿżãąåẹÀ", "ÇĎÉĞÎĹŇŐŔŠ", "ȚŪŸŻæÆœŒøØ", "ßłŁđĐðÐþÞı", `€£×¡¿\~`]
+
+// If you redraw something on purpose, look at it, and then change the specimen to match.
+const expected_specimen: [u8] = embed "tests/specimen.txt"
+
+test "the font looks like its specimen" {
+  expect samples.map(text => specimen(text)).join("\n") == expected_specimen.utf8_lossy()
+}
+
+test "the specimen leaves out no part of the font" {
+  parts = unicode.nfd(samples.join("")).char_list()
+  expect (bodies + accents_above + accents_below).all(part => parts.has(part.0))
+  expect whole_characters.all(whole => parts.has(whole.0))
+}
