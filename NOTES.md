@@ -25,6 +25,7 @@
 - Under an accent, a capital O or Z is drawn the same as a small one, so Ó looks like ó.
 - A symbol stays in its slot after it leaves the screen. The one that's been away longest goes first.
 - A cell whose slot is being reloaded goes blank for a moment. It isn't given a substitute.
+- If a load writes a slot's last row of dots, as ç's does, the next slot's cells go blank too.
 - Only a reset clears the screen. An ordinary refresh never does, even if that would take fewer cycles.
 - Every reset is followed by a readback, and any wrong byte in a readback causes a reset.
 - An undrawn Latin letter, such as ở, is shown without its accents. Any other undrawn character,

@@ -67,6 +67,16 @@ pub fn Bus.write(edit self, at: Address, byte: u8) fails Fault {
   @is_in_run = true
 }
 
+// Carries a run past an address without writing to it. A read moves the cursor on as a write does.
+pub fn Bus.skip(edit self) {
+  claim @cursor == (old @cursor).next()
+
+  _ = receive(is_data: true)
+  Pins.pause(byte_micros)
+  @cursor = @cursor.next()
+  @is_in_run = true
+}
+
 // Confirms all that was written, and leaves the cursor where `check` will notice any slip.
 pub fn Bus.rest(edit self) fails Fault {
   proved require @cursor.can_check()

@@ -10,6 +10,7 @@ import ./plan
 pub type Code = u8 where it < slot_count or it >= ' '
 
 const blank: Code = ' '
+const last_row = rows_per_slot - 1
 
 // A slot's bitmap only matters if some cell has its code.
 pub data Picture { cells: [Code; cell_count], slots: [Bitmap; slot_count] }
@@ -36,9 +37,10 @@ pub fn Memory.update(edit self, picture: Picture) fails Fault {
   @bus.check()
   @load_hidden_slots(picture)
 
-  // The slots that remain are still on the screen, so their cells have to be rewritten first.
+  // The loads that remain could change slots that are on the screen, so those cells have to be
+  // rewritten first.
   var is_waiting = [false; slot_count]
-  for slot in 0..slot_count { is_waiting[slot] = @needs_loading(slot, picture) }
+  for slot in 0..slot_count { is_waiting[slot] = @is_at_risk(slot, picture) }
   if is_waiting.has(true) {
     @write_cells(without_slots(picture.cells, @cells, is_waiting))
     @load_hidden_slots(picture)
@@ -90,6 +92,25 @@ fn Memory.needs_loading(self, slot: Slot, picture: Picture) -> Bool {
   @slots[slot] != picture.slots[slot] and picture.cells.has(Code(slot))
 }
 
+// A stray pulse makes a run one byte longer, and nothing can tell until that byte has landed. So a
+// load that writes a slot's last row may spill into the next slot.
+fn Memory.may_spill(self, slot: Slot, bitmap: Bitmap) -> Bool {
+  if @slots[slot] is some(loaded) { loaded.rows[last_row] != bitmap.rows[last_row] } else { true }
+}
+
+// Whether a load that's still to be done could change this slot.
+fn Memory.is_at_risk(self, slot: Slot, picture: Picture) -> Bool {
+  previous: Slot = if slot == 0 { slot_count - 1 } else { slot - 1 }
+  @needs_loading(slot, picture)
+    or (@needs_loading(previous, picture) and @may_spill(previous, picture.slots[previous]))
+}
+
+// Whether no cell shows anything that this load could change.
+fn Memory.can_load(self, slot: Slot, bitmap: Bitmap) -> Bool {
+  not @cells.has(Code(slot))
+    and not (@may_spill(slot, bitmap) and @cells.has(Code((slot + 1) % slot_count)))
+}
+
 fn Memory.load_hidden_slots(edit self, picture: Picture) {
   proved require @is_between_runs()
   claim if succeeds { @is_between_runs() }
@@ -98,7 +119,7 @@ fn Memory.load_hidden_slots(edit self, picture: Picture) {
   }
 
   for slot in 0..slot_count {
-    if @needs_loading(slot, picture) and not @cells.has(Code(slot)) {
+    if @needs_loading(slot, picture) and @can_load(slot, picture.slots[slot]) {
       @load_slot(slot, picture.slots[slot])
     }
   }
@@ -106,7 +127,7 @@ fn Memory.load_hidden_slots(edit self, picture: Picture) {
 
 // Writes one run, from the first row that differs to the last.
 fn Memory.load_slot(edit self, slot: Slot, bitmap: Bitmap) {
-  proved require @is_between_runs() and not @cells.has(Code(slot))
+  proved require @is_between_runs() and @can_load(slot, bitmap)
   claim if succeeds { @is_between_runs() }
 
   var start = 0, end = rows_per_slot
@@ -115,11 +136,8 @@ fn Memory.load_slot(edit self, slot: Slot, bitmap: Bitmap) {
     while start < end and loaded.rows[end - 1] == bitmap.rows[end - 1] { end -= 1 }
   }
 
-  // The status can't be checked at the last row of every other slot.
-  if not row_address(slot, rows_per_slot - 1).can_check() {
-    if start == rows_per_slot - 1 { start -= 1 }
-    if end == rows_per_slot - 1 { end += 1 }
-  }
+  // The status can't be checked at the last row of every other slot, so a run can't begin there.
+  if start == last_row and not row_address(slot, last_row).can_check() { start -= 1 }
 
   for row in start..end {
     invariant if row == start {
@@ -131,13 +149,18 @@ fn Memory.load_slot(edit self, slot: Slot, bitmap: Bitmap) {
     @write_row(slot * rows_per_slot + row, bitmap.rows[row])
   }
 
+  // Nor can one end there. Writing that row again could spill, so it's skipped.
+  if not @bus.cursor.can_check() { @bus.skip() }
   @slots[slot] = bitmap
 }
 
 // This is the only function that writes to a slot.
 fn Memory.write_row(edit self, row: PatternRow, dots: Row) {
-  // A slot is never redefined while a cell shows it.
-  proved require every code in @cells { Int(code) != row / rows_per_slot }
+  // A slot is never redefined while a cell shows it, even if a stray pulse adds a byte to the run.
+  proved require every code in @cells {
+    Int(code) != row / rows_per_slot and Int(code) != (row + 1) / rows_per_slot % slot_count
+  }
+
   proved require address.can_reach(@bus.cursor, :pattern(row))
 
   @bus.write(:pattern(row), dots)
@@ -177,10 +200,10 @@ pub spec fn Memory.holds(self, picture: Picture) -> Bool {
   }
 }
 
-// A slot that still needs loading needed it before, and is on the screen.
+// A slot that still needs loading is as it was before, and the screen is in the way.
 spec fn Memory.is_settled(self, slot: Slot, before: Memory, picture: Picture) -> Bool {
   if @needs_loading(slot, picture) {
-    before.needs_loading(slot, picture) and @cells.has(Code(slot))
+    @slots[slot] == before.slots[slot] and not @can_load(slot, picture.slots[slot])
   }
 }
 

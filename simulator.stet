@@ -29,6 +29,7 @@ pub type Simulator {
   pub readonly ignored_bytes: Int = 0,
   deciding_half: DecidingHalf,
   cycles_to_lose: Set<Int> = Set(),
+  cycles_to_repeat: Set<Int> = Set(),
   levels: Levels = Levels {},
   changed_at: Int = -1,
   busy_until: Int = power_on_micros,
@@ -45,6 +46,10 @@ pub fn Simulator.new(deciding_half: DecidingHalf = :second) -> Simulator {
 
 // Makes the controller miss one half-byte, after `delay` more bus cycles have passed.
 pub fn Simulator.lose_half_byte(edit self, delay: Size) { @cycles_to_lose.add(@cycles + delay) }
+
+// Makes the controller count one half-byte twice, after `delay` more bus cycles have passed. That's
+// what a stray pulse does while the driver is using the bus.
+pub fn Simulator.repeat_half_byte(edit self, delay: Size) { @cycles_to_repeat.add(@cycles + delay) }
 
 // Gives the controller a half-byte that nobody sent, as noise on the enable pin does.
 pub fn Simulator.stray_pulse(edit self) { @receive(@levels) }
@@ -73,7 +78,11 @@ pub Simulator is Pins {
   fn set(edit self, levels: Levels) {
     if @breaks_timing(levels) { @timing_errors += 1 }
     if @levels.is_enabled and not levels.is_enabled {
-      if @notices_pulse() { @receive(@levels) }
+      if @notices_pulse() {
+        @receive(@levels)
+        if @cycles_to_repeat.has(@cycles) { @stray_pulse() }
+      }
+
       @cycles += 1
     }
 

@@ -57,6 +57,13 @@ test "if the first half decides, a read can finish a write" {
   expect lcd.status() == 0xf8 and lcd.controller.text[0] == 0x4f
 }
 
+test "a repeated half-byte can turn one write into two" {
+  var lcd = on_four_bits(:first)
+  lcd.repeat_half_byte(0)
+  lcd.send('A', is_data: true)
+  expect lcd.status() == 0xf8 and lcd.controller.text[..3] == [0x44, 0x1f, 0x20]
+}
+
 test "a read that's lost, or has no display to answer it, gives ones" {
   var lcd = on_four_bits()
   lcd.lose_half_byte(1)
