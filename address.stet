@@ -42,10 +42,26 @@ pub fn Address.can_check(self) -> Bool { @status() % 16 != 0xf }
 // same, it would look right after a stray pulse or a brown-out.
 pub fn Address.can_rest(self) -> Bool { @can_check() and swapped(@status()) != @status() }
 
-// Whether a move has to go by way of the beacon. A move that loses a half leaves the old status
-// with its halves swapped, and one that loses both leaves it as it was. Either might equal the new.
+// Returns where a detour goes first. That's the beacon, unless the move from there would need a
+// detour too, and then it's 0x58, which has the same virtue.
+pub fn waypoint(to: Address) -> Address {
+  if needs_detour(beacon, to) { :text(64) } else { beacon }
+}
+
+// Whether a move has to go by way of another address, because a fault could stop it and still leave
+// the status that it's meant to.
 pub fn needs_detour(from: Address, to: Address) -> Bool {
-  to.status() == swapped(from.status()) or (to.status() == from.status() and to != from)
+  // A move that loses a half leaves the old status with its halves swapped, and one that loses both
+  // leaves it as it was.
+  hides_loss =
+    to.status() == swapped(from.status()) or (to.status() == from.status() and to != from)
+
+  // After a stray pulse, a move can be taken for a switch to eight bits, and then the status's high
+  // half is read twice. A move into the slots can also be taken for one step to the right.
+  hides_stray = to.status() == from.status() / 16 * 0x11
+    or (to is :pattern(_) and to.status() == swapped(from.next().status()))
+
+  hides_loss or hides_stray
 }
 
 fn swapped(status: u8) -> u8 { status % 16 * 16 + status / 16 }

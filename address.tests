@@ -18,6 +18,7 @@ test "only a few cells have a status that can mislead" {
 test "a detour never needs a detour of its own" {
   expect beacon.can_rest()
   for at in all_addresses() {
-    expect not needs_detour(at, beacon) and not needs_detour(beacon, at)
+    expect not needs_detour(at, beacon) and not needs_detour(waypoint(at), at)
+    for from in all_addresses() { expect not needs_detour(from, waypoint(at)) }
   }
 }

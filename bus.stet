@@ -4,7 +4,7 @@
 // run of writes. So a slip can garble the run that it happens in, but nothing is ever written until
 // the cursor is known to be in the right place.
 
-import ./address { Address, beacon, can_reach, needs_detour }
+import ./address { Address, beacon, can_reach, needs_detour, waypoint }
 import ./pins { Levels, Nibble, Pins }
 
 // Each of these takes two bus cycles, one for each half.
@@ -149,7 +149,7 @@ fn Bus.move_to(edit self, to: Address) {
   proved require @cursor.can_check() and to.can_check()
 
   @end_run()
-  if needs_detour(@cursor, to) { @jump(beacon) }
+  if needs_detour(@cursor, to) { @jump(waypoint(to)) }
   @jump(to)
 }
 

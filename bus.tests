@@ -86,6 +86,71 @@ test "every move notices the loss of any of its halves, or of any two" {
   }
 }
 
+// Passes everything on, but each pause is longer than the controller's usual work.
+type SlowPins {}
+
+SlowPins is Pins {
+  fn pause(self, micros: u16) { Pins.pause(max(micros, 100)) }
+
+  forward set, sample
+}
+
+// Whether the controller's cursor is where the bus thinks it is.
+fn agrees(lcd: Simulator, bus: Bus) -> Bool {
+  chip = lcd.controller
+  not chip.is_eight_bit
+    and chip.counter == bus.cursor.status()
+    and chip.is_in_patterns == (bus.cursor is :pattern(_))
+}
+
+test "a move with a stray pulse either fails, or leaves the cursor in the right place" {
+  set_time_limit(120s)
+  var fresh = Simulator(each(DecidingHalf.all))
+  fresh_bus = started(edit fresh)
+  for from in checkable_addresses() {
+    var ready = copy fresh, ready_bus = copy fresh_bus
+    with Pins = edit ready { ready_bus.move_to(from) }
+    for to in checkable_addresses() {
+      for stray in 0..move_cycles(from, to) {
+        var lcd = copy ready, bus = copy ready_bus
+        lcd.repeat_half_byte(stray)
+        with Pins = edit lcd { bus.move_to(to) } catch _ { continue }
+        expect agrees(lcd, bus)
+      }
+    }
+  }
+}
+
+// A check can't notice a stray pulse that follows its last half. The next move's first half is then
+// paired with whichever half the controller has kept, which makes some other instruction.
+test "a move that begins out of step fails, whatever was written last" {
+  set_time_limit(120s)
+  var fresh = Simulator(each(DecidingHalf.all))
+  fresh_bus = started(edit fresh)
+  kept_half = each(0..16)
+  for from in checkable_addresses() {
+    var ready = copy fresh, ready_bus = copy fresh_bus
+    with Pins = edit ready { ready_bus.move_to(from) }
+    chip = ready.controller
+    with Pins = edit ready { send(u8(kept_half * 16), is_data: true) }
+    ready.controller = chip
+    ready.repeat_half_byte(1)
+    with Pins = edit ready { ready_bus.check() }
+
+    for to in checkable_addresses() {
+      var lcd = copy ready, bus = copy ready_bus
+      with Pins = edit lcd { expect bus.move_to(to) fails _ }
+
+      var slow_lcd = copy ready, slow_bus = copy ready_bus
+      with Pins = edit slow_lcd, Pins = SlowPins {} { slow_bus.move_to(to) } catch _ { continue }
+
+      // Given time, a 3 and then a 2 put the controller back in step, with its cursor unmoved.
+      expect kept_half == 3 and to == from and to.status() % 16 == 2
+      expect slow_lcd.is_in_step() and agrees(slow_lcd, slow_bus)
+    }
+  }
+}
+
 test "a run that ends anywhere notices the loss of any of its halves" {
   var ready = Simulator(each(DecidingHalf.all))
   var ready_bus = started(edit ready)

@@ -3,12 +3,8 @@
 
 import random
 import ../eightletters { Options }
-import ../rig { Rig, accented }
+import ../rig { Rig, dinner, lunch, random_lines }
 import ../simulator { DecidingHalf }
-
-// These need all eight slots, and few of the same symbols, so shown slots have to be reloaded.
-const lunch: List<Text> = ["Pâté à l'ail 7€", "Crème brûlée", "Bœuf niçois", "Thé"]
-const dinner: List<Text> = ["Côte rôtie", "Crêpe de Noël", "Île, maïs, huîtres", "Éclair 3€ à part"]
 
 // Returns how a refresh of `ready` ends with no faults, and how many bus cycles it takes.
 fn without_faults(ready: Rig, lines: [Text]) -> (Rig, Int) {
@@ -63,18 +59,6 @@ test "any two can be lost, even if the second is during the recovery" {
       expect_recovery(ready, lines, [first, second], unharmed)
     }
   }
-}
-
-fn random_lines(edit rng: random.Rng) -> List<Text> {
-  characters = (accented + "abc      ").char_list()
-  var lines = List<Text>()
-  for _ in 0..4 {
-    var text = ""
-    for _ in 0..rng.below(21) { text.push_char(characters[rng.below(characters.size)]) }
-    lines.push(text)
-  }
-
-  lines
 }
 
 test "a long shift on a noisy bus shows what a quiet one would" (seed: u64, half: DecidingHalf) {

@@ -1,26 +1,31 @@
 // Adds a stray pulse at every point of a refresh, and compares the result with a display that had
 // none.
 
-import ../rig { Rig }
+import random
+import ../eightletters { Bitmap, Options, Row }
+import ../rig { Rig, dinner, lunch, random_lines }
 import ../simulator { DecidingHalf }
+
+fn expect_stray_is_overcome(ready: Rig, lines: [Text], stray: Int, unharmed: Rig) {
+  var rig = copy ready
+  rig.lcd.repeat_half_byte(stray)
+  _ = rig.show(lines)
+
+  // A stray after the last half-byte harms nothing, and is found by the next refresh.
+  if ready.lcd.cycles + stray == unharmed.lcd.cycles - 1 {
+    expect rig.lcd.controller == unharmed.lcd.controller
+    expect rig.refresh().recoveries == 1
+  }
+
+  expect rig.lcd.controller.shown_slot_writes == 0
+  expect rig.matches(unharmed)
+}
 
 fn expect_each_stray_is_overcome(ready: Rig, lines: [Text]) {
   var unharmed = copy ready
   _ = unharmed.show(lines)
-  cycles = unharmed.lcd.cycles - ready.lcd.cycles
-  for stray in 0..cycles {
-    var rig = copy ready
-    rig.lcd.repeat_half_byte(stray)
-    _ = rig.show(lines)
-
-    // A stray after the last half-byte harms nothing, and is found by the next refresh.
-    if stray == cycles - 1 {
-      expect rig.lcd.controller.text == unharmed.lcd.controller.text
-      expect rig.refresh().recoveries == 1
-    }
-
-    expect rig.lcd.controller.shown_slot_writes == 0
-    expect rig.matches(unharmed)
+  for stray in 0..unharmed.lcd.cycles - ready.lcd.cycles {
+    expect_stray_is_overcome(ready, lines, stray, unharmed)
   }
 }
 
@@ -32,4 +37,36 @@ test "a stray pulse in a slot's last row doesn't reach the slot after it" {
   var letters = "àâçéèêëî".char_list()
   letters[each(0..8)] = each('ø', 'ô')
   expect_each_stray_is_overcome(ready, [letters.map(letter => "{letter}").join("")])
+}
+
+// X changes two rows of slot 0, which leaves the cursor at 0x02. A stray pulse after that check
+// turns the move to 0x30 into a step to 0x03, which looks like 0x30 with its halves swapped.
+test "a stray pulse between two loads doesn't send the second to a shown slot" {
+  var ready = Rig(16, 2, each(DecidingHalf.all))
+  for at, name in ["A", "B", "C", "D", "E", "F", "G", "H"] {
+    ready.display.define(name, Bitmap { rows: [Row(at); 8] }, '?')
+  }
+
+  ready.display.define("X", Bitmap { rows: [31, 31, 0, 0, 0, 0, 0, 0] }, '?')
+  ready.display.define("Y", Bitmap { rows: [9, 9, 9, 9, 9, 9, 9, 6] }, '?')
+  _ = ready.show(["ABCDEFGH"])
+  _ = ready.show(["BCDEFH"])
+  expect_each_stray_is_overcome(ready, ["BCDEFHXY"])
+}
+
+test "a stray pulse can come at any point of a start-up, a slot swap or a readback" {
+  var ready = Rig(deciding_half: each(DecidingHalf.all), options: Options { readback_period: 1 })
+  if each(false, true) { _ = ready.show(lunch) }
+  expect_each_stray_is_overcome(ready, dinner)
+}
+
+test "a stray pulse is overcome between any two screens" (seed: u64, half: DecidingHalf) {
+  var rng = random.new(seed), rig = Rig(deciding_half: half)
+  for _ in 0..20 {
+    lines = random_lines(edit rng)
+    var unharmed = copy rig
+    _ = unharmed.show(lines)
+    expect_stray_is_overcome(rig, lines, rng.below(unharmed.lcd.cycles - rig.lcd.cycles), unharmed)
+    rig = unharmed
+  }
 }
