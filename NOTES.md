@@ -6,15 +6,21 @@
 - **What does a slip look like?** The datasheet doesn't say. Here the controller misses one pulse of
   the enable pin, and from then on pairs each half with the wrong partner. A missed read gives 0xF,
   from the pull-up resistors. Either half may decide what a mixed pair does.
+- **Which faults do rules 1 and 3 cover?** The spec names a lost half-byte. Here they also cover a
+  stray pulse, a brown-out or a pulled plug, at any point of a refresh. They can't cover a fault
+  that leaves the status right, since the bus has no checksum. That's a flipped bit, a stray
+  instruction, or slips that cancel out, such as a stray pulse and a loss in the same run or move.
+  Those can change a shown slot or a cell, and only rule 5 covers them. Nor does rule 1 cover three
+  stray pulses in one load, which add two bytes.
 - **Does a character that nobody has drawn "fit"?** Taken as no. It has no bitmap to put in a slot,
   so it gets a substitute even when slots are free, and is counted as one.
 
 ## Rules that must always hold
 1. A letter on the screen never turns into another: a slot is never redefined while a cell still
-   shows its old symbol, even when a half-byte is lost.
+   shows its old symbol, even when a half-byte is lost or a stray pulse adds one.
 2. When everything needed fits, no substitute is used.
 3. After a completed refresh, display memory matches the chosen text exactly, including after a
-   lost half-byte.
+   lost half-byte or a stray pulse.
 4. A refresh sends only needed changes, by the cheapest mix of cursor moves and rewritten cells.
 5. An electrical upset doesn't outlast the next readback.
 6. A display that doesn't answer makes a refresh fail. It never hangs, and never reports success.
@@ -27,6 +33,7 @@
 - A cell whose slot is being reloaded goes blank for a moment. It isn't given a substitute.
 - If a load writes a slot's last row of dots, as ç's does, the next slot's cells go blank too.
 - Only a reset clears the screen. An ordinary refresh never does, even if that would take fewer cycles.
+- A stray pulse or a brown-out in a refresh's last bus cycle may be left for the next refresh.
 - Every reset is followed by a readback, and any wrong byte in a readback causes a reset.
 - An undrawn Latin letter, such as ở, is shown without its accents. Any other undrawn character,
   including a tab or a line break, is shown as `?`.

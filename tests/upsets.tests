@@ -2,8 +2,8 @@
 
 import ../eightletters { Options }
 import ../pins { Levels, Nibble, Pins }
-import ../rig { Rig }
-import ../simulator { DecidingHalf }
+import ../rig { Rig, dinner }
+import ../simulator { DecidingHalf, Simulator }
 
 const menu: List<Text> = ["Pâté à l'ail 7€", "Crème brûlée", "Bœuf niçois", "Thé"]
 
@@ -122,5 +122,84 @@ test "a fault that garbles every redraw fails the refresh" {
   rig.display.set_line(0, "soup")
   with Pins = edit rig.lcd {
     with Pins = StuckPin {} { expect rig.display.refresh() fails :wrong_memory }
+  }
+}
+
+// Passes everything on, except that it does some harm before one of the bus cycles.
+type Saboteur { lcd: Simulator, cycle: Int, harm: Harm }
+type Harm = brown_out | unplug
+
+Saboteur is Pins {
+  fn set(edit self, levels: Levels) {
+    if @lcd.cycles == @cycle and levels.is_enabled {
+      match @harm {
+        :brown_out => @lcd.brown_out()
+        :unplug => @lcd.is_plugged_in = false
+      }
+    }
+
+    with Pins = edit @lcd { Pins.set(levels) }
+  }
+
+  fn sample(edit self) -> Nibble {
+    with Pins = edit @lcd { Pins.sample() }
+  }
+
+  fn pause(edit self, micros: u16) {
+    with Pins = edit @lcd { Pins.pause(micros) }
+  }
+}
+
+test "a refresh overcomes a brown-out at any point, and fails if it's unplugged at any" {
+  set_time_limit(120s)
+  var ready = showing_menu(Options { readback_period: 1 }, each(DecidingHalf.all))
+  for row, text in dinner { ready.display.set_line(row, text) }
+  var unharmed = copy ready
+  _ = unharmed.refresh()
+
+  harm = each(Harm.all)
+  for cycle in ready.lcd.cycles..unharmed.lcd.cycles {
+    var display = copy ready.display, saboteur = Saboteur { lcd: ready.lcd, cycle, harm }
+    with Pins = edit saboteur {
+      match harm {
+        // A controller that's starting up reads as 8, which is also the beacon's low half. So in
+        // the very last cycle, a brown-out is left for the next refresh, as one just after it would
+        // be.
+        :brown_out if cycle == unharmed.lcd.cycles - 1 => {
+          expect unharmed.lcd.controller.counter == 0x48 and display.refresh().recoveries == 0
+          expect display.refresh().recoveries > 0
+        }
+        :brown_out => expect display.refresh().recoveries > 0
+        :unplug => expect display.refresh() fails :no_answer
+      }
+    }
+
+    var rig = Rig { display, lcd: saboteur.lcd }
+    if harm == :unplug {
+      rig.lcd.is_plugged_in = true
+      _ = rig.refresh()
+    }
+
+    expect rig.matches(unharmed) and rig.lcd.controller.shown_slot_writes == 0
+  }
+}
+
+// These cancel out, so a byte can be wrong with the bus in step. That's an upset like any other.
+test "a readback mends a stray pulse and a lost half-byte that come together" {
+  ready = showing_menu(half: each(DecidingHalf.all))
+  lines: List<Text> = ["Côte à l'ail 7€", "Crème brûlée", "Bœuf niçois", "Thé"]
+  var unharmed = copy ready
+  _ = unharmed.show(lines)
+  cycles = unharmed.lcd.cycles - ready.lcd.cycles
+  for stray in 0..cycles {
+    for lost in max(stray - 3, 0)..min(stray + 4, cycles) {
+      var rig = copy ready
+      rig.lcd.repeat_half_byte(stray)
+      rig.lcd.lose_half_byte(lost)
+      _ = rig.show(lines)
+      rig.display.request_readback()
+      _ = rig.refresh()
+      expect rig.matches(unharmed)
+    }
   }
 }
