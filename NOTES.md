@@ -12,6 +12,10 @@
   instruction, or slips that cancel out, such as a stray pulse and a loss in the same run or move.
   Those can change a shown slot or a cell, and only rule 5 covers them. Nor does rule 1 cover three
   stray pulses in one load, which add two bytes.
+- **Does "cheapest" in rule 4 mean across two passes?** A refresh that reloads a shown slot makes
+  one pass over the cells before the load and one after. Each is the cheapest for its own cells, but
+  a cell always goes in the first pass that can show it, where waiting might save a move of 6 cycles.
+  Planning both together would take a different planner, so it hasn't been done.
 - **Does a character that nobody has drawn "fit"?** Taken as no. It has no bitmap to put in a slot,
   so it gets a substitute even when slots are free, and is counted as one.
 

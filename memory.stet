@@ -1,6 +1,6 @@
 // Keeps a record of what the controller holds, and sends the differences from a new picture.
 
-import ./address { Address, PatternRow, Slot, cell_count, rows_per_slot, slot_count }
+import ./address { Address, Cell, PatternRow, Slot, cell_count, rows_per_slot, slot_count }
 import ./bitmap { Bitmap, Row }
 import ./bus { Bus, Fault }
 import ./plan
@@ -32,6 +32,15 @@ pub fn reset() -> Memory fails Fault {
 pub fn Memory.update(edit self, picture: Picture) fails Fault {
   proved require @is_between_runs()
   claim if succeeds { @holds(picture) and @is_between_runs() }
+
+  // Nothing is written if nothing has changed, and no slot is loaded unless it has to be.
+  claim before Bus.write(_, _, _) { not (old self).holds(picture) }
+  claim before Memory.load_slot(_, slot, _) { (old self).needs_loading(slot, picture) }
+
+  // A cell only gets its old code or its new one, or a blank if neither can be shown for now.
+  claim before Bus.write(_, at, byte) {
+    if at is :text(cell) { (old self).may_pass_through(cell, byte, picture) }
+  }
 
   // Noise may have struck since the last update, and then the first write could land anywhere.
   @bus.check()
@@ -198,6 +207,17 @@ pub spec fn Memory.holds(self, picture: Picture) -> Bool {
   @cells == picture.cells and every code in @cells {
     if code < slot_count { @slots[code] == picture.slots[code] }
   }
+}
+
+spec fn Memory.may_pass_through(self, cell: Cell, code: u8, picture: Picture) -> Bool {
+  (current, wanted) = (@cells[cell], picture.cells[cell])
+  code == current
+    or code == wanted
+    or (code == blank and @must_hide(current, picture) and @must_hide(wanted, picture))
+}
+
+spec fn Memory.must_hide(self, code: Code, picture: Picture) -> Bool {
+  code < slot_count and @is_at_risk(code, picture)
 }
 
 // A slot that still needs loading is as it was before, and the screen is in the way.

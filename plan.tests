@@ -1,6 +1,6 @@
 import random
-import ./address
 import ./pins { Pins }
+import ./prices { fewest_cycles }
 import ./simulator { Simulator }
 
 fn marked(cells: [Cell]) -> [Bool; cell_count] {
@@ -29,41 +29,6 @@ test planned {
   30, [16]       => [16, 17]
   // From 0x12 to 0x21 would take a detour.
   18, [33, 34]   => [32, 33, 34]
-}
-
-// The plain version tries every possible run after every other, and has its own prices.
-fn fewest_cycles(cursor: Address, stale: [Cell]) -> Int {
-  origin = if cursor is :text(cell) { cell } else { 0 }
-  ring = List.filled_by(81, step => Address.text((origin + step) % 80))
-  is_stale = List.filled_by(80, step => stale.has((origin + step) % 80))
-
-  // The cheapest way to finish, if the last run ended at each step.
-  var from_end = [0; 81]
-  for end in reverse 0..81 {
-    at = if end == 0 { cursor } else { ring[end] }
-    var best = if is_stale[end..].has(true) { 1_000_000 } else if at.can_rest() { 0 } else { 4 }
-    for start in end..80 {
-      move = if ring[start] == at {
-        0
-      } else if address.needs_detour(at, ring[start]) {
-        8
-      } else {
-        4
-      }
-
-      for stop in start + 1..81 {
-        if ring[start].can_check() and ring[stop].can_check() {
-          best = min(best, move + 2 * (stop - start) + 2 + from_end[stop])
-        }
-      }
-
-      if is_stale[start] { break }
-    }
-
-    from_end[end] = best
-  }
-
-  from_end[0]
 }
 
 // Carries out the plan on a simulated display, and returns the bus cycles that it really took.

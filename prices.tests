@@ -1,0 +1,47 @@
+// A plain version of the planner, with its own prices in bus cycles.
+
+import ./address { Address, Cell }
+
+fn move_price(from: Address, to: Address) -> Int {
+  if to == from { 0 } else if address.needs_detour(from, to) { 8 } else { 4 }
+}
+
+// Tries every possible run after every other, once around memory from the cursor.
+pub fn fewest_cycles(cursor: Address, stale: [Cell]) -> Int {
+  origin = if cursor is :text(cell) { cell } else { 0 }
+  ring = List.filled_by(81, step => Address.text((origin + step) % 80))
+  is_stale = List.filled_by(80, step => stale.has((origin + step) % 80))
+
+  // The cheapest way to finish, if the last run ended at each step.
+  var from_end = [0; 81]
+  for end in reverse 0..81 {
+    at = if end == 0 { cursor } else { ring[end] }
+    var best = if is_stale[end..].has(true) { 1_000_000 } else if at.can_rest() { 0 } else { 4 }
+    for start in end..80 {
+      move = move_price(at, ring[start])
+      for stop in start + 1..81 {
+        if ring[start].can_check() and ring[stop].can_check() {
+          best = min(best, move + 2 * (stop - start) + 2 + from_end[stop])
+        }
+      }
+
+      if is_stale[start] { break }
+    }
+
+    from_end[end] = best
+  }
+
+  from_end[0]
+}
+
+// Returns what it takes to read or write these addresses in order, and then rest.
+pub fn price(cursor: Address, visits: [Address]) -> Int {
+  var at = cursor, cycles = 0
+  for index, visit in visits {
+    if index == 0 or visit != at { cycles += move_price(at, visit) + 2 }
+    cycles += 2
+    at = visit.next()
+  }
+
+  cycles + if at.can_rest() { 0 } else { 4 }
+}

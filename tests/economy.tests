@@ -1,0 +1,175 @@
+// Watches whole refreshes from the controller's side, and checks that nothing is sent in vain.
+
+import random
+import ../address { Address, Cell }
+import ../eightletters { Bitmap, Options, Row }
+import ../pins { Levels, Nibble, Pins }
+import ../prices { fewest_cycles, price }
+import ../rig { Rig }
+import ../simulator { Controller, Simulator }
+
+// A byte that was read or written, and the cells as they were just after it.
+data Visit { at: Address, cells: List<u8> }
+
+type Watcher { lcd: Simulator, visits: List<Visit> = [] }
+
+Watcher is Pins {
+  fn set(edit self, levels: Levels) {
+    (at, was_in_step) = (cursor_of(@lcd.controller), @lcd.is_in_step())
+    with Pins = edit @lcd { Pins.set(levels) }
+    if levels.is_data and @lcd.is_in_step() and not was_in_step {
+      @visits.push(Visit { at, cells: cells_of(@lcd.controller) })
+    }
+  }
+
+  fn sample(edit self) -> Nibble {
+    with Pins = edit @lcd { Pins.sample() }
+  }
+
+  fn pause(edit self, micros: u16) {
+    with Pins = edit @lcd { Pins.pause(micros) }
+  }
+}
+
+fn cursor_of(chip: Controller) -> Address {
+  if chip.is_in_patterns { return :pattern(chip.counter) }
+  :text(chip.counter / 0x40 * 40 + chip.counter % 0x40)
+}
+
+fn cells_of(chip: Controller) -> List<u8> { copy chip.text[..0x28] + copy chip.text[0x40..0x68] }
+
+// A slot's rows from the first that changes to the last, and the slots that writing them puts at
+// risk.
+data Load { rows: List<Address>, risks: List<u8> }
+
+fn needed_loads(before: Controller, after: Controller) -> List<Load> {
+  var loads = List<Load>()
+  for slot in 0..8 {
+    changed = List
+      .filled_by(8, row => slot * 8 + row)
+      .filter(row => before.patterns[row] != after.patterns[row])
+
+    first = changed.first() else continue
+    last = changed.last() else continue
+
+    // A run can't begin or end at a row whose number ends in 0xF.
+    start = if first % 16 == 15 { first - 1 } else { first }
+    end = if last % 16 == 14 { last + 2 } else { last + 1 }
+    loads.push(Load {
+      rows: List.filled_by(end - start, row => Address.pattern(start + row)),
+      risks: if last % 8 == 7 { [u8(slot), u8((slot + 1) % 8)] } else { [u8(slot)] },
+    })
+  }
+
+  loads
+}
+
+// The visits that haven't been accounted for yet, and the state that the others have led to.
+type Audit { visits: List<Visit>, cursor: Address, cells: List<u8> }
+
+fn Audit.take_visits(edit self, count: Int) -> List<Address> {
+  taken = copy @visits[..count]
+  @visits.remove_range(0, count)
+  if taken.last() is some(last) {
+    @cursor = last.at.next()
+    @cells = last.cells
+  }
+
+  taken.map(visit => visit.at)
+}
+
+fn Audit.expect_loads(edit self, loads: [Load]) {
+  for load in loads { expect @take_visits(load.rows.size) == load.rows }
+}
+
+// Expects a pass that changes just the cells that differ, in as few cycles as any could.
+fn Audit.expect_pass(edit self, wanted: [u8]) {
+  (cursor, cells) = (@cursor, copy @cells)
+  stale = List.filled_by(80, cell => Cell(cell)).filter(cell => cells[cell] != wanted[cell])
+  if stale.is_empty() { return }
+
+  count = @visits.find_where(visit => visit.at is :pattern(_)) else @visits.size
+  for visit in @visits[..count] {
+    if visit.at is :text(cell) { expect visit.cells[cell] == wanted[cell] }
+  }
+
+  expect price(cursor, @take_visits(count)) == fewest_cycles(cursor, stale)
+  expect @cells == wanted
+}
+
+// Refreshes the display, accounts for every bus cycle, and returns how many there were.
+fn audited_refresh(edit rig: Rig, lines: [Text]) -> Int {
+  for row, text in lines { rig.display.set_line(row, text) }
+  var watcher = Watcher { lcd: rig.lcd }
+  with Pins = edit watcher { _ = rig.display.refresh() }
+
+  (before, after) = (copy rig.lcd.controller, copy watcher.lcd.controller)
+  cycles = watcher.lcd.cycles - rig.lcd.cycles
+  expect cycles == 2 + price(cursor_of(before), watcher.visits.map(visit => visit.at))
+
+  // A load that puts nothing on the screen at risk comes first.
+  (shown, wanted) = (cells_of(before), cells_of(after))
+  loads = needed_loads(before, after)
+  late = loads.filter(load => load.risks.any(slot => shown.has(slot)))
+  var audit = Audit { visits: watcher.visits, cursor: cursor_of(before), cells: shown }
+  audit.expect_loads(loads.filter(load => not late.has(load)))
+
+  // A cell only goes blank if it can show neither its old code nor its new one.
+  if not late.is_empty() {
+    risks = late.flat_map(load => load.risks)
+    audit.expect_pass(List.filled_by(80, cell => {
+      [wanted[cell], shown[cell]].first_where(code => not risks.has(code)) else u8(' ')
+    }))
+
+    audit.expect_loads(late)
+  }
+
+  audit.expect_pass(wanted)
+  expect audit.visits.is_empty()
+  rig.lcd = watcher.lcd
+  cycles
+}
+
+// Returns a display that has loaded every slot, and won't read back.
+fn showing(lines: [Text]) -> Rig {
+  var rig = Rig(options: Options { readback_period: 1000 })
+  _ = rig.show(lines)
+  rig
+}
+
+test "a cell that waits for a slot keeps its letter until the slot is ready" {
+  var rig = showing(["-àâçéèêëî", "-à la carte"])
+
+  // ô takes slot 0 from à. One à goes blank, the other becomes an a, and the c is left alone.
+  (clear, load, fill) = (8 + 8, 4 + 2 * 7 + 2, 8 + 8)
+  expect audited_refresh(edit rig, ["-ôâçéèêëî", "-a la ôarte"]) == 2 + clear + load + fill
+}
+
+test "the next slot's cells are blanked only if a load writes its own slot's last row" {
+  var rig = showing(["", "-àâçéèêëî"])
+  (letter, blanked, rows) = each(("ô", 1, 7), ("ø", 2, 8))
+  pass = 4 + 2 * blanked + 2
+  expect audited_refresh(edit rig, ["", "-{letter}âçéèêëî"]) == 2 + pass + (4 + 2 * rows + 2) + pass
+}
+
+test "every cycle of a refresh is accounted for, whichever slots it reloads" (seed: u64) {
+  var rng = random.new(seed), rig = showing(["àâçéèêëî"])
+
+  // These differ in only a few rows, so that loads begin and end everywhere.
+  names = "ABCDEFGHIJKL".char_list()
+  for name in names {
+    var rows = [Row(0); 8]
+    for _ in 0..3 { rows[rng.below(8)] = Row(rng.below(32)) }
+    rig.display.define("{name}", Bitmap { rows }, '?')
+  }
+
+  characters = names + "abcdef    ".char_list()
+  var cells = List.filled(80, Char(' '))
+  for _ in 0..8 {
+    for _ in 0..rng.below(40) {
+      cells[rng.below(80)] = characters[rng.below(characters.size)]
+    }
+
+    _ = audited_refresh(edit rig, cells.chunks(20).map(row => row.map(cell => "{cell}").join("")))
+  }
+}
