@@ -5,16 +5,16 @@
 // the cursor is known to be in the right place.
 
 import ./address { Address, beacon, can_reach, needs_detour, waypoint }
-import ./pins { Levels, Nibble, Pins }
+import ./controller { Controller }
+import ./pins { Pins }
+import ./wire { Wire }
 
 // Each of these takes two bus cycles, one for each half.
 pub const write_cycles = 2
 pub const check_cycles = 2
 
-// The datasheet's waits, with room for the slowest oscillator that it allows.
-const byte_micros: u16 = 60
+// The datasheet's wait, with room for the slowest oscillator that it allows.
 const clear_micros: u16 = 2200
-const wake_micros: u16 = 4100
 
 const clear_display: u8 = 0x01
 const return_home: u8 = 0x02
@@ -37,19 +37,18 @@ Fault is Shown {
 }
 
 // After a fault, a Bus is of no more use. Get another from `reset`.
-pub type Bus { pub readonly cursor: Address, is_in_run: Bool = false }
+pub type Bus { pub readonly wire: Wire, pub readonly cursor: Address, is_in_run: Bool = false }
 
-// Brings the controller into step from any state, and blanks every cell.
-pub fn reset() -> Bus fails Fault {
-  // The first 3 may only finish a byte that was half sent. After three, the controller is on eight
-  // bits whatever it was doing, and then a lone 2 switches it to four.
-  for nibble in [Nibble(3), 3, 3, 2] {
-    _ = pulse(Levels { nibble })
-    Pins.pause(wake_micros)
+// Brings the controller into step from any state, and blanks every cell. That state is a parameter
+// only so that the proof has to cover them all.
+pub fn reset(unknown: ProofOnly<Controller> = wire.some_state()) -> Bus fails Fault {
+  claim if succeeds { result.is_tracking() and result.cursor == :text(0) }
+  claim if succeeds {
+    every code in result.wire.chip.text { code == ' ' }
   }
 
-  send(four_bits_two_lines, is_data: false)
-  var bus = Bus { cursor: beacon }
+  var bus = Bus { wire: wire.wake(unknown), cursor: beacon }
+  bus.wire.execute(four_bits_two_lines)
   bus.send_settings()
   bus.go_home(clear_display)
   bus
@@ -58,29 +57,34 @@ pub fn reset() -> Bus fails Fault {
 // Writes one byte. Writes to consecutive addresses make a run, which isn't known to have arrived
 // until the next move or `rest`. A run must begin and end where the status can be checked.
 pub fn Bus.write(edit self, at: Address, byte: u8) fails Fault {
-  proved require can_reach(@cursor, at)
-  claim if succeeds { @cursor == at.next() }
+  proved require @is_tracking() and can_reach(@cursor, at)
+  proved require if at is :pattern(row) {
+    wire.is_hidden(@wire.chip, row) and wire.is_hidden(@wire.chip, row + 1)
+  }
+
+  claim if succeeds { @is_tracking() and @cursor == at.next() }
+  claim if succeeds { is_written(old @wire.chip, @wire.chip, at, byte) }
 
   if at != @cursor { @move_to(at) }
-  send(byte, is_data: true)
+  @wire.write(byte)
   @cursor = at.next()
   @is_in_run = true
 }
 
 // Carries a run past an address without writing to it. A read moves the cursor on as a write does.
 pub fn Bus.skip(edit self) {
-  claim @cursor == (old @cursor).next()
+  proved require @is_tracking()
+  claim @keeps_memory(old self) and @cursor == (old @cursor).next()
 
-  _ = receive(is_data: true)
-  Pins.pause(byte_micros)
+  _ = @wire.read()
   @cursor = @cursor.next()
   @is_in_run = true
 }
 
 // Confirms all that was written, and leaves the cursor where `check` will notice any slip.
 pub fn Bus.rest(edit self) fails Fault {
-  proved require @cursor.can_check()
-  claim if succeeds { @cursor.can_rest() }
+  proved require @is_tracking() and @cursor.can_check()
+  claim if succeeds { @keeps_memory(old self) and @cursor.can_rest() }
 
   @end_run()
   if not @cursor.can_rest() { @move_to(beacon) }
@@ -90,27 +94,27 @@ pub fn Bus.rest(edit self) fails Fault {
 pub fn Bus.check(self) fails Fault {
   proved require @cursor.can_check()
 
-  status = receive(is_data: false)
+  status = wire.read_status()
   if status == 0xff { fail :no_answer }
   if status != @cursor.status() { fail :out_of_step }
 }
 
 // Fails unless the memory from `start` on holds these bytes.
 pub fn Bus.read_back(edit self, start: Address, expected: [u8]) fails Fault {
-  proved require @cursor.can_check()
+  proved require @is_tracking()
+    and @cursor.can_check()
     and start.can_check()
     and start.after(expected.size).can_check()
-  claim if succeeds { @cursor.can_check() }
+  claim if succeeds { @keeps_memory(old self) and @cursor.can_check() }
 
   // This moves even if the cursor is there already, since a read is stale unless it follows a move.
   @move_to(start)
 
   var is_right = true
   for at, byte in expected {
-    invariant @cursor == start.after(at)
+    invariant @keeps_memory(old self) and @cursor == start.after(at)
 
-    if receive(is_data: true) != byte { is_right = false }
-    Pins.pause(byte_micros)
+    if @wire.read() != byte { is_right = false }
     @cursor = @cursor.next()
   }
 
@@ -121,7 +125,8 @@ pub fn Bus.read_back(edit self, start: Address, expected: [u8]) fails Fault {
 
 // The settings and the scroll position can't be read back, so this sends them again instead.
 pub fn Bus.renew_settings(edit self) fails Fault {
-  proved require @cursor.can_check()
+  proved require @is_tracking() and @cursor.can_check()
+  claim if succeeds { @keeps_memory(old self) and @cursor.can_check() }
 
   @send_settings()
   @go_home(return_home)
@@ -156,7 +161,7 @@ fn Bus.move_to(edit self, to: Address) {
 fn Bus.jump(edit self, to: Address) {
   proved require to.can_check()
 
-  send(to.status() | if to is :text(_) { move_in_text } else { move_in_patterns }, is_data: false)
+  @wire.execute(to.status() | if to is :text(_) { move_in_text } else { move_in_patterns })
   @cursor = to
   @check()
 }
@@ -167,39 +172,48 @@ fn Bus.send_settings(edit self) {
 
   @move_to(beacon)
   for setting in [four_bits_two_lines, count_up, display_on] {
-    send(setting, is_data: false)
+    @wire.execute(setting)
     @check()
   }
 }
 
 // Sends one of the slow instructions that end with the cursor on the first cell.
 fn Bus.go_home(edit self, instruction: u8) {
-  send(instruction, is_data: false)
+  @wire.execute(instruction)
   Pins.pause(clear_micros)
   @cursor = :text(0)
   @check()
 }
 
-fn send(byte: u8, is_data: Bool) {
-  _ = pulse(Levels { is_data, nibble: byte >> 4 })
-  _ = pulse(Levels { is_data, nibble: byte & 0xf })
-  Pins.pause(byte_micros)
+// The controller has the right settings, and its cursor is where the bus thinks it is.
+pub spec fn Bus.is_tracking(self) -> Bool {
+  is_set_up(@wire.chip)
+    and @wire.chip.counter == @cursor.status()
+    and @wire.chip.is_in_patterns == (@cursor is :pattern(_))
 }
 
-fn receive(is_data: Bool) -> u8 {
-  high: u8 = pulse(Levels { is_data, is_read: true })
-  low = pulse(Levels { is_data, is_read: true })
-  (high << 4) | low
+spec fn is_set_up(chip: Controller) -> Bool {
+  chip.is_on
+    and chip.has_two_lines
+    and chip.counts_up
+    and chip.scroll == 0
+    and not (chip.is_eight_bit or chip.shows_cursor or chip.scrolls_on_write)
 }
 
-// Runs one bus cycle, and returns the half-byte that crossed the bus.
-fn pulse(levels: Levels) -> Nibble {
-  Pins.set(levels)
-  Pins.pause(1)
-  Pins.set(Levels { ..levels, is_enabled: true })
-  Pins.pause(1)
-  nibble = if levels.is_read { Pins.sample() } else { levels.nibble }
-  Pins.set(levels)
-  Pins.pause(1)
-  nibble
+pub spec fn Bus.keeps_memory(self, before: Bus) -> Bool {
+  @is_tracking()
+    and @wire.chip.text == before.wire.chip.text
+    and @wire.chip.patterns == before.wire.chip.patterns
+}
+
+// The byte is at this address, and no other has changed.
+pub spec fn is_written(before: Controller, after: Controller, at: Address, byte: u8) -> Bool {
+  (every index in 0..128 {
+    after.text[index]
+      == if at is :text(_) and index == at.status() { byte } else { before.text[index] }
+  })
+    and every index in 0..64 {
+      after.patterns[index]
+        == if at is :pattern(row) and index == row { byte } else { before.patterns[index] }
+    }
 }

@@ -1,3 +1,4 @@
+import ./pins { Levels }
 import ./simulator { DecidingHalf, Simulator }
 
 fn started(edit lcd: Simulator) -> Bus {
@@ -41,16 +42,17 @@ test "a run costs one move, its bytes and one check, and keeps to the datasheet'
 
 test "a reset works whatever half-byte was pending, and whatever instruction came before" {
   var lcd = Simulator(each(DecidingHalf.all))
-  _ = started(edit lcd)
+  var bus = started(edit lcd)
   for instruction in 0..256 {
     with Pins = edit lcd {
-      send(u8(instruction), is_data: false)
+      bus.wire.execute(u8(instruction))
       Pins.pause(clear_micros)
       if instruction % 3 > 0 {
-        _ = pulse(Levels { is_data: instruction % 3 == 1, nibble: u8(instruction % 16) })
+        half = Levels { is_data: instruction % 3 == 1, nibble: u8(instruction % 16) }
+        for is_enabled in [false, true, false] { Pins.set(Levels { ..half, is_enabled }) }
       }
 
-      _ = reset()
+      bus = reset()
     }
 
     expect is_ready(lcd)
@@ -132,7 +134,7 @@ test "a move that begins out of step fails, whatever was written last" {
     var ready = copy fresh, ready_bus = copy fresh_bus
     with Pins = edit ready { ready_bus.move_to(from) }
     chip = ready.controller
-    with Pins = edit ready { send(u8(kept_half * 16), is_data: true) }
+    with Pins = edit ready { ready_bus.wire.write(u8(kept_half * 16)) }
     ready.controller = chip
     ready.repeat_half_byte(1)
     with Pins = edit ready { ready_bus.check() }

@@ -1,6 +1,7 @@
 // What a simulated HD44780 does with whole bytes. simulator.stet gives it pins and a clock.
 //
-// This is written from the datasheet, and shares nothing with the driver that it's used to test.
+// This is written from the datasheet, and shares nothing with the driver. The tests run it, and the
+// proofs use it as their model of a display (wire.stet).
 
 const blank: u8 = 0x20
 
@@ -123,7 +124,11 @@ fn Controller.prefetch(edit self) {
   @prefetched = if @is_in_patterns { @patterns[@pattern_row()] } else { @text[@counter] }
 }
 
-fn Controller.scroll_by(edit self, columns: Int) { @scroll = (@scroll + columns).floor_mod(40) }
+fn Controller.scroll_by(edit self, columns: Int) {
+  require -1 <= columns <= 1
+
+  @scroll = (@scroll.floor_mod(40) + columns).floor_mod(40)
+}
 
 fn Controller.advance(edit self, is_up: Bool) {
   next = @counter + if is_up { 1 } else { -1 }

@@ -15,6 +15,7 @@ import ./line { Piece }
 import ./memory { Memory, Picture }
 import ./pins { Pins }
 import ./slots { Slots }
+import ./wire { Wire }
 
 pub type Bitmap = bitmap.Bitmap
 pub type BadDrawing = bitmap.BadDrawing
@@ -125,6 +126,15 @@ pub fn Display.refresh(edit self) -> Report fails Fault uses Pins {
   claim if succeeds {
     @memory is some(record) and record.holds(@slots.picture(@glyphs))
   }
+
+  // Nothing reaches the pins without also reaching the model that the proofs are about.
+  claim never uses Pins.set except [
+    wire.wake,
+    wire.read_status,
+    Wire.execute,
+    Wire.write,
+    Wire.read,
+  ]
 
   claim slots.is_chosen_for(@slots.picture(@glyphs), @glyphs)
   claim @glyphs == old @glyphs

@@ -83,7 +83,14 @@ fn without_slots(
   current: [Code; cell_count],
   is_waiting: [Bool; slot_count],
 ) -> [Code; cell_count] {
-  claim every code in result { not uses_any(code, is_waiting) }
+  claim every cell, code in result {
+    not uses_any(code, is_waiting)
+      and (code == wanted[cell]
+        or code == current[cell]
+        or (code == blank
+          and uses_any(wanted[cell], is_waiting)
+          and uses_any(current[cell], is_waiting)))
+  }
 
   var codes = wanted
   for cell in 0..cell_count {
@@ -127,7 +134,17 @@ fn Memory.load_hidden_slots(edit self, picture: Picture) {
     every slot in 0..slot_count { @is_settled(slot, old self, picture) }
   }
 
+  claim @cells == old @cells
+  claim every slot in 0..slot_count {
+    @slots[slot] == (old @slots)[slot] or not @needs_loading(slot, picture)
+  }
+
+  claim before Memory.load_slot(_, slot, _) { (old self).needs_loading(slot, picture) }
+  claim before Bus.write(_, at, _) { at is :pattern(_) and not (old self).holds(picture) }
+
   for slot in 0..slot_count {
+    invariant @is_between_runs()
+
     if @needs_loading(slot, picture) and @can_load(slot, picture.slots[slot]) {
       @load_slot(slot, picture.slots[slot])
     }
@@ -137,20 +154,42 @@ fn Memory.load_hidden_slots(edit self, picture: Picture) {
 // Writes one run, from the first row that differs to the last.
 fn Memory.load_slot(edit self, slot: Slot, bitmap: Bitmap) {
   proved require @is_between_runs() and @can_load(slot, bitmap)
-  claim if succeeds { @is_between_runs() }
+  claim if succeeds { @is_between_runs() and @slots[slot] == bitmap }
+  claim @cells == old @cells
+  claim every other in 0..slot_count { other == slot or @slots[other] == (old @slots)[other] }
+  claim before Bus.write(_, at, _) { at is :pattern(_) }
 
   var start = 0, end = rows_per_slot
   if @slots[slot] is some(loaded) {
-    while start < end and loaded.rows[start] == bitmap.rows[start] { start += 1 }
-    while start < end and loaded.rows[end - 1] == bitmap.rows[end - 1] { end -= 1 }
+    while start < end and loaded.rows[start] == bitmap.rows[start] {
+      invariant every row in 0..start { loaded.rows[row] == bitmap.rows[row] }
+
+      start += 1
+    }
+
+    while start < end and loaded.rows[end - 1] == bitmap.rows[end - 1] {
+      invariant every row in end..rows_per_slot { loaded.rows[row] == bitmap.rows[row] }
+
+      end -= 1
+    }
   }
 
   // The status can't be checked at the last row of every other slot, so a run can't begin there.
   if start == last_row and not row_address(slot, last_row).can_check() { start -= 1 }
 
   for row in start..end {
+    invariant @bus.is_tracking() and @has_true_cells()
+    invariant every index in 0..64 {
+      @bus.wire.chip.patterns[index]
+        == if slot * rows_per_slot + start <= index < slot * rows_per_slot + row {
+          bitmap.rows[index - slot * rows_per_slot]
+        } else {
+          (old @bus.wire.chip).patterns[index]
+        }
+    }
+
     invariant if row == start {
-      @is_between_runs()
+      @bus.cursor.can_check()
     } else {
       @bus.cursor == row_address(slot, row - 1).next()
     }
@@ -161,6 +200,8 @@ fn Memory.load_slot(edit self, slot: Slot, bitmap: Bitmap) {
   // Nor can one end there. Writing that row again could spill, so it's skipped.
   if not @bus.cursor.can_check() { @bus.skip() }
   @slots[slot] = bitmap
+  prove @has_true_slot(slot)
+  prove every other in 0..slot_count { other == slot or @has_true_slot(other) }
 }
 
 // This is the only function that writes to a slot.
@@ -170,6 +211,7 @@ fn Memory.write_row(edit self, row: PatternRow, dots: Row) {
     Int(code) != row / rows_per_slot and Int(code) != (row + 1) / rows_per_slot % slot_count
   }
 
+  proved require @bus.is_tracking() and @has_true_cells()
   proved require address.can_reach(@bus.cursor, :pattern(row))
 
   @bus.write(:pattern(row), dots)
@@ -178,6 +220,10 @@ fn Memory.write_row(edit self, row: PatternRow, dots: Row) {
 fn Memory.write_cells(edit self, wanted: [Code; cell_count]) {
   proved require @is_between_runs()
   claim if succeeds { @cells == wanted and @is_between_runs() }
+  claim @slots == old @slots
+  claim before Bus.write(_, at, byte) {
+    at is :text(cell) and byte == wanted[cell] and old @cells != wanted
+  }
 
   if @cells == wanted { return }
 
@@ -186,6 +232,7 @@ fn Memory.write_cells(edit self, wanted: [Code; cell_count]) {
 
   route = plan.cheapest(@bus.cursor, is_stale)
   for at, cell in route.cells() {
+    invariant @is_true()
     invariant @bus.cursor == plan.cursor_after(old @bus.cursor, route.cells()[..at])
     invariant every other in 0..cell_count {
       @cells[other] == wanted[other] or route.cells()[at..].has(other)
@@ -227,4 +274,31 @@ spec fn Memory.is_settled(self, slot: Slot, before: Memory, picture: Picture) ->
   }
 }
 
-pub spec fn Memory.is_between_runs(self) -> Bool { @bus.cursor.can_check() }
+pub spec fn Memory.is_between_runs(self) -> Bool { @is_true() and @bus.cursor.can_check() }
+
+// The record is what the bytes that were sent have left in the controller.
+spec fn Memory.is_true(self) -> Bool {
+  @bus.is_tracking() and @has_true_cells() and every slot in 0..slot_count { @has_true_slot(slot) }
+}
+
+// The two lines are at 0x00 to 0x27 and 0x40 to 0x67, and nothing is written outside them.
+spec fn Memory.has_true_cells(self) -> Bool {
+  every index, code in @bus.wire.chip.text {
+    code
+      == if index < 0x28 {
+        @cells[index]
+      } else if 0x40 <= index < 0x68 {
+        @cells[index - 0x40 + 40]
+      } else {
+        blank
+      }
+  }
+}
+
+spec fn Memory.has_true_slot(self, slot: Slot) -> Bool {
+  if @slots[slot] is some(loaded) {
+    every row in 0..rows_per_slot {
+      @bus.wire.chip.patterns[slot * rows_per_slot + row] == loaded.rows[row]
+    }
+  }
+}
