@@ -93,6 +93,8 @@ pub fn Bus.rest(edit self) fails Fault {
 // Fails unless the controller is idle, in step, and has its cursor where it should be.
 pub fn Bus.check(self) fails Fault {
   proved require @cursor.can_check()
+  claim succeeds == (any wire.read_status() returned status { status == @cursor.status() })
+  claim if succeeds { wire.has_answered() }
 
   status = wire.read_status()
   if status == 0xff { fail :no_answer }
@@ -106,6 +108,7 @@ pub fn Bus.read_back(edit self, start: Address, expected: [u8]) fails Fault {
     and start.can_check()
     and start.after(expected.size).can_check()
   claim if succeeds { @keeps_memory(old self) and @cursor.can_check() }
+  claim if succeeds { has_read(expected) }
 
   // This moves even if the cursor is there already, since a read is stale unless it follows a move.
   @move_to(start)
@@ -113,6 +116,8 @@ pub fn Bus.read_back(edit self, start: Address, expected: [u8]) fails Fault {
   var is_right = true
   for at, byte in expected {
     invariant @keeps_memory(old self) and @cursor == start.after(at)
+    invariant Wire.read.calls.size == at
+    invariant if is_right { has_read(expected[..at]) }
 
     if @wire.read() != byte { is_right = false }
     @cursor = @cursor.next()
@@ -216,4 +221,9 @@ pub spec fn is_written(before: Controller, after: Controller, at: Address, byte:
       after.patterns[index]
         == if at is :pattern(row) and index == row { byte } else { before.patterns[index] }
     }
+}
+
+spec fn has_read(bytes: [u8]) -> Bool {
+  Wire.read.calls.size == bytes.size
+    and every at, byte in bytes { Wire.read.calls[at].result == byte }
 }

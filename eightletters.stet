@@ -139,6 +139,9 @@ pub fn Display.refresh(edit self) -> Report fails Fault uses Pins {
   claim slots.is_chosen_for(@slots.picture(@glyphs), @glyphs)
   claim @glyphs == old @glyphs
 
+  // It never reports success unless a display has answered.
+  claim if succeeds { wire.has_answered() }
+
   // It only gives up after using every retry, and it reports those that it used.
   claim terminates
   claim Display.send.calls.size == 1 + if succeeds { result.recoveries } else { @options.retries }

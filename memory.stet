@@ -4,6 +4,7 @@ import ./address { Address, Cell, PatternRow, Slot, cell_count, rows_per_slot, s
 import ./bitmap { Bitmap, Row }
 import ./bus { Bus, Fault }
 import ./plan
+import ./wire
 
 // What a cell holds: a slot's number, or a letter of the fixed alphabet. The controller also shows
 // the slots for 8 to 15, so those are ruled out.
@@ -32,6 +33,7 @@ pub fn reset() -> Memory fails Fault {
 pub fn Memory.update(edit self, picture: Picture) fails Fault {
   proved require @is_between_runs()
   claim if succeeds { @holds(picture) and @is_between_runs() }
+  claim if succeeds { wire.has_answered() }
 
   // Nothing is written if nothing has changed, and no slot is loaded unless it has to be.
   claim before Bus.write(_, _, _) { not (old self).holds(picture) }
@@ -63,11 +65,14 @@ pub fn Memory.update(edit self, picture: Picture) fails Fault {
 // changed.
 pub fn Memory.read_back(edit self) fails Fault {
   proved require @is_between_runs()
-  claim if succeeds { @is_between_runs() }
+  claim if succeeds { @is_between_runs() and Bus.renew_settings returned _ }
+  claim if succeeds {
+    was_read_back(:text(0), @cells) and @has_read_slots(slot_count)
+  }
 
   @bus.renew_settings()
   for slot in 0..slot_count {
-    invariant @is_between_runs()
+    invariant @is_between_runs() and @has_read_slots(slot)
 
     if @slots[slot] is some(loaded) { @bus.read_back(row_address(slot, 0), loaded.rows) }
   }
@@ -143,7 +148,14 @@ fn Memory.load_hidden_slots(edit self, picture: Picture) {
   claim before Bus.write(_, at, _) { at is :pattern(_) and not (old self).holds(picture) }
 
   for slot in 0..slot_count {
+    // The prover can find the last three by itself, but it takes half a minute.
     invariant @is_between_runs()
+    invariant @cells == old @cells
+    invariant every other in slot..slot_count { @slots[other] == (old @slots)[other] }
+    invariant every other in 0..slot {
+      @is_settled(other, old self, picture)
+        and (@slots[other] == (old @slots)[other] or @slots[other] == picture.slots[other])
+    }
 
     if @needs_loading(slot, picture) and @can_load(slot, picture.slots[slot]) {
       @load_slot(slot, picture.slots[slot])
@@ -272,6 +284,18 @@ spec fn Memory.is_settled(self, slot: Slot, before: Memory, picture: Picture) ->
   if @needs_loading(slot, picture) {
     @slots[slot] == before.slots[slot] and not @can_load(slot, picture.slots[slot])
   }
+}
+
+spec fn Memory.has_read_slots(self, count: Int) -> Bool {
+  every slot in 0..slot_count {
+    if slot < count and @slots[slot] is some(loaded) {
+      was_read_back(row_address(slot, 0), loaded.rows)
+    }
+  }
+}
+
+spec fn was_read_back(start: Address, bytes: [u8]) -> Bool {
+  any Bus.read_back(_, from, expected) returned _ { from == start and expected == bytes }
 }
 
 pub spec fn Memory.is_between_runs(self) -> Bool { @is_true() and @bus.cursor.can_check() }

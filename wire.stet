@@ -55,7 +55,7 @@ pub fn Wire.write(edit self, byte: u8) {
 }
 
 pub fn Wire.read(edit self) -> u8 {
-  claim levels_set() == pulses_to_read(is_data: true)
+  claim levels_set() == pulses_to_read(is_data: true) and was_sampled(result)
   claim @chip == after_read(old @chip)
 
   byte = receive(is_data: true)
@@ -66,7 +66,7 @@ pub fn Wire.read(edit self) -> u8 {
 
 // Reading the status changes nothing in the controller.
 pub fn read_status() -> u8 {
-  claim levels_set() == pulses_to_read(is_data: false)
+  claim levels_set() == pulses_to_read(is_data: false) and was_sampled(result)
 
   receive(is_data: false)
 }
@@ -132,4 +132,15 @@ spec fn pulses_for(byte: u8, is_data: Bool) -> [Levels] {
 
 spec fn pulses_to_read(is_data: Bool) -> [Levels] {
   pulse_of(Levels { is_data, is_read: true }) + pulse_of(Levels { is_data, is_read: true })
+}
+
+spec fn was_sampled(byte: u8) -> Bool {
+  Pins.sample.calls.size == 2
+    and Pins.sample.calls[0].result == Nibble(byte / 16)
+    and Pins.sample.calls[1].result == Nibble(byte % 16)
+}
+
+// Something pulled a data pin low.
+pub spec fn has_answered() -> Bool {
+  any Pins.sample() returned nibble { nibble != 0xf }
 }
