@@ -81,10 +81,21 @@ pub type Display {
 } where is_supported(columns, rows)
   claim if @memory is some(record) { record.is_between_runs() }
   claim 0 <= @refreshes_before_readback < @options.readback_period
+  // Each cell's glyph is up to date with the symbols, whichever of the two was given first.
+  claim every cell in 0..cell_count { is_glyph_for(@glyphs[cell], @pieces[cell], @symbols) }
 
 // Returns a blank display. The pins aren't touched until the first refresh.
 pub fn Display.new(columns: Int, rows: Int, options: Options = Options {}) -> Display
     fails Refusal {
+  claim succeeds == is_supported(columns, rows)
+  claim if succeeds {
+    result.columns == columns
+      and result.rows == rows
+      and result.options == options
+      and result.symbols.is_empty()
+      and every piece in result.pieces { piece is none }
+  }
+
   if not is_supported(columns, rows) { fail :unsupported_size }
   Display { columns, rows, options }
 }
@@ -98,18 +109,45 @@ pub fn Display.define(
   substitute: Char,
   weight: Weight = 1,
 ) fails Refusal {
+  spec given = line.pieces(character)
+
+  claim succeeds
+    == (given.size == 1 and given[0].is_exact and alphabet.letter_of(substitute) is not none)
+  claim if fails { identical(self, old self) }
+  claim identical(self, Display { ..old self, symbols: @symbols, glyphs: @glyphs })
+  claim if succeeds {
+    @symbols.get(given[0].character) is some(symbol)
+      and symbol.bitmap == drawing
+      and symbol.substitute == alphabet.letter_of(substitute)
+      and symbol.weight == weight
+  }
+
+  claim if succeeds {
+    every other: Char {
+      other == given[0].character or @symbols.get(other) == (old @symbols).get(other)
+    }
+  }
+
   [piece] = line.pieces(character) else fail :not_one_character
   if not piece.is_exact { fail :not_one_character }
   letter = alphabet.letter_of(substitute) else fail :not_in_alphabet(substitute)
 
-  @symbols[piece.character] = Symbol { bitmap: drawing, substitute: letter, weight }
+  symbol = Symbol { bitmap: drawing, substitute: letter, weight }
+  @symbols[piece.character] = symbol
   for cell in 0..cell_count {
-    if @pieces[cell] == piece { @put(cell, piece) }
+    if @pieces[cell] == piece { @glyphs[cell] = :custom(symbol) }
   }
 }
 
 // Replaces a row's text, and blanks the rest of the row. Rows are numbered from 0.
 pub fn Display.set_line(edit self, row: Int, text: Str) fails Refusal {
+  claim succeeds == (0 <= row < @rows and line.pieces(text).size <= @columns)
+  claim if succeeds {
+    @has_new_row(old self, row, line.pieces(text))
+  } else {
+    identical(self, old self)
+  }
+
   pieces = line.pieces(text)
   if pieces.size > @columns { fail :too_long(pieces.size) }
   @fill_row(row, pieces)
@@ -117,6 +155,13 @@ pub fn Display.set_line(edit self, row: Int, text: Str) fails Refusal {
 
 // Does the same, but drops whatever doesn't fit.
 pub fn Display.set_line_clipped(edit self, row: Int, text: Str) fails Refusal {
+  claim succeeds == (0 <= row < @rows)
+  claim if succeeds {
+    @has_new_row(old self, row, line.pieces(text))
+  } else {
+    identical(self, old self)
+  }
+
   @fill_row(row, line.pieces(text))
 }
 
@@ -137,7 +182,7 @@ pub fn Display.refresh(edit self) -> Report fails Fault uses Pins {
   ]
 
   claim slots.is_chosen_for(@slots.picture(@glyphs), @glyphs)
-  claim @glyphs == old @glyphs
+  claim @glyphs == old @glyphs and @pieces == old @pieces and identical(@symbols, old @symbols)
 
   // It never reports success unless a display has answered.
   claim if succeeds { wire.has_answered() }
@@ -198,6 +243,9 @@ fn Display.send(edit self, picture: Picture) fails Fault {
 }
 
 fn Display.fill_row(edit self, row: Int, pieces: [Piece]) fails Refusal {
+  claim succeeds == (0 <= row < @rows)
+  claim if succeeds { @has_new_row(old self, row, pieces) } else { identical(self, old self) }
+
   if not (0 <= row < @rows) { fail :no_such_row(row) }
 
   // The controller has two lines of 40 cells. A third and a fourth row continue them.
@@ -208,8 +256,8 @@ fn Display.fill_row(edit self, row: Int, pieces: [Piece]) fails Refusal {
 }
 
 fn Display.put(edit self, cell: Cell, piece: Piece?) {
-  @pieces[cell] = piece
   @glyphs[cell] = if piece is some(given) { @glyph_of(given) } else { space }
+  @pieces[cell] = piece
 }
 
 fn Display.glyph_of(self, piece: Piece) -> Glyph {
@@ -220,4 +268,28 @@ fn Display.glyph_of(self, piece: Piece) -> Glyph {
 
 fn is_supported(columns: Int, rows: Int) -> Bool {
   1 <= rows <= 4 and 1 <= columns <= if rows <= 2 { 40 } else { 20 }
+}
+
+// A row has these pieces and then blanks, and nothing else has changed but the glyphs.
+spec fn Display.has_new_row(self, before: Display, row: Int, pieces: [Piece]) -> Bool {
+  start = [0, 40, @columns, 40 + @columns].get(row) else 0
+  identical(self, Display { ..before, pieces: @pieces, glyphs: @glyphs })
+    and every cell, piece in @pieces {
+      piece
+        == if start <= cell < start + @columns {
+          pieces.get(cell - start)
+        } else {
+          before.pieces[cell]
+        }
+    }
+}
+
+// The caller's drawing comes before the font's. An accent that can't be combined has neither.
+spec fn is_glyph_for(glyph: Glyph, piece: Piece?, symbols: Map<Char, Symbol>) -> Bool {
+  match piece {
+    none => glyph == :fixed(' ')
+    some(given) if not given.is_exact => glyph == :undrawn(alphabet.plain_letter(given.character))
+    some(given) if symbols.get(given.character) is some(symbol) => glyph == :custom(symbol)
+    some(given) => glyph == font.glyph_of(given.character)
+  }
 }
