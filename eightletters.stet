@@ -168,8 +168,16 @@ pub fn Display.set_line_clipped(edit self, row: Int, text: Str) fails Refusal {
 // Makes the display show the current text. After a fault it resets the controller and redraws. If
 // that keeps failing then so does this, and the next call starts afresh.
 pub fn Display.refresh(edit self) -> Report fails Fault uses Pins {
+  // The bytes that were sent leave the chosen text in the controller.
   claim if succeeds {
-    @memory is some(record) and record.holds(@slots.picture(@glyphs))
+    @memory is some(record)
+      and record.holds(@slots.picture(@glyphs))
+      and record.has_sent(@slots.picture(@glyphs))
+  }
+
+  claim slots.is_chosen_for(@slots.picture(@glyphs), @glyphs)
+  claim if succeeds {
+    result.substitutes == slots.substitutes_in(@slots.picture(@glyphs), @glyphs)
   }
 
   // Nothing reaches the pins without also reaching the model that the proofs are about.
@@ -181,7 +189,6 @@ pub fn Display.refresh(edit self) -> Report fails Fault uses Pins {
     Wire.read,
   ]
 
-  claim slots.is_chosen_for(@slots.picture(@glyphs), @glyphs)
   claim @glyphs == old @glyphs and @pieces == old @pieces and identical(@symbols, old @symbols)
 
   // It never reports success unless a display has answered.
@@ -202,7 +209,7 @@ pub fn Display.refresh(edit self) -> Report fails Fault uses Pins {
 
   @slots.assign(@glyphs)
   picture = @slots.picture(@glyphs)
-  substitutes = @glyphs.count(wanted => @slots.is_substituted(wanted))
+  substitutes = @slots.count_substitutes(@glyphs)
   for recoveries in 0..@options.retries {
     @send(picture) catch _ { continue }
     return Report { substitutes, recoveries }

@@ -3,6 +3,7 @@
 import ./address { Address, Cell, PatternRow, Slot, cell_count, rows_per_slot, slot_count }
 import ./bitmap { Bitmap, Row }
 import ./bus { Bus, Fault }
+import ./controller { Controller }
 import ./plan
 import ./wire
 
@@ -192,11 +193,11 @@ fn Memory.load_slot(edit self, slot: Slot, bitmap: Bitmap) {
   for row in start..end {
     invariant @bus.is_tracking() and @has_true_cells()
     invariant every index in 0..64 {
-      @bus.wire.chip.patterns[index]
+      @chip().patterns[index]
         == if slot * rows_per_slot + start <= index < slot * rows_per_slot + row {
           bitmap.rows[index - slot * rows_per_slot]
         } else {
-          (old @bus.wire.chip).patterns[index]
+          (old self).chip().patterns[index]
         }
     }
 
@@ -261,10 +262,22 @@ fn row_address(slot: Slot, row: Int) -> Address {
   :pattern(slot * rows_per_slot + row)
 }
 
+spec fn Memory.chip(self) -> Controller { @bus.wire.chip }
+
 // Every cell has the picture's code, and every slot that's shown has the picture's bitmap.
 pub spec fn Memory.holds(self, picture: Picture) -> Bool {
   @cells == picture.cells and every code in @cells {
     if code < slot_count { @slots[code] == picture.slots[code] }
+  }
+}
+
+// The same is true of the controller, whose second line begins at 0x40.
+pub spec fn Memory.has_sent(self, picture: Picture) -> Bool {
+  every cell, code in picture.cells {
+    @chip().text[if cell < 40 { cell } else { cell - 40 + 0x40 }] == code
+      and if code < slot_count {
+        every row, dots in picture.slots[code].rows { @chip().patterns[code * 8 + row] == dots }
+      }
   }
 }
 
@@ -307,7 +320,7 @@ spec fn Memory.is_true(self) -> Bool {
 
 // The two lines are at 0x00 to 0x27 and 0x40 to 0x67, and nothing is written outside them.
 spec fn Memory.has_true_cells(self) -> Bool {
-  every index, code in @bus.wire.chip.text {
+  every index, code in @chip().text {
     code
       == if index < 0x28 {
         @cells[index]
@@ -322,7 +335,7 @@ spec fn Memory.has_true_cells(self) -> Bool {
 spec fn Memory.has_true_slot(self, slot: Slot) -> Bool {
   if @slots[slot] is some(loaded) {
     every row in 0..rows_per_slot {
-      @bus.wire.chip.patterns[slot * rows_per_slot + row] == loaded.rows[row]
+      @chip().patterns[slot * rows_per_slot + row] == loaded.rows[row]
     }
   }
 }

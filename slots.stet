@@ -55,6 +55,7 @@ pub fn Slots.assign(edit self, glyphs: [Glyph; cell_count]) {
 // Returns the chosen text, in which a symbol that has no slot is replaced by its substitute.
 pub fn Slots.picture(self, glyphs: [Glyph; cell_count]) -> Picture {
   claim if @is_fair(glyphs, cell_count) { is_chosen_for(result, glyphs) }
+  claim every cell, code in result.cells { code == @code_of(glyphs[cell]) }
 
   var picture = Picture { cells: [' '; cell_count], slots: [Bitmap { rows: [0; 8] }; slot_count] }
   for cell in 0..cell_count {
@@ -74,7 +75,21 @@ pub fn Slots.picture(self, glyphs: [Glyph; cell_count]) -> Picture {
   picture
 }
 
-pub fn Slots.is_substituted(self, glyph: Glyph) -> Bool {
+pub fn Slots.count_substitutes(self, glyphs: [Glyph; cell_count]) -> Int {
+  claim result == substitutes_in(@picture(glyphs), glyphs)
+
+  var count = 0
+  for cell, glyph in glyphs {
+    invariant count
+      == range_list(0, cell).count(at => is_substitute(@picture(glyphs).cells[at], glyphs[at]))
+
+    if @is_substituted(glyph) { count += 1 }
+  }
+
+  count
+}
+
+fn Slots.is_substituted(self, glyph: Glyph) -> Bool {
   match glyph {
     :fixed(_) => false
     :custom(symbol) => @slot_of(symbol.bitmap) is none
@@ -139,6 +154,15 @@ pub spec fn is_chosen_for(picture: Picture, glyphs: [Glyph; cell_count]) -> Bool
       }
     }
   }
+}
+
+// Counts the cells that show a plain letter in place of something else.
+pub spec fn substitutes_in(picture: Picture, glyphs: [Glyph; cell_count]) -> Int {
+  range_list(0, cell_count).count(cell => is_substitute(picture.cells[cell], glyphs[cell]))
+}
+
+spec fn is_substitute(code: Code, wanted: Glyph) -> Bool {
+  code >= slot_count and wanted is not :fixed(_)
 }
 
 // The winners are all different, from each other and from the loser, and the text needs each of
