@@ -1,3 +1,5 @@
+import ./simulator { Simulator }
+
 test letter_of {
   'A'     => 0x41
   '}'     => 0x7d
@@ -20,4 +22,24 @@ test plain_letter {
   'й'     => '?'
   '≠'     => '?'
   '\u{0}' => '?'
+}
+
+test "a character only gets a code that shows it, or a look-alike" {
+  var lcd = Simulator(), asked = "", shown = "", exact = 0
+  for number in 0..0x11_0000 {
+    character = Char.of(u32(number)) else continue
+    lcd.controller.text[0] = letter_of(character) else continue
+    if lcd.line(0, columns: 1) == "{character}" {
+      exact += 1
+    } else {
+      asked.push_char(character)
+      shown.add(lcd.line(0, columns: 1))
+    }
+  }
+
+  expect asked == "\u{a0}µ‐–—‘’“”\u{202f}−･ﾟ"
+  expect shown == ` μ---''"" -·°`
+
+  // These are ASCII without its backslash and tilde, the other katakana, and 19 more.
+  expect exact == 93 + 61 + 19
 }

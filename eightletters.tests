@@ -27,6 +27,17 @@ test "a symbol with more weight wins a slot from the accents" {
   expect rig.screen() == ["àâçéèêëi", "àâçéèêë *"]
 }
 
+test "by default, a symbol weighs the same as a built-in letter" {
+  var rig = Rig(16, 2)
+  rig.display.define("🌶", chili, substitute: '!')
+
+  // So whichever has the last slot keeps it.
+  (first, both) = each(("î", "î!"), ("🌶", "i*"))
+  _ = rig.show(["ààââççééèèêêëë", first])
+  _ = rig.show(["ààââççééèèêêëë", "î🌶"])
+  expect rig.screen()[1] == both
+}
+
 test "a character has a substitute until it's drawn, and can be redrawn while it's shown" {
   var rig = Rig(8, 1)
   expect rig.show(["phở☘\t"]).substitutes == 3
@@ -147,4 +158,12 @@ test "the first refresh follows the datasheet's start-up, and its waits" {
   times = probe.writes.map(write => write.0)
   expect times[0] > 40_000 and times[1] - times[0] > 4100 and times[2] - times[1] > 100
   expect rig.lcd.ignored_bytes == 0
+}
+
+test "only the first refresh waits for the power to come on" {
+  var rig = Rig()
+  _ = rig.refresh()
+  before = rig.lcd.micros
+  _ = rig.refresh()
+  expect rig.lcd.micros - before < 100
 }

@@ -8,6 +8,7 @@ test split {
   "thé"                 => "t|h|é|"
   "the\u{301}"          => "t|h|é|"
   "q\u{303}\u{301}a"    => "q*|a|"
+  "1\u{fe0f}\u{20e3}a"  => "1*|a|"
   "\u{301}a"            => "\u{301}|a|"
   "🌶\u{fe0f}so\u{ad}up" => "🌶|s|o|u|p|"
   // The display has this voicing mark as a letter of its own.

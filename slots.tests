@@ -39,6 +39,7 @@ test last_choice {
   // A tie goes to the symbol that has a slot, even against one that was given a slot just now.
   ["abcdefgh", "iabcdefgh"]          => "i01234567"
   ["abcdefg", "abcdefghii"]          => "0123456h77"
+  ["abcdefgh", "abcdefgijj"]         => "0123456i77"
   // A symbol is kept while it's off the screen, and the one that has been away longest goes first.
   ["ab", "c", "ba"]                  => "10"
   ["abcdefgh", "abdefgh", "h", "xy"] => "20"

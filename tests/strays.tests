@@ -70,3 +70,9 @@ test "a stray pulse is overcome between any two screens" (seed: u64, half: Decid
     rig = unharmed
   }
 }
+
+test "a stray pulse in the last slot's first load doesn't reach the first slot" {
+  var ready = Rig(16, 2, each(DecidingHalf.all))
+  _ = ready.show(["àâçéèêë"])
+  expect_each_stray_is_overcome(ready, ["àâçéèêëî"])
+}

@@ -86,6 +86,15 @@ test "a readback can be asked for, and writes nothing if all is well" {
   expect rig.matches(before)
 }
 
+test "a reset is followed by a readback, even if none is due" {
+  var rig = showing_menu()
+  rig.lcd.stray_pulse()
+  rig.display.set_line(0, "soup")
+  with Pins = edit rig.lcd {
+    with Pins = StuckPin {} { expect rig.display.refresh() fails :wrong_memory }
+  }
+}
+
 test "a symbol that's kept off the screen is read back too" {
   var rig = showing_menu()
   _ = rig.show([])
