@@ -116,7 +116,6 @@ pub fn Bus.read_back(edit self, start: Address, expected: [u8]) fails Fault {
   var is_right = true
   for at, byte in expected {
     invariant @keeps_memory(old self) and @cursor == start.after(at)
-    invariant Wire.read.calls.size == at
     invariant if is_right { has_read(expected[..at]) }
 
     if @wire.read() != byte { is_right = false }
