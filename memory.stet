@@ -38,7 +38,7 @@ pub fn Memory.update(edit self, picture: Picture) fails Fault {
 
   // Nothing is written if nothing has changed, and no slot is loaded unless it has to be.
   claim before Bus.write(_, _, _) { not (old self).holds(picture) }
-  claim before Memory.load_slot(_, slot, _) { (old self).needs_loading(slot, picture) }
+  claim before Memory.load_slot(_, slot, _) { (old self).lacks(slot, picture) }
 
   // A cell only gets its old code or its new one, or a blank if neither can be shown for now.
   claim before Bus.write(_, at, byte) {
@@ -145,7 +145,7 @@ fn Memory.load_hidden_slots(edit self, picture: Picture) {
     @slots[slot] == (old @slots)[slot] or not @needs_loading(slot, picture)
   }
 
-  claim before Memory.load_slot(_, slot, _) { (old self).needs_loading(slot, picture) }
+  claim before Memory.load_slot(_, slot, _) { (old self).lacks(slot, picture) }
   claim before Bus.write(_, at, _) { at is :pattern(_) and not (old self).holds(picture) }
 
   for slot in 0..slot_count {
@@ -288,8 +288,19 @@ spec fn Memory.may_pass_through(self, cell: Cell, code: u8, picture: Picture) ->
     or (code == blank and @must_hide(current, picture) and @must_hide(wanted, picture))
 }
 
+// This code shows a slot that's to be loaded, or the slot after one whose last row is to be
+// written.
 spec fn Memory.must_hide(self, code: Code, picture: Picture) -> Bool {
-  code < slot_count and @is_at_risk(code, picture)
+  previous: Slot = (Int(code) + slot_count - 1) % slot_count
+  keeps_last_row = @slots[previous] is some(loaded)
+    and loaded.rows[last_row] == picture.slots[previous].rows[last_row]
+  code < slot_count
+    and (@lacks(code, picture) or (@lacks(previous, picture) and not keeps_last_row))
+}
+
+// The picture shows this slot, with dots that it doesn't have yet.
+spec fn Memory.lacks(self, slot: Slot, picture: Picture) -> Bool {
+  (any code in picture.cells { Int(code) == slot }) and @slots[slot] != picture.slots[slot]
 }
 
 // A slot that still needs loading is as it was before, and the screen is in the way.
