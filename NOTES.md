@@ -6,16 +6,16 @@
 - **What does a slip look like?** The datasheet doesn't say. Here the controller misses one pulse of
   the enable pin, and from then on pairs each half with the wrong partner. A missed read gives 0xF,
   from the pull-up resistors. Either half may decide what a mixed pair does.
-- **Which faults do rules 1 and 3 cover?** The spec names a lost half-byte. Here they also cover a
-  stray pulse, a brown-out or a pulled plug, at any point of a refresh. They can't cover a fault
-  that leaves the status right, since the bus has no checksum. That's a flipped bit, a stray
-  instruction, or slips that cancel out, such as a stray pulse and a loss in the same run or move.
-  Those can change a shown slot or a cell, and only rule 5 covers them. Nor does rule 1 cover three
-  stray pulses in one load, which add two bytes.
+- **Which faults do rules 1 and 3 cover?** The spec names a lost half-byte. Here they cover any one
+  of these, at any point of a refresh or between two: lost half-bytes, a single stray pulse, a
+  brown-out, or a pulled plug. Once the driver has recovered, they cover the next. They can't cover
+  a fault that leaves the status right, since the bus has no checksum. That's a flipped bit, a stray
+  instruction, or a stray pulse with another slip before the driver has noticed it. Those can change
+  a shown slot or a cell, and only rule 5 covers them.
 - **Does "cheapest" in rule 4 mean across two passes?** A refresh that reloads a shown slot makes
   one pass over the cells before the load and one after. Each is the cheapest for its own cells, but
-  a cell always goes in the first pass that can show it, where waiting might save a move of 6 cycles.
-  Planning both together would take a different planner, so it hasn't been done.
+  a cell always goes in the first pass that can show it, where waiting might save a move and its
+  checks. Planning both together would take a different planner, and hasn't been done.
 - **Does a character that nobody has drawn "fit"?** Taken as no. It has no bitmap to put in a slot,
   so it gets a substitute even when slots are free, and is counted as one.
 

@@ -56,29 +56,46 @@ driver reads it after every cursor move and every run of writes, so a slip can o
 that it happens in. At a few addresses a slip could pass for the right answer (address.stet), and
 the planner, which chooses between moves and rewrites, steers around those (plan.stet).
 
+A stray pulse can make a run one byte longer before any check sees it. So before a load writes a
+slot's last row, the next slot is taken off the screen too (memory.stet).
+
 These are means from bench/main.stet on a 20×4 display, and include the readbacks. Writing every
 cell and slot, with no checks, would take 292 cycles.
 
 | Between refreshes | Bus cycles | Time on the bus | Processor time, with the simulator |
 |-|-:|-:|-:|
-| Nothing changes | 14 | 0.5 ms | 0.3 µs |
-| A counter ticks | 22 | 0.7 ms | 1.4 µs |
-| One order changes | 97 | 2.8 ms | 3.3 µs |
-| All 80 cells get new symbols | 357 | 11 ms | 16 µs |
+| Nothing changes | 14 | 0.5 ms | 0.4 µs |
+| A counter ticks | 22 | 0.7 ms | 1.7 µs |
+| One order changes | 99 | 2.8 ms | 3.8 µs |
+| All 80 cells get new symbols | 361 | 11 ms | 17 µs |
 
 ## What's proved
-The first two are about the driver's record of what it has written. That the display agrees with
-that record is only tested.
+The proofs follow each byte that's sent into a model of the controller (controller.stet), and check
+the exact levels that it puts on the pins (wire.stet). They hold whatever the controller held before
+its reset. They assume that it then gets each half-byte once, and they leave out timing. So what a
+fault does to the display is only tested.
 
-- The driver never writes to a slot while a cell shows it.
-- After a completed refresh, every cell has the chosen text, and every slot that's shown has the
-  right bitmap.
-- A symbol that has a bitmap gets its substitute only if all eight slots hold other symbols, all
-  different and all needed by the text. Finding each character's cell and bitmap is only tested.
-- The status is never read at an address where a lost read could give the right answer.
-- A refresh ends, as long as the pins' operations do. No index or sum in the driver can go out of
-  range, apart from a 64-bit count of refreshes. That leaves out the simulator and the Unicode
-  library.
+- **Text.** `set_line` changes its own row and nothing else, and `define` redraws its character
+  wherever it's used. Each is refused just when it should be, and then changes nothing. Splitting
+  text into characters, and the built-in letters and substitutes, are only tested.
+- **Slots.** The driver never writes to a slot while a cell shows it, and wouldn't if the run were
+  one byte longer.
+- **The result.** After a completed refresh, every cell of the controller has the chosen text, and
+  every slot that's shown has the right dots.
+- **Substitutes.** A symbol that has a bitmap gets its substitute only if all eight slots hold other
+  symbols, all different and all needed by the text. `Report.substitutes` is the number of cells
+  that have a substitute.
+- **Needless writes.** Unless it resets the display, a refresh writes nothing if nothing has changed,
+  and loads only the slots that need new dots. A cell only gets its old code or its new one, or a
+  blank while a load holds up both. The number of bus cycles is only tested.
+- **Readbacks.** At least one completed refresh in each `readback_period` reads back. A readback
+  only passes if every cell and loaded slot reads as the driver wrote it.
+- **Failure.** A refresh only succeeds if something has pulled a data pin low, and only fails once
+  it has used all of its retries. The status is never read at an address where a lost read could
+  give the right answer.
+- **Ending.** A refresh ends, as long as the pins' operations do. No index or sum in the driver can
+  go out of range, apart from a 64-bit count of refreshes. That leaves out the simulator and the
+  Unicode library.
 
 ## What's only tested
 All of this is tested on the simulator, which counts timing errors and writes to shown slots.
@@ -86,9 +103,16 @@ All of this is tested on the simulator, which counts timing errors and writes to
 - Losing any one half-byte of a start-up, a slot swap or a readback leaves the same text and
   symbols as losing none, and changes no shown slot. So does losing any two in a small refresh, or
   random bursts.
-- The next refresh mends a stray pulse or a brown-out. The next readback mends any flipped bit or
-  stray instruction. Until then, such an upset can stay on the screen.
+- So does one stray pulse at any point of those, or a brown-out at any point of a slot swap or a
+  readback. One that comes in the last bus cycle, or between refreshes, is mended by the next.
+- Nothing more is promised of a fault that leaves the status right: a flipped bit, a stray
+  instruction, or a stray pulse together with another slip. It can change a cell or a shown slot,
+  and stay on the screen until the next readback, which mends it.
 - A refresh succeeds on a working display, and fails on one that's unplugged or has a stuck pin.
+- The start-up and every write keep to the datasheet's waits.
 - The slots go to the symbols with the most weight.
-- Each pass over the cells takes as few bus cycles as an exhaustive search finds, out of the plans
-  that go once around memory from the cursor.
+- Every bus cycle of a refresh with no fault or readback is one that a plain model expects. Each pass
+  over the cells takes as few as an exhaustive search finds, out of the plans that go once around
+  memory from the cursor. A refresh that reloads a shown slot makes two passes, which are planned
+  apart, so together they may not be the cheapest.
+- The font matches tests/specimen.txt, and each fixed letter matches the simulator's alphabet.
