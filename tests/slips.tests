@@ -61,6 +61,23 @@ test "any two can be lost, even if the second is during the recovery" {
   }
 }
 
+fn expect_burst_is_overcome(before: [Text], after: [Text], first: Int, count: Int) {
+  var ready = Rig(40, 2)
+  _ = ready.show(before)
+  (unharmed, _) = without_faults(ready, after)
+  expect_recovery(ready, after, List.filled_by(count, at => first + at), unharmed)
+}
+
+// The cursor stays at 0x24, which reads as the 0x42 that it should have reached.
+test "a burst of losses can't hide behind the swapped halves of the status" {
+  expect_burst_is_overcome([], ["{" ".repeat(36)}Tabl", "e7"], first: 6, count: 11)
+}
+
+test "a burst of losses can't hide in a run that ends where it began" {
+  (before, after) = ("àâçéèêëî".repeat(5), "ïôûœÉ€ab".repeat(5))
+  expect_burst_is_overcome([before, before], [after, after], first: 2, count: 160)
+}
+
 test "a long shift on a noisy bus shows what a quiet one would" (seed: u64, half: DecidingHalf) {
   var rng = random.new(seed), noisy = Rig(deciding_half: half), quiet = Rig()
   for _ in 0..20 {
