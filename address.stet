@@ -78,3 +78,17 @@ pub spec fn Address.after(self, count: Size) -> Address {
     :pattern(row) => :pattern((row + count) % (slot_count * rows_per_slot))
   }
 }
+
+// Returns where the cursor was this many reads or writes ago.
+pub spec fn Address.before(self, count: Int) -> Address {
+  match self {
+    :text(cell) => :text((cell - count).floor_mod(cell_count))
+    :pattern(row) => :pattern((row - count).floor_mod(slot_count * rows_per_slot))
+  }
+}
+
+// Whether a cursor here could give another address's status, with the bus in step or out of it.
+pub spec fn Address.can_pass_for(self, other: Address) -> Bool {
+  (high, low) = (Int(@status()) / 16, Int(@status()) % 16)
+  other.status() == 16 * high + low or other.status() == 16 * low + high
+}

@@ -37,7 +37,14 @@ Fault is Shown {
 }
 
 // After a fault, a Bus is of no more use. Get another from `reset`.
-pub type Bus { pub readonly wire: Wire, pub readonly cursor: Address, is_in_run: Bool = false }
+pub type Bus {
+  pub readonly wire: Wire,
+  pub readonly cursor: Address,
+  // How many bytes have moved the cursor on since the status was last checked.
+  unchecked: Size = 0,
+}
+  // However many of those bytes were lost, the next check won't give the right status.
+  claim every lost in 1..=@unchecked { not @cursor.before(lost).can_pass_for(@cursor) }
 
 // Brings the controller into step from any state, and blanks every cell. That state is a parameter
 // only so that the proof has to cover them all.
@@ -68,7 +75,7 @@ pub fn Bus.write(edit self, at: Address, byte: u8) fails Fault {
   if at != @cursor { @move_to(at) }
   @wire.write(byte)
   @cursor = at.next()
-  @is_in_run = true
+  @unchecked += 1
 }
 
 // Carries a run past an address without writing to it. A read moves the cursor on as a write does.
@@ -78,7 +85,7 @@ pub fn Bus.skip(edit self) {
 
   _ = @wire.read()
   @cursor = @cursor.next()
-  @is_in_run = true
+  @unchecked += 1
 }
 
 // Confirms all that was written, and leaves the cursor where `check` will notice any slip.
@@ -149,9 +156,10 @@ pub fn rest_cycles(at: Address) -> Int {
 
 fn Bus.end_run(edit self) {
   proved require @cursor.can_check()
+  claim if succeeds and old @unchecked > 0 { Bus.check returned _ }
 
-  if @is_in_run { @check() }
-  @is_in_run = false
+  if @unchecked > 0 { @check() }
+  @unchecked = 0
 }
 
 fn Bus.move_to(edit self, to: Address) {
@@ -163,7 +171,7 @@ fn Bus.move_to(edit self, to: Address) {
 }
 
 fn Bus.jump(edit self, to: Address) {
-  proved require to.can_check()
+  proved require to.can_check() and @unchecked == 0
 
   @wire.execute(to.status() | if to is :text(_) { move_in_text } else { move_in_patterns })
   @cursor = to
@@ -183,6 +191,8 @@ fn Bus.send_settings(edit self) {
 
 // Sends one of the slow instructions that end with the cursor on the first cell.
 fn Bus.go_home(edit self, instruction: u8) {
+  proved require @unchecked == 0
+
   @wire.execute(instruction)
   Pins.pause(clear_micros)
   @cursor = :text(0)

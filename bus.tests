@@ -170,6 +170,25 @@ test "a run that ends anywhere notices the loss of any of its halves" {
   }
 }
 
+test "a run of any length notices a burst of losses of any length" {
+  set_time_limit(120s)
+  var ready = Simulator(each(DecidingHalf.all))
+  var ready_bus = started(edit ready)
+  start = each(checkable_addresses())
+  with Pins = edit ready { ready_bus.move_to(start) }
+  for burst in 1..=2 * address.cell_count {
+    var lcd = copy ready, bus = copy ready_bus
+    for lost in 0..burst { lcd.lose_half_byte(lost) }
+    for _ in 0..address.cell_count {
+      with Pins = edit lcd { bus.write(bus.cursor, 0x1f) } catch _ { break }
+      if not bus.cursor.can_check() { continue }
+
+      var ended_lcd = copy lcd, ended_bus = copy bus
+      with Pins = edit ended_lcd { expect ended_bus.end_run() fails _ }
+    }
+  }
+}
+
 test "wherever the cursor rests, a check notices a stray pulse or a brown-out" {
   var lcd = Simulator(each(DecidingHalf.all))
   var bus = started(edit lcd)
