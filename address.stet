@@ -42,6 +42,17 @@ pub fn Address.can_check(self) -> Bool { @status() % 16 != 0xf }
 // same, it would look right after a stray pulse or a brown-out.
 pub fn Address.can_rest(self) -> Bool { @can_check() and swapped(@status()) != @status() }
 
+// Whether a run has to be checked before it goes on past here. One that lost enough half-bytes
+// could stop at 0x24 and pass for 0x42, so a checkpoint lies between every such pair. In the slots
+// they fall between two loads, and in the text they're as near as they can be to the ends of the
+// rows.
+pub fn Address.is_checkpoint(self) -> Bool {
+  match self {
+    :text(cell) => cell is 14 | 20 | 40 | 59 | 76
+    :pattern(row) => row % 16 == 8
+  }
+}
+
 // Returns where a detour goes first. That's the beacon, unless the move from there would need a
 // detour too, and then it's 0x58, which has the same virtue.
 pub fn waypoint(to: Address) -> Address {
@@ -91,4 +102,23 @@ pub spec fn Address.before(self, count: Int) -> Address {
 pub spec fn Address.can_pass_for(self, other: Address) -> Bool {
   (high, low) = (Int(@status()) / 16, Int(@status()) % 16)
   other.status() == 16 * high + low or other.status() == 16 * low + high
+}
+
+// Returns how far back the last checkpoint is, which is as long as a run that ends here can be.
+pub spec fn Address.longest_run(self) -> Int {
+  match self {
+    :text(cell) => cell - match cell {
+      0..=14 => 76 - cell_count
+      15..=20 => 14
+      21..=40 => 20
+      41..=59 => 40
+      60..=76 => 59
+      else => 76
+    }
+    :pattern(row) => (row + 7) % 16 + 1
+  }
+}
+
+pub proof fn checkpoints_are_enough(end: Address) {
+  claim every lost in 1..=end.longest_run() { not end.before(lost).can_pass_for(end) }
 }

@@ -2,7 +2,7 @@
 //
 // Writes are timed, and not polled, and the status is read only after a move and at the end of a
 // run of writes. So a slip can garble the run that it happens in, but nothing is ever written until
-// the cursor is known to be in the right place.
+// the cursor is known to be in the right place. A run also ends at each checkpoint that it reaches.
 
 import ./address { Address, beacon, can_reach, needs_detour, waypoint }
 import ./controller { Controller }
@@ -45,6 +45,7 @@ pub type Bus {
 }
   // However many of those bytes were lost, the next check won't give the right status.
   claim every lost in 1..=@unchecked { not @cursor.before(lost).can_pass_for(@cursor) }
+  claim @unchecked <= @cursor.longest_run()
 
 // Brings the controller into step from any state, and blanks every cell. That state is a parameter
 // only so that the proof has to cover them all.
@@ -62,7 +63,7 @@ pub fn reset(unknown: ProofOnly<Controller> = wire.some_state()) -> Bus fails Fa
 }
 
 // Writes one byte. Writes to consecutive addresses make a run, which isn't known to have arrived
-// until the next move or `rest`. A run must begin and end where the status can be checked.
+// until the next move, checkpoint or `rest`. It must begin and end where the status can be checked.
 pub fn Bus.write(edit self, at: Address, byte: u8) fails Fault {
   proved require @is_tracking() and can_reach(@cursor, at)
   proved require if at is :pattern(row) {
@@ -72,20 +73,22 @@ pub fn Bus.write(edit self, at: Address, byte: u8) fails Fault {
   claim if succeeds { @is_tracking() and @cursor == at.next() }
   claim if succeeds { is_written(old @wire.chip, @wire.chip, at, byte) }
 
-  if at != @cursor { @move_to(at) }
+  if at != @cursor { @move_to(at) } else if at.is_checkpoint() { @end_run() }
   @wire.write(byte)
   @cursor = at.next()
   @unchecked += 1
+  proof address.checkpoints_are_enough(@cursor)
 }
 
 // Carries a run past an address without writing to it. A read moves the cursor on as a write does.
 pub fn Bus.skip(edit self) {
-  proved require @is_tracking()
+  proved require @is_tracking() and not @cursor.can_check()
   claim @keeps_memory(old self) and @cursor == (old @cursor).next()
 
   _ = @wire.read()
   @cursor = @cursor.next()
   @unchecked += 1
+  proof address.checkpoints_are_enough(@cursor)
 }
 
 // Confirms all that was written, and leaves the cursor where `check` will notice any slip.

@@ -37,7 +37,10 @@ test "a run costs one move, its bytes and one check, and keeps to the datasheet'
 
   expect lcd.controller.text[0x26..0x28] == "so".bytes
   expect lcd.controller.text[0x40..0x42] == "up".bytes
-  expect lcd.cycles - before == 4 + 8 + 2 and lcd.timing_errors == 0 and lcd.ignored_bytes == 0
+  expect lcd.timing_errors == 0 and lcd.ignored_bytes == 0
+
+  // The second line begins at a checkpoint.
+  expect lcd.cycles - before == 4 + (4 + 2) + (4 + 2)
 }
 
 test "a reset works whatever half-byte was pending, and whatever instruction came before" {
@@ -153,19 +156,21 @@ test "a move that begins out of step fails, whatever was written last" {
   }
 }
 
+fn write_two_and_check(edit bus: Bus) {
+  for _ in 0..2 { bus.write(bus.cursor, 0x1f) }
+  bus.end_run()
+}
+
 test "a run that ends anywhere notices the loss of any of its halves" {
   var ready = Simulator(each(DecidingHalf.all))
   var ready_bus = started(edit ready)
   for start in checkable_addresses() {
+    if not start.next().next().can_check() { continue }
     with Pins = edit ready { ready_bus.move_to(start) }
-    for lost in 0..6 {
+    for lost in 0..if start.next().is_checkpoint() { 8 } else { 6 } {
       var lcd = copy ready, bus = copy ready_bus
       lcd.lose_half_byte(lost)
-      with Pins = edit lcd {
-        bus.write(start, 0x1f)
-        bus.write(bus.cursor, 0x1f)
-        if bus.cursor.can_check() { expect bus.end_run() fails _ }
-      }
+      with Pins = edit lcd { expect write_two_and_check(edit bus) fails _ }
     }
   }
 }

@@ -88,7 +88,8 @@ fn choose(
   stop = Choice { step: finished, cycles: end_run + rest_cycles(cursor) }
   if here == finished { return stop }
 
-  var best = write_at(here, move_cycles(cursor, :text(cell_at(origin, here))), after)
+  checkpoint = if cursor.is_checkpoint() { end_run } else { 0 }
+  var best = write_at(here, checkpoint + move_cycles(cursor, :text(cell_at(origin, here))), after)
   if not cursor.can_check() { return best }
   if next_stale == finished { return cheaper(stop, best) }
 

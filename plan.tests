@@ -49,7 +49,7 @@ fn measured_cycles(cursor: Address, stale: [Cell]) -> Int {
 
   // The run that brought the cursor here is still open. Ending it is no part of the plan.
   carries_on = plan.cells().first() is some(first) and cursor == :text(first)
-  before = lcd.cycles + if carries_on { 0 } else { check_cycles }
+  before = lcd.cycles + if carries_on and not cursor.is_checkpoint() { 0 } else { check_cycles }
   with Pins = edit lcd {
     for cell in plan.cells() { link.write(:text(cell), 'x') }
     link.rest()
@@ -71,6 +71,6 @@ test "no plan takes fewer bus cycles, however many cells are stale" (seed: u64) 
   expect measured_cycles(cursor, stale) == fewest_cycles(cursor, stale)
 }
 
-test "a whole screen is one run from wherever the cursor is" {
-  expect measured_cycles(:text(7), List.filled_by(80, cell => Cell(cell))) == 162
+test "a whole screen takes no move from wherever the cursor is, and five checkpoints" {
+  expect measured_cycles(:text(7), List.filled_by(80, cell => Cell(cell))) == 162 + 5 * 2
 }

@@ -23,6 +23,8 @@ pub fn fewest_cycles(cursor: Address, stale: [Cell]) -> Int {
         if ring[start].can_check() and ring[stop].can_check() {
           best = min(best, move + 2 * (stop - start) + 2 + from_end[stop])
         }
+
+        if ring[stop].is_checkpoint() { break }
       }
 
       if is_stale[start] { break }
@@ -38,7 +40,7 @@ pub fn fewest_cycles(cursor: Address, stale: [Cell]) -> Int {
 pub fn price(cursor: Address, visits: [Address]) -> Int {
   var at = cursor, cycles = 0
   for index, visit in visits {
-    if index == 0 or visit != at { cycles += move_price(at, visit) + 2 }
+    if index == 0 or visit != at or at.is_checkpoint() { cycles += move_price(at, visit) + 2 }
     cycles += 2
     at = visit.next()
   }

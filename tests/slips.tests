@@ -62,7 +62,8 @@ test "any two can be lost, even if the second is during the recovery" {
 }
 
 fn expect_burst_is_overcome(before: [Text], after: [Text], first: Int, count: Int) {
-  var ready = Rig(40, 2)
+  // A long burst goes on to spoil one retry for each ten cycles.
+  var ready = Rig(40, 2, options: Options { retries: 20 })
   _ = ready.show(before)
   (unharmed, _) = without_faults(ready, after)
   expect_recovery(ready, after, List.filled_by(count, at => first + at), unharmed)
