@@ -134,8 +134,9 @@ test "a fault that garbles every redraw fails the refresh" {
   }
 }
 
-// Passes everything on, except that it does some harm before one of the bus cycles.
-type Saboteur { lcd: Simulator, cycle: Int, harm: Harm }
+// Passes everything on, except that it does some harm before one of the bus cycles. Its pauses may
+// be longer than the driver asks for, as the port allows.
+type Saboteur { lcd: Simulator, cycle: Int, harm: Harm, least_pause: u16 = 0 }
 type Harm = brown_out | unplug
 
 Saboteur is Pins {
@@ -155,7 +156,7 @@ Saboteur is Pins {
   }
 
   fn pause(edit self, micros: u16) {
-    with Pins = edit @lcd { Pins.pause(micros) }
+    with Pins = edit @lcd { Pins.pause(max(micros, @least_pause)) }
   }
 }
 
@@ -191,6 +192,25 @@ test "a refresh overcomes a brown-out at any point, and fails if it's unplugged 
 
     expect rig.matches(unharmed) and rig.lcd.controller.shown_slot_writes == 0
   }
+}
+
+// The controller is back on eight bits, and takes the 0 and the 2 of "return home" for "show the
+// cursor" and "use four bits". A blank screen then reads back as it should.
+test "a brown-out just before the cursor is sent home doesn't leave it blinking" {
+  var ready = Rig()
+  _ = ready.refresh()
+  ready.display.request_readback()
+
+  var display = copy ready.display
+  var saboteur = Saboteur {
+    lcd: ready.lcd,
+    cycle: ready.lcd.cycles + 18,
+    harm: :brown_out,
+    least_pause: 50_000,
+  }
+
+  with Pins = edit saboteur { _ = display.refresh() }
+  expect not saboteur.lcd.controller.shows_cursor
 }
 
 // These cancel out, so a byte can be wrong with the bus in step. That's an upset like any other.
