@@ -137,7 +137,7 @@ test "a fault that garbles every redraw fails the refresh" {
 // Passes everything on, except that it does some harm before one of the bus cycles. Its pauses may
 // be longer than the driver asks for, as the port allows.
 type Saboteur { lcd: Simulator, cycle: Int, harm: Harm, least_pause: u16 = 0 }
-type Harm = brown_out | unplug
+type Harm = brown_out | unplug | loss | stray
 
 Saboteur is Pins {
   fn set(edit self, levels: Levels) {
@@ -145,6 +145,8 @@ Saboteur is Pins {
       match @harm {
         :brown_out => @lcd.brown_out()
         :unplug => @lcd.is_plugged_in = false
+        :loss => @lcd.lose_half_byte(0)
+        :stray => @lcd.stray_pulse()
       }
     }
 
@@ -167,7 +169,7 @@ test "a refresh overcomes a brown-out at any point, and fails if it's unplugged 
   var unharmed = copy ready
   _ = unharmed.refresh()
 
-  harm = each(Harm.all)
+  harm = each(Harm.brown_out, Harm.unplug)
   for cycle in ready.lcd.cycles..unharmed.lcd.cycles {
     var display = copy ready.display, saboteur = Saboteur { lcd: ready.lcd, cycle, harm }
     with Pins = edit saboteur {
@@ -180,7 +182,7 @@ test "a refresh overcomes a brown-out at any point, and fails if it's unplugged 
           expect display.refresh().recoveries > 0
         }
         :brown_out => expect display.refresh().recoveries > 0
-        :unplug => expect display.refresh() fails :no_answer
+        else => expect display.refresh() fails :no_answer
       }
     }
 
@@ -190,6 +192,32 @@ test "a refresh overcomes a brown-out at any point, and fails if it's unplugged 
       _ = rig.refresh()
     }
 
+    expect rig.matches(unharmed) and rig.lcd.controller.shown_slot_writes == 0
+  }
+}
+
+// With these pauses, the controller is no longer busy after a stray byte, or even after a
+// brown-out.
+test "slow pins don't hide a fault at any point of a refresh" {
+  set_time_limit(120s)
+  var ready = Rig(8, 2, each(DecidingHalf.all))
+  (before, after) = each(("", ""), ("soup", "stew"), ("é", "éç"))
+  _ = ready.show([before])
+  ready.display.set_line(0, after)
+  ready.display.request_readback()
+  var unharmed = copy ready
+  _ = unharmed.refresh()
+
+  (harm, least_pause) = (each(Harm.brown_out, Harm.loss, Harm.stray), each(u16(100), 50_000))
+  for cycle in ready.lcd.cycles..unharmed.lcd.cycles {
+    var display = copy ready.display
+    var saboteur = Saboteur { lcd: ready.lcd, cycle, harm, least_pause }
+    with Pins = edit saboteur {
+      _ = display.refresh()
+      if harm == :brown_out and cycle == unharmed.lcd.cycles - 1 { _ = display.refresh() }
+    }
+
+    rig = Rig { display, lcd: saboteur.lcd }
     expect rig.matches(unharmed) and rig.lcd.controller.shown_slot_writes == 0
   }
 }
