@@ -142,8 +142,11 @@ pub fn Bus.renew_settings(edit self) fails Fault {
   proved require @is_tracking() and @cursor.can_check()
   claim if succeeds { @keeps_memory(old self) and @cursor.can_check() }
 
-  @send_settings()
+  // The settings go last. A controller that has just lost power takes the halves of `return_home`
+  // for two instructions, which show its cursor and put it back in step.
+  @end_run()
   @go_home(return_home)
+  @send_settings()
 }
 
 // Returns the bus cycles that it takes to begin a run at `to`.

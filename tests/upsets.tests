@@ -7,8 +7,8 @@ import ../simulator { DecidingHalf, Simulator }
 
 const menu: List<Text> = ["Pâté à l'ail 7€", "Crème brûlée", "Bœuf niçois", "Thé"]
 
-// The opening check, the settings, eight slots, the text, two detours, and a move to rest.
-const readback_cycles = 2 + 20 + 8 * (4 + 16 + 2) + (4 + 160 + 2) + 2 * 4 + 4
+// The opening check, the settings, eight slots, the text, a detour, and a move to rest.
+const readback_cycles = 2 + 20 + 8 * (4 + 16 + 2) + (4 + 160 + 2) + 4 + 4
 
 fn showing_menu(options: Options = Options {}, half: DecidingHalf = :second) -> Rig {
   var rig = Rig(deciding_half: half, options: options)
@@ -229,10 +229,11 @@ test "a brown-out just before the cursor is sent home doesn't leave it blinking"
   _ = ready.refresh()
   ready.display.request_readback()
 
+  // It's sent home just after the opening check.
   var display = copy ready.display
   var saboteur = Saboteur {
     lcd: ready.lcd,
-    cycle: ready.lcd.cycles + 18,
+    cycle: ready.lcd.cycles + 2,
     harm: :brown_out,
     least_pause: 50_000,
   }
