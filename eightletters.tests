@@ -58,7 +58,7 @@ test "an accent that can't be combined is counted as a substitute, but a curly q
 
 test "every letter of the fixed alphabet is shown without a slot" {
   var rig = Rig(40, 1)
-  text = each(` !"#$%&'()*+,-./09:;<=>?@AZ[]^_az{|}`, "¥→←·°αäβμ¢ñö∞Ωüπ円÷█｡ｱﾝﾞ")
+  text = each(` !"#$%&'()*+,-./09:;<=>?@AZ[]^_az{|}`, "¥→←·°αäβμ¢ñö∞Ωüπ円÷█｡ｱﾝﾞ", "1万5千円")
   expect rig.show([text]).substitutes == 0
   expect rig.screen() == [text]
 }
