@@ -43,3 +43,14 @@ test "a character only gets a code that shows it, or a look-alike" {
   // These are ASCII without its backslash and tilde, the other katakana, and 19 more.
   expect exact == 93 + 61 + 19
 }
+
+test "whatever the display can show without a slot has a code" {
+  var lcd = Simulator(), missing = ""
+  for code in 0x20..0x100 {
+    lcd.controller.text[0] = u8(code)
+    [shown] = lcd.line(0, columns: 1).char_list() else panic("a cell shows one character")
+    if shown != '▯' and letter_of(shown) is none { missing.push_char(shown) }
+  }
+
+  expect missing == ""
+}
