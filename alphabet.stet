@@ -40,14 +40,22 @@ table other_letter(character: Char) -> Letter? {
   'α'                      => 0xe0
   'ä'                      => 0xe1
   'β'                      => 0xe2
+  'ε'                      => 0xe3
   'µ' or 'μ'               => 0xe4
+  'σ'                      => 0xe5
+  'ρ'                      => 0xe6
+  '√'                      => 0xe8
   '¢'                      => 0xec
   'ñ'                      => 0xee
   'ö'                      => 0xef
+  'θ'                      => 0xf2
   '∞'                      => 0xf3
   'Ω'                      => 0xf4
   'ü'                      => 0xf5
+  'Σ'                      => 0xf6
   'π'                      => 0xf7
+  '千'                     => 0xfa
+  '万'                     => 0xfb
   '円'                     => 0xfc
   '÷'                      => 0xfd
   '█'                      => 0xff

@@ -40,8 +40,8 @@ test "a character only gets a code that shows it, or a look-alike" {
   expect asked == "\u{a0}µ‐–—‘’“”\u{202f}−･ﾟ"
   expect shown == ` μ---''"" -·°`
 
-  // These are ASCII without its backslash and tilde, the other katakana, and 19 more.
-  expect exact == 93 + 61 + 19
+  // These are ASCII without its backslash and tilde, the other katakana, and 27 more.
+  expect exact == 93 + 61 + 27
 }
 
 test "whatever the display can show without a slot has a code" {
