@@ -56,6 +56,12 @@ test "an accent that can't be combined is counted as a substitute, but a curly q
   expect rig.screen() == [`"ewa" - 2`]
 }
 
+test "German and French quotes, and a hyphen that doesn't break, are shown as ASCII's" {
+  var rig = Rig(40, 1)
+  expect rig.show(["„Wiener Art“ «\u{202f}pot\u{2011}au\u{2011}feu\u{202f}»"]).substitutes == 0
+  expect rig.screen() == [`"Wiener Art" " pot-au-feu "`]
+}
+
 test "every letter of the fixed alphabet is shown without a slot" {
   var rig = Rig(40, 1)
   text = each(` !"#$%&'()*+,-./09:;<=>?@AZ[]^_az{|}`, "¥→←·°αäβμ¢ñö∞Ωüπ円÷█｡ｱﾝﾞ", "1万5千円")
