@@ -54,3 +54,24 @@ test "whatever the display can show without a slot has a code" {
 
   expect missing == ""
 }
+
+test "every space, dash and quote of Latin text is shown as ASCII's" {
+  quotes = unicode.property_ranges("Quotation_Mark") else panic("Unicode has this property")
+  var missing = ""
+  for number in 0x80..0x2070 {
+    if 0x100 <= number < 0x2000 { continue }
+    character = Char.of(u32(number)) else continue
+    look_alikes: Str = match unicode.category(character) {
+      :space_separator => " "
+      :dash_punctuation => "-"
+      _ if quotes.chunks(2).any(range => range[0] <= number <= range[1]) => `"'`
+      else => continue
+    }
+
+    if not (letter_of(character) is some(code) and look_alikes.bytes.has(code)) {
+      missing.push_char(character)
+    }
+  }
+
+  expect missing == ""
+}
