@@ -11,6 +11,11 @@ pub fn letter_of(character: Char) -> Letter? {
     ' '..='}' => Letter(Int(character))
     // Half-width katakana and their punctuation are in the same order as in Unicode.
     '\u{ff61}'..='\u{ff9f}' => Letter(Int(character) - 0xff61 + 0xa1)
+    // At five dots wide, typographers' spaces, quotes and dashes are the same as ASCII's.
+    '\u{a0}' | '\u{2000}'..='\u{200a}' | '\u{202f}' | '\u{205f}' => Letter(' ')
+    '\u{201c}'..='\u{201f}' | '«' | '»' => Letter('"')
+    '\u{2018}'..='\u{201b}' | '‹' | '›' => Letter('\'')
+    '\u{2010}'..='\u{2015}' | '\u{2212}' => Letter('-')
     else => other_letter(character)
   }
 }
@@ -27,37 +32,32 @@ pub fn plain_letter(character: Char) -> Letter {
 }
 
 table other_letter(character: Char) -> Letter? {
-  // At five dots wide, typographers' spaces, quotes and dashes are the same as ASCII's.
-  '\u{a0}' or '\u{202f}'   => 0x20
-  '“' or '”'               => 0x22
-  '‘' or '’'               => 0x27
-  '‐' or '–' or '—' or '−' => 0x2d
-  '¥'                      => 0x5c
-  '→'                      => 0x7e
-  '←'                      => 0x7f
-  '·'                      => 0xa5
-  '°'                      => 0xdf
-  'α'                      => 0xe0
-  'ä'                      => 0xe1
-  'β'                      => 0xe2
-  'ε'                      => 0xe3
-  'µ' or 'μ'               => 0xe4
-  'σ'                      => 0xe5
-  'ρ'                      => 0xe6
-  '√'                      => 0xe8
-  '¢'                      => 0xec
-  'ñ'                      => 0xee
-  'ö'                      => 0xef
-  'θ'                      => 0xf2
-  '∞'                      => 0xf3
-  'Ω'                      => 0xf4
-  'ü'                      => 0xf5
-  'Σ'                      => 0xf6
-  'π'                      => 0xf7
-  '千'                     => 0xfa
-  '万'                     => 0xfb
-  '円'                     => 0xfc
-  '÷'                      => 0xfd
-  '█'                      => 0xff
-  else                     => none
+  '¥'        => 0x5c
+  '→'        => 0x7e
+  '←'        => 0x7f
+  '·'        => 0xa5
+  '°'        => 0xdf
+  'α'        => 0xe0
+  'ä'        => 0xe1
+  'β'        => 0xe2
+  'ε'        => 0xe3
+  'µ' or 'μ' => 0xe4
+  'σ'        => 0xe5
+  'ρ'        => 0xe6
+  '√'        => 0xe8
+  '¢'        => 0xec
+  'ñ'        => 0xee
+  'ö'        => 0xef
+  'θ'        => 0xf2
+  '∞'        => 0xf3
+  'Ω'        => 0xf4
+  'ü'        => 0xf5
+  'Σ'        => 0xf6
+  'π'        => 0xf7
+  '千'       => 0xfa
+  '万'       => 0xfb
+  '円'       => 0xfc
+  '÷'        => 0xfd
+  '█'        => 0xff
+  else       => none
 }

@@ -37,8 +37,11 @@ test "a character only gets a code that shows it, or a look-alike" {
     }
   }
 
-  expect asked == "\u{a0}µ‐–—‘’“”\u{202f}−･ﾟ"
-  expect shown == ` μ---''"" -·°`
+  spaces =
+    "\u{2000}\u{2001}\u{2002}\u{2003}\u{2004}\u{2005}" + "\u{2006}\u{2007}\u{2008}\u{2009}\u{200a}"
+
+  expect asked == "\u{a0}«µ»{spaces}‐‑‒–—―‘’‚‛“”„\u{201f}\u{202f}‹›\u{205f}−･ﾟ"
+  expect shown == ` "μ"           ------''''"""" '' -·°`
 
   // These are ASCII without its backslash and tilde, the other katakana, and 27 more.
   expect exact == 93 + 61 + 27
