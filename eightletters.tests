@@ -56,6 +56,12 @@ test "an accent that can't be combined is counted as a substitute, but a curly q
   expect rig.screen() == [`"ewa" - 2`]
 }
 
+test "a letter with a stroke is shown without it, if nobody has drawn it" {
+  var rig = Rig(40, 1)
+  expect rig.show(["Ħobż, għaġin, rǿd"]).substitutes == 3
+  expect rig.screen() == ["Hob*, gha*in, rod"]
+}
+
 test "German and French quotes, and a hyphen that doesn't break, are shown as ASCII's" {
   var rig = Rig(40, 1)
   expect rig.show(["„Wiener Art“ «\u{202f}pot\u{2011}au\u{2011}feu\u{202f}»"]).substitutes == 0
