@@ -96,3 +96,28 @@ test "the specimen leaves out no part of the font" {
   expect (bodies + accents_above + accents_below).all(part => parts.has(part.0))
   expect whole_characters.all(whole => parts.has(whole.0))
 }
+
+// Unicode's Latin-1 and Latin Extended-A hold the letters of Europe's languages.
+fn is_european_letter(character: Char) -> Bool {
+  Int(character) < 0x180 and unicode.is_letter(character)
+}
+
+fn shown_without_a_slot(character: Char) -> u8 {
+  match glyph_of(character) {
+    :fixed(letter) | :undrawn(letter) => letter
+    :custom(symbol) => symbol.substitute
+  }
+}
+
+test "no European letter is shown as a question mark, whatever accents it has" {
+  var unreadable = ""
+  for number in 0..0x2000 {
+    character = Char.of(u32(number)) else continue
+    base = unicode.nfd("{character}").char_list()[0]
+    if is_european_letter(base) and shown_without_a_slot(character) == '?' {
+      unreadable.push_char(character)
+    }
+  }
+
+  expect unreadable == ""
+}
