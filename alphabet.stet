@@ -20,15 +20,50 @@ pub fn letter_of(character: Char) -> Letter? {
   }
 }
 
-// Returns a Latin letter without its accents, or a question mark for anything else.
+// Returns what stands in for a character that the fixed alphabet lacks. That's a Latin letter
+// without its accents, or a question mark if nothing is close.
 pub fn plain_letter(character: Char) -> Letter {
   var parts = List<Int>()
   unicode.push_nfd_codes(edit parts, character)
-  if parts.first() is some(base) and u8.of(base) is some(byte) and byte.is_letter() {
-    return Letter(byte)
+  if parts.first() is some(code)
+      and u32.of(code) is some(number)
+      and Char.of(number) is some(base) {
+    return if base is 'a'..='z' | 'A'..='Z' { Letter(Int(base)) } else { nearest_letter(base) }
   }
 
   '?'
+}
+
+// Unicode doesn't take these apart.
+table nearest_letter(character: Char) -> Letter {
+  'æ' or 'ª'        => 'a'
+  'Æ'               => 'A'
+  'đ' or 'ð'        => 'd'
+  'Đ' or 'Ð'        => 'D'
+  '€'               => 'E'
+  'ħ'               => 'h'
+  'Ħ'               => 'H'
+  'ı' or 'ĳ'        => 'i'
+  'Ĳ'               => 'I'
+  'ĸ'               => 'k'
+  'ł' or 'ŀ'        => 'l'
+  'Ł' or 'Ŀ' or '£' => 'L'
+  'ŋ' or 'ŉ'        => 'n'
+  'Ŋ'               => 'N'
+  'œ' or 'ø' or 'º' => 'o'
+  'Œ' or 'Ø'        => 'O'
+  'þ'               => 'p'
+  'Þ'               => 'P'
+  'ſ'               => 's'
+  'ŧ'               => 't'
+  'Ŧ'               => 'T'
+  '×'               => 'x'
+  '¡'               => '!'
+  '\\'              => '/'
+  '~'               => '-'
+  // This is the code of β.
+  'ß' or 'ẞ'        => 0xe2
+  else              => '?'
 }
 
 table other_letter(character: Char) -> Letter? {

@@ -19,6 +19,10 @@ test plain_letter {
   'é'     => 'e'
   'Ž'     => 'Z'
   'ở'     => 'o'
+  'ǣ'     => 'a'
+  'ŧ'     => 't'
+  'Ŋ'     => 'N'
+  'ẞ'     => 0xe2
   'й'     => '?'
   '≠'     => '?'
   '\u{0}' => '?'

@@ -61,31 +61,30 @@ const accents_below: List<(Char, Text)> = [
   ('\u{328}', "...#. ...##"),  // ogonek
 ]
 
-// Each has its substitute, and then its drawing.
-const whole_characters: List<(Char, Char, Text)> = [
-  ('æ', 'a', "..... ..... ##.#. ..#.# .#### #.#.. .#.## ....."),
-  ('Æ', 'A', ".#### #.#.. #.#.. ##### #.#.. #.#.. #.### ....."),
-  ('œ', 'o', "..... ..... .#.#. #.#.# #.### #.#.. .#.## ....."),
-  ('Œ', 'O', ".#### #.#.. #.#.. #.### #.#.. #.#.. .#### ....."),
-  ('ø', 'o', "..... ....# .###. #..## #.#.# ##..# .###. #...."),
-  ('Ø', 'O', ".##.# #..#. #..## #.#.# ##..# .#..# #.##. ....."),
-  ('ß', 'β', ".##.. #..#. #..#. #.#.. #..#. #...# #.##. ....."),
-  ('ł', 'l', ".##.. ..#.. ..##. .##.. ..#.. ..#.. .###. ....."),
-  ('Ł', 'L', ".#... .#... .#.#. .##.. ##... .#... .#### ....."),
-  ('đ', 'd', "...#. ..### ...#. .###. #..#. #..#. .###. ....."),
-  ('Đ', 'D', ".###. .#..# .#..# ###.# .#..# .#..# .###. ....."),
-  ('ð', 'd', ".#.#. ..#.. .#.#. ....# .#### #...# .###. ....."),
-  ('Ð', 'D', ".###. .#..# .#..# ###.# .#..# .#..# .###. ....."),
-  ('þ', 'p', "#.... #.... ####. #...# #...# ####. #.... #...."),
-  ('Þ', 'P', "#.... ####. #...# #...# ####. #.... #.... ....."),
-  ('ı', 'i', "..... ..... .##.. ..#.. ..#.. ..#.. .###. ....."),
-  ('€', 'E', "..### .#... ####. .#... ####. .#... ..### ....."),
-  ('£', 'L', "..##. .#..# .#... ###.. .#... .#..# #.##. ....."),
-  ('×', 'x', "..... #...# .#.#. ..#.. .#.#. #...# ..... ....."),
-  ('¡', '!', "..#.. ..... ..... ..#.. ..#.. ..#.. ..#.. ....."),
-  ('¿', '?', "..#.. ..... ..#.. .#... #.... #...# .###. ....."),
-  ('\\', '/', "..... #.... .#... ..#.. ...#. ....# ..... ....."),
-  ('~', '-', "..... ..... .#... #.#.# ...#. ..... ..... ....."),
+const whole_characters: List<(Char, Text)> = [
+  ('æ', "..... ..... ##.#. ..#.# .#### #.#.. .#.## ....."),
+  ('Æ', ".#### #.#.. #.#.. ##### #.#.. #.#.. #.### ....."),
+  ('œ', "..... ..... .#.#. #.#.# #.### #.#.. .#.## ....."),
+  ('Œ', ".#### #.#.. #.#.. #.### #.#.. #.#.. .#### ....."),
+  ('ø', "..... ....# .###. #..## #.#.# ##..# .###. #...."),
+  ('Ø', ".##.# #..#. #..## #.#.# ##..# .#..# #.##. ....."),
+  ('ß', ".##.. #..#. #..#. #.#.. #..#. #...# #.##. ....."),
+  ('ł', ".##.. ..#.. ..##. .##.. ..#.. ..#.. .###. ....."),
+  ('Ł', ".#... .#... .#.#. .##.. ##... .#... .#### ....."),
+  ('đ', "...#. ..### ...#. .###. #..#. #..#. .###. ....."),
+  ('Đ', ".###. .#..# .#..# ###.# .#..# .#..# .###. ....."),
+  ('ð', ".#.#. ..#.. .#.#. ....# .#### #...# .###. ....."),
+  ('Ð', ".###. .#..# .#..# ###.# .#..# .#..# .###. ....."),
+  ('þ', "#.... #.... ####. #...# #...# ####. #.... #...."),
+  ('Þ', "#.... ####. #...# #...# ####. #.... #.... ....."),
+  ('ı', "..... ..... .##.. ..#.. ..#.. ..#.. .###. ....."),
+  ('€', "..### .#... ####. .#... ####. .#... ..### ....."),
+  ('£', "..##. .#..# .#... ###.. .#... .#..# #.##. ....."),
+  ('×', "..... #...# .#.#. ..#.. .#.#. #...# ..... ....."),
+  ('¡', "..#.. ..... ..... ..#.. ..#.. ..#.. ..#.. ....."),
+  ('¿', "..#.. ..... ..#.. .#... #.... #...# .###. ....."),
+  ('\\', "..... #.... .#... ..#.. ...#. ....# ..... ....."),
+  ('~', "..... ..... .#... #.#.# ...#. ..... ..... ....."),
 ]
 
 const symbols: Map<Char, Symbol> = all_symbols()
@@ -102,28 +101,26 @@ fn all_symbols() -> Map<Char, Symbol> {
   for (base, body) in bodies {
     for (mark, accent) in accents_above {
       if unicode.compose_chars(base, mark) is some(accented) {
-        all[accented] = symbol_of(base, "{accent} {body} .....")
+        all[accented] = symbol_of(accented, "{accent} {body} .....")
       }
     }
 
     // The letter moves up a row to make room.
     for (mark, accent) in accents_below {
       if unicode.compose_chars(base, mark) is some(accented) {
-        all[accented] = symbol_of(base, "..... {body} {accent}")
+        all[accented] = symbol_of(accented, "..... {body} {accent}")
       }
     }
   }
 
-  for (character, substitute, drawing) in whole_characters {
-    all[character] = symbol_of(substitute, drawing)
-  }
+  for (character, drawing) in whole_characters { all[character] = symbol_of(character, drawing) }
 
   all
 }
 
-fn symbol_of(substitute: Char, drawing: Str) -> Symbol {
+fn symbol_of(character: Char, drawing: Str) -> Symbol {
   Symbol {
     bitmap: Bitmap.parse(drawing) catch _ { panic("the font has a bad drawing") },
-    substitute: alphabet.letter_of(substitute) else panic("a substitute isn't in the alphabet"),
+    substitute: alphabet.plain_letter(character),
   }
 }
