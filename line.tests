@@ -11,6 +11,8 @@ test split {
   "1\u{fe0f}\u{20e3}a"  => "1*|a|"
   "\u{301}a"            => "\u{301}|a|"
   "🌶\u{fe0f}so\u{ad}up" => "🌶|s|o|u|p|"
+  // Library catalogs put this joiner before a diaeresis, to tell it from an umlaut.
+  "Noe\u{34f}\u{308}l"  => "N|o|ë|l|"
   // The display has this voicing mark as a letter of its own.
   "ｶﾞ"                  => "ｶ|ﾞ|"
 }
