@@ -16,3 +16,18 @@ test split {
   // The display has this voicing mark as a letter of its own.
   "ｶﾞ"                  => "ｶ|ﾞ|"
 }
+
+const visible = "aeuqø1\u{301}\u{308}\u{323}\u{20e3}"
+const invisible = "\u{ad}\u{34f}\u{200b}\u{200d}\u{fe0f}"
+
+test "invisible characters change nothing, wherever they are" (picks: List<(u8, u8?)>) {
+  (seen, unseen) = (visible.char_list(), invisible.char_list())
+  var plain = "", padded = ""
+  for (pick, padding) in picks {
+    plain.push_char(seen[Int(pick) % seen.size])
+    padded.push_char(seen[Int(pick) % seen.size])
+    if padding is some(other) { padded.push_char(unseen[Int(other) % unseen.size]) }
+  }
+
+  expect split(padded) == split(plain)
+}
