@@ -85,6 +85,16 @@ test "a stray pulse or a brown-out puts the controller out of step" {
   expect not lcd.is_in_step()
 }
 
+test "a brown-out doesn't hide an earlier write to a shown slot" {
+  var lcd = on_four_bits()
+  lcd.send(0, is_data: true)
+  lcd.send(0x40)
+  lcd.send(0x1f, is_data: true)
+  expect lcd.controller.shown_slot_writes == 1
+  lcd.brown_out()
+  expect lcd.controller.shown_slot_writes == 1
+}
+
 test "hurried or overlapping edges are counted" {
   var lcd = on_four_bits()
   with Pins = edit lcd {
