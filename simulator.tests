@@ -95,6 +95,33 @@ test "a brown-out doesn't hide an earlier write to a shown slot" {
   expect lcd.controller.shown_slot_writes == 1
 }
 
+type Event = send(u8, Bool) | hurry | wait(u16) | lose | repeat | stray | brown_out | switch_plug
+
+fn Simulator.counts(self) -> [Int; 5] {
+  [@cycles, @micros, @timing_errors, @ignored_bytes, @controller.shown_slot_writes]
+}
+
+test "nothing that happens to a display takes back what has been counted" (events: List<Event>) {
+  var lcd = on_four_bits()
+  lcd.send(0, is_data: true)
+  lcd.send(0x40)
+  for event in events {
+    before = lcd.counts()
+    match event {
+      :send(byte, is_data) => lcd.send(byte, is_data)
+      :hurry => _ = lcd.pulse(Levels { is_enabled: true })
+      :wait(micros) => lcd.wait(micros)
+      :lose => lcd.lose_half_byte(0)
+      :repeat => lcd.repeat_half_byte(0)
+      :stray => lcd.stray_pulse()
+      :brown_out => lcd.brown_out()
+      :switch_plug => lcd.is_plugged_in = not lcd.is_plugged_in
+    }
+
+    for at, count in lcd.counts() { expect count >= before[at] }
+  }
+}
+
 test "hurried or overlapping edges are counted" {
   var lcd = on_four_bits()
   with Pins = edit lcd {
