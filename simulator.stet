@@ -56,7 +56,7 @@ pub fn Simulator.stray_pulse(edit self) { @receive(@levels) }
 
 // Cuts the power for an instant, which the driver isn't told about.
 pub fn Simulator.brown_out(edit self) {
-  @controller = Controller {}
+  @controller = Controller { shown_slot_writes: @controller.shown_slot_writes }
   @first_half = none
   @busy_until = @micros + power_on_micros
 }
