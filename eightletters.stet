@@ -180,6 +180,15 @@ pub fn Display.refresh(edit self) -> Report fails Fault uses Pins {
     result.substitutes == slots.substitutes_in(@slots.picture(@glyphs), @glyphs)
   }
 
+  // Only that text is sent. If it hasn't changed then nor have its slots, so nothing flickers.
+  claim @slots.is_fair(@glyphs, cell_count)
+  claim before Memory.update(_, sent) {
+    slots.is_chosen_for(sent, old @glyphs)
+      and if (old @slots).is_fair(old @glyphs, cell_count) {
+        sent == (old @slots).picture(old @glyphs)
+      }
+  }
+
   // Nothing reaches the pins without also reaching the model that the proofs are about.
   claim never uses Pins.set except [
     wire.wake,
@@ -221,7 +230,7 @@ pub fn Display.refresh(edit self) -> Report fails Fault uses Pins {
 
 // Makes the next refresh read the memory back, as you might after a motor or a solenoid has run.
 pub fn Display.request_readback(edit self) {
-  claim @refreshes_before_readback == 0
+  claim identical(self, Display { ..old self, refreshes_before_readback: 0 })
 
   @refreshes_before_readback = 0
 }

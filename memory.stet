@@ -5,7 +5,7 @@ import ./bitmap { Bitmap, Row }
 import ./bus { Bus, Fault }
 import ./controller { Controller }
 import ./plan
-import ./wire
+import ./wire { Wire }
 
 // What a cell holds: a slot's number, or a letter of the fixed alphabet. The controller also shows
 // the slots for 8 to 15, so those are ruled out.
@@ -66,6 +66,7 @@ pub fn Memory.update(edit self, picture: Picture) fails Fault {
 // changed.
 pub fn Memory.read_back(edit self) fails Fault {
   proved require @is_between_runs()
+  claim Wire.write never called
   claim if succeeds { @is_between_runs() and Bus.renew_settings returned _ }
   claim if succeeds {
     was_read_back(:text(0), @cells) and @has_read_slots(slot_count)

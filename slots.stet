@@ -22,6 +22,7 @@ pub fn Slots.new() -> Slots { Slots {} }
 // Gives the slots to the bitmaps that are worth most. On a tie, one that has a slot keeps it.
 pub fn Slots.assign(edit self, glyphs: [Glyph; cell_count]) {
   claim @is_fair(glyphs, cell_count)
+  claim if (old self).is_fair(glyphs, cell_count) { @bitmaps == old @bitmaps }
 
   var worths = [0; slot_count]
   for slot in 0..slot_count { worths[slot] = worth(@bitmaps[slot], glyphs) }
@@ -33,6 +34,7 @@ pub fn Slots.assign(edit self, glyphs: [Glyph; cell_count]) {
     // One pass is enough: the weakest slot only gets stronger, so a symbol that loses can't win
     // later.
     invariant @is_fair(glyphs, cell)
+    invariant if (old self).is_fair(glyphs, cell_count) { @bitmaps == old @bitmaps }
 
     :custom(symbol) = glyph else continue
     if @slot_of(symbol.bitmap) is not none { continue }
