@@ -106,6 +106,11 @@ pub fn Bus.check(self) fails Fault {
   claim succeeds == (any wire.read_status() returned status { status == @cursor.status() })
   claim if succeeds { wire.has_answered() }
 
+  // A read that's lost gives 0xF, and never passes for the right answer.
+  claim if succeeds {
+    every Pins.sample() returned nibble { nibble != 0xf }
+  }
+
   status = wire.read_status()
   if status == 0xff { fail :no_answer }
   if status != @cursor.status() { fail :out_of_step }
@@ -139,7 +144,8 @@ pub fn Bus.read_back(edit self, start: Address, expected: [u8]) fails Fault {
 
 // The settings and the scroll position can't be read back, so this sends them again instead.
 pub fn Bus.renew_settings(edit self) fails Fault {
-  proved require @is_tracking() and @cursor.can_check()
+  // The controller needn't be set up on entry, so the proof covers whatever an upset has done.
+  proved require @cursor.can_check()
   claim if succeeds { @keeps_memory(old self) and @cursor.can_check() }
 
   // The settings go last. A controller that has just lost power takes the halves of `return_home`
