@@ -1,6 +1,6 @@
 // Changes the controller's state behind the driver's back, as an electrical upset would.
 
-import ../eightletters { Options }
+import ../eightletters { Bitmap, Options, Row }
 import ../pins { Levels, Nibble, Pins }
 import ../rig { Rig, dinner }
 import ../simulator { DecidingHalf, Simulator }
@@ -220,6 +220,34 @@ test "slow pins don't hide a fault at any point of a refresh" {
     rig = Rig { display, lcd: saboteur.lcd }
     expect rig.matches(unharmed) and rig.lcd.controller.shown_slot_writes == 0
   }
+}
+
+// X's load ends by reading a row. Five losses leave that read half done, so the check takes the 1
+// of slot 1's old dots and the 0 of 0x0E for 0x10. A sixth stops the move to cell 0x0E.
+test "half of a row of dots can't pass for half of the status" {
+  var ready = Rig(16, 2, :first)
+  for at, name in ["A", "B", "C", "D", "E", "F", "G", "H"] {
+    ready.display.define(name, Bitmap { rows: [Row(at); 8] }, '?')
+  }
+
+  ready.display.define("X", Bitmap { rows: [9, 9, 9, 9, 9, 9, 9, 1] }, '?')
+  _ = ready.show(["ABCDEFGH"])
+  _ = ready.show(["A CDEFGH"])
+  ready.display.set_line(0, "A CDEFGH      X")
+  var unharmed = copy ready
+  _ = unharmed.refresh()
+
+  for lost in [6, 7, 8, 9, 10] { ready.lcd.lose_half_byte(lost) }
+  var display = copy ready.display
+  var saboteur = Saboteur {
+    lcd: ready.lcd,
+    cycle: ready.lcd.cycles + 24,
+    harm: :loss,
+    least_pause: 100,
+  }
+
+  with Pins = edit saboteur { _ = display.refresh() }
+  expect Rig { display, lcd: saboteur.lcd }.matches(unharmed)
 }
 
 // The controller is back on eight bits, and takes the 0 and the 2 of "return home" for "show the
