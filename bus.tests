@@ -194,6 +194,28 @@ test "a run of any length notices a burst of losses of any length" {
   }
 }
 
+fn load_and_skip(edit bus: Bus) {
+  while bus.cursor.can_check() { bus.write(bus.cursor, 0x1f) }
+  bus.skip()
+  bus.end_run()
+}
+
+test "a load that skips a row either fails, or leaves the cursor in the right place" {
+  var ready = Simulator(each(DecidingHalf.all))
+  var ready_bus = started(edit ready)
+  ready.controller.patterns = [u8(each(0..16)); 64]
+  for start in checkable_addresses() {
+    if not (start is :pattern(row) and row % 16 >= 8) { continue }
+    with Pins = edit ready { ready_bus.move_to(start) }
+    for burst in 1..=16 {
+      var lcd = copy ready, bus = copy ready_bus
+      for lost in 0..burst { lcd.lose_half_byte(lost) }
+      with Pins = edit lcd, Pins = SlowPins {} { load_and_skip(edit bus) } catch _ { continue }
+      expect agrees(lcd, bus)
+    }
+  }
+}
+
 test "wherever the cursor rests, a check notices a stray pulse or a brown-out" {
   var lcd = Simulator(each(DecidingHalf.all))
   var bus = started(edit lcd)
