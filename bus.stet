@@ -81,7 +81,7 @@ pub fn Bus.write(edit self, at: Address, byte: u8) fails Fault {
 }
 
 // Carries a run past an address without writing to it. A read moves the cursor on as a write does.
-pub fn Bus.skip(edit self) {
+pub fn Bus.skip(edit self) fails Fault {
   proved require @is_tracking() and not @cursor.can_check()
   claim @keeps_memory(old self) and @cursor == (old @cursor).next()
 
@@ -89,6 +89,10 @@ pub fn Bus.skip(edit self) {
   @cursor = @cursor.next()
   @unchecked += 1
   proof address.checkpoints_are_enough(@cursor)
+
+  // After a slip, this check may get the dots of a half-done read in place of the status. It
+  // finishes that read, but the run stays open for a check that can be trusted.
+  @check()
 }
 
 // Confirms all that was written, and leaves the cursor where `check` will notice any slip.

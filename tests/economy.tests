@@ -9,7 +9,7 @@ import ../rig { Rig }
 import ../simulator { Controller, Simulator }
 
 // A byte that was read or written, and the cells as they were just after it.
-data Visit { at: Address, cells: List<u8> }
+data Visit { at: Address, is_read: Bool, cells: List<u8> }
 
 type Watcher { lcd: Simulator, visits: List<Visit> = [] }
 
@@ -18,7 +18,7 @@ Watcher is Pins {
     (at, was_in_step) = (cursor_of(@lcd.controller), @lcd.is_in_step())
     with Pins = edit @lcd { Pins.set(levels) }
     if levels.is_data and @lcd.is_in_step() and not was_in_step {
-      @visits.push(Visit { at, cells: cells_of(@lcd.controller) })
+      @visits.push(Visit { at, is_read: levels.is_read, cells: cells_of(@lcd.controller) })
     }
   }
 
@@ -105,7 +105,10 @@ fn audited_refresh(edit rig: Rig, lines: [Text]) -> Int {
 
   (before, after) = (copy rig.lcd.controller, copy watcher.lcd.controller)
   cycles = watcher.lcd.cycles - rig.lcd.cycles
-  expect cycles == 2 + price(cursor_of(before), watcher.visits.map(visit => visit.at))
+
+  // There's a check at the start, and an extra one after each row that's skipped.
+  checks = 1 + watcher.visits.count(visit => visit.is_read)
+  expect cycles == 2 * checks + price(cursor_of(before), watcher.visits.map(visit => visit.at))
 
   // A load that puts nothing on the screen at risk comes first.
   (shown, wanted) = (cells_of(before), cells_of(after))
