@@ -54,7 +54,8 @@ demo/main.stet is a program that prints an order screen, with the dots in each s
 The controller's status holds its cursor address, whose halves come back swapped after a slip. The
 driver reads it after every cursor move and every run of writes, so a slip can only garble the run
 that it happens in. At a few addresses a slip could pass for the right answer (address.stet), and
-the planner, which chooses between moves and rewrites, steers around those (plan.stet).
+the planner, which chooses between moves and rewrites, steers around those (plan.stet). A long run
+could lose enough to pass too, so a run also ends at each of a few checkpoints.
 
 A stray pulse can make a run one byte longer before any check sees it. So before a load writes a
 slot's last row, the next slot is taken off the screen too (memory.stet).
@@ -66,8 +67,8 @@ cell and slot, with no checks, would take 292 cycles.
 |-|-:|-:|-:|
 | Nothing changes | 14 | 0.5 ms | 0.4 µs |
 | A counter ticks | 22 | 0.7 ms | 1.7 µs |
-| One order changes | 99 | 2.8 ms | 3.8 µs |
-| All 80 cells get new symbols | 361 | 11 ms | 17 µs |
+| One order changes | 101 | 2.8 ms | 3.8 µs |
+| All 80 cells get new symbols | 380 | 11 ms | 17 µs |
 
 ## What's proved
 The proofs follow each byte that's sent into a model of the controller (controller.stet), and check
@@ -85,14 +86,18 @@ fault does to the display is only tested.
 - **Substitutes.** A symbol that has a bitmap gets its substitute only if all eight slots hold other
   symbols, all different and all needed by the text. `Report.substitutes` is the number of cells
   that have a substitute.
-- **Needless writes.** Unless it resets the display, a refresh writes nothing if nothing has changed,
-  and loads only the slots that need new dots. A cell only gets its old code or its new one, or a
-  blank while a load holds up both. The number of bus cycles is only tested.
+- **Needless writes.** Unless it resets the display, a refresh writes to no cell or slot if the text
+  and symbols haven't changed, and loads only the slots that need new dots. A cell only gets its old
+  code or its new one, or a blank while a load holds up both. The number of bus cycles, and which
+  symbols keep their slots when the text does change, are only tested.
 - **Readbacks.** At least one completed refresh in each `readback_period` reads back. A readback
-  only passes if every cell and loaded slot reads as the driver wrote it.
+  only passes if every cell and loaded slot reads as the driver wrote it, and it restores the
+  settings, whatever they were.
 - **Failure.** A refresh only succeeds if something has pulled a data pin low, and only fails once
-  it has used all of its retries. The status is never read at an address where a lost read could
-  give the right answer.
+  it has used all of its retries.
+- **Checks.** A check never passes if either of its reads was lost. No run is so long that a cursor
+  that fell short could give the right status, with its halves swapped or not. That a slip does no
+  more to the status than that is only tested.
 - **Ending.** A refresh ends, as long as the pins' operations do. No index or sum in the driver can
   go out of range, apart from a 64-bit count of refreshes. That leaves out the simulator and the
   Unicode library.
@@ -102,9 +107,10 @@ All of this is tested on the simulator, which counts timing errors and writes to
 
 - Losing any one half-byte of a start-up, a slot swap or a readback leaves the same text and
   symbols as losing none, and changes no shown slot. So does losing any two in a small refresh, or
-  random bursts.
+  random bursts. A burst of any length is noticed in a run of any length.
 - So does one stray pulse at any point of those, or a brown-out at any point of a slot swap or a
   readback. One that comes in the last bus cycle, or between refreshes, is mended by the next.
+- Pauses that take 100 µs or 50 ms don't hide a loss, a stray pulse or a brown-out in a small refresh.
 - Nothing more is promised of a fault that leaves the status right: a flipped bit, a stray
   instruction, or a stray pulse together with another slip. It can change a cell or a shown slot,
   and stay on the screen until the next readback, which mends it.
@@ -115,4 +121,5 @@ All of this is tested on the simulator, which counts timing errors and writes to
   over the cells takes as few as an exhaustive search finds, out of the plans that go once around
   memory from the cursor. A refresh that reloads a shown slot makes two passes, which are planned
   apart, so together they may not be the cheapest.
-- The font matches tests/specimen.txt, and each fixed letter matches the simulator's alphabet.
+- The font matches tests/specimen.txt, and the fixed letters are just those of the simulator's
+  alphabet. No letter of Latin-1 or Latin Extended-A is shown as `?`.

@@ -61,7 +61,7 @@ pub data Options {
 pub data Report {
   // How many cells show a substitute in place of what was asked for.
   substitutes: Int,
-  // How many faults were found and overcome.
+  // How many times the display was reset after a fault.
   recoveries: Int,
 }
 
