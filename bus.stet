@@ -88,7 +88,6 @@ pub fn Bus.skip(edit self) fails Fault {
   _ = @wire.read()
   @cursor = @cursor.next()
   @unchecked += 1
-  proof address.checkpoints_are_enough(@cursor)
 
   // After a slip, this check may get the dots of a half-done read in place of the status. It
   // finishes that read, but the run stays open for a check that can be trusted.

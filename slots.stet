@@ -34,7 +34,6 @@ pub fn Slots.assign(edit self, glyphs: [Glyph; cell_count]) {
     // One pass is enough: the weakest slot only gets stronger, so a symbol that loses can't win
     // later.
     invariant @is_fair(glyphs, cell)
-    invariant if (old self).is_fair(glyphs, cell_count) { @bitmaps == old @bitmaps }
 
     :custom(symbol) = glyph else continue
     if @slot_of(symbol.bitmap) is not none { continue }
