@@ -46,7 +46,9 @@ Only `refresh` uses the pins. Call it on a timer even when nothing has changed: 
 the bus, and one in `Options.readback_period` (16) reads the memory back. After a fault it resets
 the controller and redraws, up to `Options.retries` (8) times, and then fails.
 
-To connect other pins, provide the three operations in pins.stet. R/W has to be wired.
+To connect other pins, provide the three operations in pins.stet. R/W has to be wired. On real
+hardware, check that a read after a write moves the cursor on, and that the status goes from 0x3F to
+0 after the last slot. The driver relies on both, and otherwise some refreshes will reset or fail.
 
 demo/main.stet is a program that prints an order screen, with the dots in each slot.
 
