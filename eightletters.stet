@@ -13,6 +13,7 @@ import ./font
 import ./glyph { Glyph, Symbol }
 import ./line { Piece }
 import ./memory { Memory, Picture }
+import ./order { Order }
 import ./pins { Pins }
 import ./slots { Slots }
 import ./wire { Wire }
@@ -35,6 +36,7 @@ pub type Refusal =
   | too_long(Int)
   | not_one_character
   | not_in_alphabet(Char)
+  | no_room_for_name
 
 Refusal is Shown {
   fn text(self) -> Text {
@@ -44,6 +46,7 @@ Refusal is Shown {
       :too_long(cells) => "the line takes {cells} cells, which is more than a row has"
       :not_one_character => "a symbol has to be named by exactly one character"
       :not_in_alphabet(substitute) => "the substitute {substitute} isn't in the fixed alphabet"
+      :no_room_for_name => "the label and the tail leave no cell for the name"
     }
   }
 }
@@ -165,6 +168,16 @@ pub fn Display.set_line_clipped(edit self, row: Int, text: Str) fails Refusal {
   @fill_row(row, line.pieces(text))
 }
 
+// Replaces a row's text with a label at its left edge, a tail at its right, and a name in the
+// window between them. Any of them may be empty.
+pub fn Display.set_order(edit self, row: Int, label: Str, name: Str, tail: Str) fails Refusal {
+  if not (0 <= row < @rows) { fail :no_such_row(row) }
+  order = Order.of(label, name, tail, @columns) else fail :no_room_for_name
+
+  start = @start_of(row)
+  for column in 0..@columns { @put(start + column, order.piece_at(column)) }
+}
+
 // Makes the display show the current text. After a fault it resets the controller and redraws. If
 // that keeps failing then so does this, and the next call starts afresh.
 pub fn Display.refresh(edit self) -> Report fails Fault uses Pins {
@@ -264,11 +277,15 @@ fn Display.fill_row(edit self, row: Int, pieces: [Piece]) fails Refusal {
 
   if not (0 <= row < @rows) { fail :no_such_row(row) }
 
-  // The controller has two lines of 40 cells. A third and a fourth row continue them.
-  start = row % 2 * 40 + if row >= 2 { @columns } else { 0 }
+  start = @start_of(row)
   for column in 0..@columns {
     @put(start + column, if column < pieces.size { pieces[column] } else { none })
   }
+}
+
+// The controller has two lines of 40 cells. A third and a fourth row continue them.
+fn Display.start_of(self, row: Int) -> Int {
+  row % 2 * 40 + if row >= 2 { @columns } else { 0 }
 }
 
 fn Display.put(edit self, cell: Cell, piece: Piece?) {

@@ -40,6 +40,8 @@ pub const dinner: List<Text> = [
   "Côte rôtie", "Crêpe de Noël", "Île, maïs, huîtres", "Éclair 3€ à part",
 ]
 
+pub const beef = "Bœuf à la bourguignonne"
+
 pub fn random_lines(edit rng: random.Rng) -> List<Text> {
   characters = (accented + "abc      ").char_list()
   var lines = List<Text>()
@@ -60,6 +62,12 @@ pub fn Rig.screen(self) -> List<Text> {
     text = cells.map(cell => "{@read(cell)}").join("")
     copy text.trim_end()
   })
+}
+
+// Refreshes, and returns the whole of one row between bars.
+pub fn Rig.row(edit self, row: Int = 0) -> Text {
+  _ = @refresh()
+  "|{@screen()[row].pad_end(@display.columns)}|"
 }
 
 fn Rig.read(self, cell: Char) -> Char {
