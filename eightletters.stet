@@ -13,7 +13,7 @@ import ./font
 import ./glyph { Glyph, Symbol }
 import ./line { Piece }
 import ./memory { Memory, Picture }
-import ./order { Order }
+import ./order { MovingName, Order }
 import ./pins { Pins }
 import ./slots { Slots }
 import ./wire { Wire }
@@ -23,9 +23,12 @@ pub type BadDrawing = bitmap.BadDrawing
 pub type Row = bitmap.Row
 pub type Weight = glyph.Weight
 pub type Fault = bus.Fault
+pub type Rest = order.Rest
 
 // The controller ignores the bus for this long after it's switched on.
 const power_on_micros: u16 = 40_000
+
+const max_rows = 4
 
 const space: Glyph = :fixed(' ')
 
@@ -59,6 +62,8 @@ pub data Options {
   readback_period: Period = 16,
   // How many times one refresh may reset the display after a fault, before it fails.
   retries: Size = 8,
+  // How many ticks a moving name rests for, at its start and at its end.
+  rest: Rest = 3,
 }
 
 pub data Report {
@@ -73,9 +78,12 @@ pub type Display {
   pub readonly rows: Int,
   options: Options,
   symbols: Map<Char, Symbol> = Map(),
-  // What each cell was given, so that a symbol can be defined or redrawn while it's in use.
+  // The still text, which is blank in the windows of moving names. It keeps what each cell was
+  // given, so that a symbol can be defined or redrawn while it's in use.
   pieces: [Piece?; cell_count] = [none; cell_count],
   glyphs: [Glyph; cell_count] = [space; cell_count],
+  // Each refresh draws these over the still text.
+  moving_names: [MovingName?; max_rows] = [none; max_rows],
   slots: Slots = Slots(),
   // This is none while the controller's state is unknown.
   memory: Memory? = none,
@@ -169,13 +177,21 @@ pub fn Display.set_line_clipped(edit self, row: Int, text: Str) fails Refusal {
 }
 
 // Replaces a row's text with a label at its left edge, a tail at its right, and a name in the
-// window between them. Any of them may be empty.
+// window between them. Any of them may be empty. A name that doesn't fit is moved by `tick`.
 pub fn Display.set_order(edit self, row: Int, label: Str, name: Str, tail: Str) fails Refusal {
   if not (0 <= row < @rows) { fail :no_such_row(row) }
   order = Order.of(label, name, tail, @columns) else fail :no_room_for_name
 
   start = @start_of(row)
-  for column in 0..@columns { @put(start + column, order.piece_at(column)) }
+  for column in 0..@columns { @put(start + column, order.still_piece_at(column)) }
+  @moving_names[row] = order.moving_name()
+}
+
+// Advances every moving name. The next refresh shows where the ticks have led.
+pub fn Display.tick(edit self) uses nothing {
+  for edit moving_name in @moving_names {
+    if edit moving_name is some(name) { name.tick(@options.rest) }
+  }
 }
 
 // Makes the display show the current text. After a fault it resets the controller and redraws. If
@@ -184,21 +200,21 @@ pub fn Display.refresh(edit self) -> Report fails Fault uses Pins {
   // The bytes that were sent leave the chosen text in the controller.
   claim if succeeds {
     @memory is some(record)
-      and record.holds(@slots.picture(@glyphs))
-      and record.has_sent(@slots.picture(@glyphs))
+      and record.holds(@slots.picture(@in_sight()))
+      and record.has_sent(@slots.picture(@in_sight()))
   }
 
-  claim slots.is_chosen_for(@slots.picture(@glyphs), @glyphs)
+  claim slots.is_chosen_for(@slots.picture(@in_sight()), @in_sight())
   claim if succeeds {
-    result.substitutes == slots.substitutes_in(@slots.picture(@glyphs), @glyphs)
+    result.substitutes == slots.substitutes_in(@slots.picture(@in_sight()), @in_sight())
   }
 
   // Only that text is sent. If it hasn't changed then nor have its slots, so nothing flickers.
-  claim @slots.is_fair(@glyphs, cell_count)
+  claim @slots.is_fair(@in_sight(), cell_count)
   claim before Memory.update(_, sent) {
-    slots.is_chosen_for(sent, old @glyphs)
-      and if (old @slots).is_fair(old @glyphs, cell_count) {
-        sent == (old @slots).picture(old @glyphs)
+    slots.is_chosen_for(sent, (old self).in_sight())
+      and if (old @slots).is_fair((old self).in_sight(), cell_count) {
+        sent == (old @slots).picture((old self).in_sight())
       }
   }
 
@@ -229,9 +245,10 @@ pub fn Display.refresh(edit self) -> Report fails Fault uses Pins {
   if not @has_started { Pins.pause(power_on_micros) }
   @has_started = true
 
-  @slots.assign(@glyphs)
-  picture = @slots.picture(@glyphs)
-  substitutes = @slots.count_substitutes(@glyphs)
+  in_sight = @in_sight()
+  @slots.assign(in_sight)
+  picture = @slots.picture(in_sight)
+  substitutes = @slots.count_substitutes(in_sight)
   for recoveries in 0..@options.retries {
     @send(picture) catch _ { continue }
     return Report { substitutes, recoveries }
@@ -281,6 +298,20 @@ fn Display.fill_row(edit self, row: Int, pieces: [Piece]) fails Refusal {
   for column in 0..@columns {
     @put(start + column, if column < pieces.size { pieces[column] } else { none })
   }
+
+  @moving_names[row] = none
+}
+
+// Returns the still text, with as much of each moving name as is in its window.
+fn Display.in_sight(self) -> [Glyph; cell_count] {
+  var glyphs = @glyphs
+  for row in 0..@rows {
+    some(name) = @moving_names[row] else continue
+    start = @start_of(row) + name.window.left
+    for at, piece in name.in_sight() { glyphs[start + at] = @glyph_of(piece) }
+  }
+
+  glyphs
 }
 
 // The controller has two lines of 40 cells. A third and a fourth row continue them.
@@ -300,13 +331,18 @@ fn Display.glyph_of(self, piece: Piece) -> Glyph {
 }
 
 fn is_supported(columns: Int, rows: Int) -> Bool {
-  1 <= rows <= 4 and 1 <= columns <= if rows <= 2 { 40 } else { 20 }
+  1 <= rows <= max_rows and 1 <= columns <= if rows <= 2 { 40 } else { 20 }
 }
 
 // A row has these pieces and then blanks, and nothing else has changed but the glyphs.
 spec fn Display.has_new_row(self, before: Display, row: Int, pieces: [Piece]) -> Bool {
   start = [0, 40, @columns, 40 + @columns].get(row) else 0
-  identical(self, Display { ..before, pieces: @pieces, glyphs: @glyphs })
+  identical(self, Display {
+    ..before,
+    pieces: @pieces,
+    glyphs: @glyphs,
+    moving_names: @moving_names,
+  })
     and every cell, piece in @pieces {
       piece
         == if start <= cell < start + @columns {

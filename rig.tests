@@ -21,6 +21,10 @@ pub fn Rig.refresh(edit self) -> Report {
   with Pins = edit @lcd { @display.refresh() }
 }
 
+pub fn Rig.tick(edit self, ticks: Int = 1) {
+  for _ in 0..ticks { @display.tick() }
+}
+
 // Sets the first rows to these lines, blanks the others, and refreshes.
 pub fn Rig.show(edit self, lines: [Text]) -> Report {
   for row in 0..@display.rows {

@@ -1,6 +1,6 @@
 // Order rows, as a caller sees them.
 
-import ../eightletters { Bitmap }
+import ../eightletters { Bitmap, Options }
 import ../rig { Rig, beef }
 
 const chili = Bitmap { rows: [1, 2, 6, 14, 14, 12, 24, 0] }
@@ -53,4 +53,101 @@ test "the gaps stay blank if the space is redrawn" {
   rig.display.define(" ", chili, substitute: '!')
   rig.display.set_order(0, "T1", "a b", "9")
   expect rig.row() == "|T1 a*b     9|"
+}
+
+fn with_beef(tail: Str, rest: Int = 3) -> Rig {
+  var rig = Rig(options: Options { rest })
+  rig.display.set_order(0, "T12", beef, tail)
+  rig
+}
+
+// Returns the row, which is the same whether or not there's a refresh after each tick.
+fn beef_after(ticks: Int) -> Text {
+  var watched = with_beef("4:59"), unwatched = with_beef("4:59")
+  for _ in 0..ticks {
+    watched.tick()
+    _ = watched.refresh()
+  }
+
+  unwatched.tick(ticks)
+  expect watched.row() == unwatched.row()
+  watched.row()
+}
+
+test beef_after {
+  each(0..=3)   => "|T12 Bœuf à la b 4:59|"
+  4             => "|T12 œuf à la bo 4:59|"
+  14            => "|T12 ourguignonn 4:59|"
+  each(15..=18) => "|T12 urguignonne 4:59|"
+  each(19..=22) => "|T12 Bœuf à la b 4:59|"
+  23            => "|T12 œuf à la bo 4:59|"
+}
+
+test "a rest is three ticks by default, and can be any number" {
+  expect Options {}.rest == 3
+  var rig = with_beef("4:59", rest: Int.max_value())
+  rig.tick(100)
+  expect rig.row() == "|T12 Bœuf à la b 4:59|"
+}
+
+test "a name that fits never moves, and ticks send nothing for it" {
+  var rig = Rig(16, 2)
+  rig.display.set_order(0, "", "Pâté", "8€")
+  rig.display.set_order(1, "", "Crème brûlée x12", "")
+  expect rig.row() == "|Pâté          8€|"
+
+  // The two cycles are the check that begins every refresh.
+  before = rig.lcd.cycles
+  rig.tick(each(0..10))
+  expect rig.row(1) == "|Crème brûlée x12|"
+  expect rig.lcd.cycles - before == 2
+}
+
+test "each name moves by itself" {
+  var rig = with_beef("4:59")
+  rig.tick(2)
+  rig.display.set_order(3, "T1", "Crêpe de Noël", "12:00")
+  rig.tick(5)
+  expect rig.row(0) == "|T12  à la bourg 4:59|" and rig.row(3) == "|T1 êpe de Noël 12:00|"
+  rig.tick(4)
+  expect rig.row(0) == "|T12 a bourguign 4:59|" and rig.row(3) == "|T1 Crêpe de No 12:00|"
+}
+
+test "a name is left moving by a call that's refused, but not by a plain line" {
+  var rig = with_beef("4:59")
+  rig.tick(4)
+  expect rig.display.set_line(0, beef) fails :too_long(23)
+  expect rig.display.set_order(0, beef, "Pâté", "") fails :no_room_for_name
+  rig.tick()
+  expect rig.row() == "|T12 uf à la bou 4:59|"
+
+  if each(false, true) {
+    rig.display.set_line(0, "Thé")
+  } else {
+    rig.display.set_line_clipped(0, "Thé")
+  }
+
+  rig.tick(each(0..6))
+  expect rig.row() == "|Thé                 |"
+}
+
+test "characters out of sight need no slot" {
+  var rig = Rig(8, 1, options: Options { rest: 0 })
+  rig.display.set_order(0, "", "àâçéèêëîïô", "")
+  for shown in ["àâçéèêëî", "âçéèêëîï", "çéèêëîïô", "àâçéèêëî"] {
+    expect rig.refresh().substitutes == 0
+    expect rig.screen() == [shown]
+    rig.tick()
+  }
+
+  expect rig.lcd.controller.shown_slot_writes == 0
+}
+
+test "an undrawn character isn't counted while it's out of sight, and can be drawn there" {
+  var rig = Rig(4, 1, options: Options { rest: 0 })
+  rig.display.set_order(0, "", "Soup🌶", "")
+  expect rig.refresh().substitutes == 0
+  rig.display.define("🌶", chili, substitute: '!')
+  rig.tick()
+  expect rig.row() == "|oup*|" and rig.slot_holds(0, chili)
 }
