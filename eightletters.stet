@@ -177,14 +177,15 @@ pub fn Display.set_line_clipped(edit self, row: Int, text: Str) fails Refusal {
 }
 
 // Replaces a row's text with a label at its left edge, a tail at its right, and a name in the
-// window between them. Any of them may be empty. A name that doesn't fit is moved by `tick`.
+// window between them. Any of them may be empty. A name that doesn't fit is moved by `tick`, and
+// keeps its place if the row is set again with the same name.
 pub fn Display.set_order(edit self, row: Int, label: Str, name: Str, tail: Str) fails Refusal {
   if not (0 <= row < @rows) { fail :no_such_row(row) }
   order = Order.of(label, name, tail, @columns) else fail :no_room_for_name
 
   start = @start_of(row)
   for column in 0..@columns { @put(start + column, order.still_piece_at(column)) }
-  @moving_names[row] = order.moving_name()
+  @moving_names[row] = order.moving_name(@moving_names[row].take())
 }
 
 // Advances every moving name. The next refresh shows where the ticks have led.

@@ -8,13 +8,8 @@ pub data Piece { character: Char, is_exact: Bool = true }
 // A letter and its accents share a cell, however they're encoded. Invisible characters, such as
 // soft hyphens and the selectors that follow emoji, take none.
 pub fn pieces(text: Str) -> List<Piece> {
-  var visible = ""
-  for character in text.chars {
-    if not unicode.is_default_ignorable(character) { visible.push_char(character) }
-  }
-
   var all = List<Piece>()
-  for character in unicode.nfc(visible).chars {
+  for character in spelling(text).chars {
     if is_accent(character) and not all.is_empty() {
       all[all.size - 1].is_exact = false
     } else {
@@ -23,6 +18,16 @@ pub fn pieces(text: Str) -> List<Piece> {
   }
 
   all
+}
+
+// Returns the text without its invisible characters, and with its accents encoded in one way.
+pub fn spelling(text: Str) -> Text {
+  var visible = ""
+  for character in text.chars {
+    if not unicode.is_default_ignorable(character) { visible.push_char(character) }
+  }
+
+  unicode.nfc(visible)
 }
 
 fn is_accent(character: Char) -> Bool {

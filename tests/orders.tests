@@ -151,3 +151,103 @@ test "an undrawn character isn't counted while it's out of sight, and can be dra
   rig.tick()
   expect rig.row() == "|oup*|" and rig.slot_holds(0, chili)
 }
+
+test "the same name keeps its first cell, however it's encoded, until a plain line replaces it" {
+  var rig = with_beef("9:59")
+  rig.tick(6)
+  expect rig.row() == "|T12 f à la bour 9:59|"
+
+  same = each("Bœuf a\u{300} la bourguignonne", "Bœuf à la bour\u{ad}guignonne")
+  rig.display.set_order(0, "T12", same, "10:00")
+  expect rig.row() == "|T12 f à la bou 10:00|"
+  rig.tick()
+  expect rig.row() == "|T12  à la bour 10:00|"
+
+  rig.display.set_line(0, "Thé")
+  rig.tick(5)
+  expect rig.row() == "|Thé                 |"
+  rig.display.set_order(0, "T12", beef, "10:00")
+  expect rig.row() == "|T12 Bœuf à la  10:00|"
+}
+
+test "a name at its end stays there when its window narrows, until its rest is over" {
+  var rig = with_beef("9:59")
+  rig.tick(16)
+  rig.display.set_order(0, "T12", beef, "10:00")
+  for _ in 0..3 {
+    expect rig.row() == "|T12 rguignonne 10:00|"
+    rig.tick()
+  }
+
+  expect rig.row() == "|T12 Bœuf à la  10:00|"
+}
+
+test "a name that a wider window takes to its end, or past it, has a whole rest there" {
+  var rig = with_beef("9:59")
+  rig.tick(each(10, 14))
+  rig.display.set_order(0, "T12", beef, "")
+  for _ in 0..4 {
+    expect rig.row() == "|T12 la bourguignonne|"
+    rig.tick()
+  }
+
+  expect rig.row() == "|T12 Bœuf à la bourgu|"
+}
+
+test "a name at its start keeps the ticks that it has rested" {
+  var rig = with_beef("9:59")
+  rig.tick(3)
+  rig.display.set_order(0, "T1", beef, "9:58")
+  expect rig.row() == "|T1 Bœuf à la bo 9:58|"
+  rig.tick()
+  expect rig.row() == "|T1 œuf à la bou 9:58|"
+}
+
+test "a different name starts afresh, even if the display can't show the difference" {
+  var rig = Rig(4, 1, options: Options { rest: 1 })
+  rig.display.set_order(0, "", "Ewẹ\u{301}du's", "")
+  rig.tick(3)
+  rig.display.set_order(0, "", each("Ewẹ\u{301}du'S", "Ewẹ\u{300}du's", "Ewẹ\u{301}du’s"), "")
+  rig.tick()
+  expect rig.row() == "|Ewed|"
+}
+
+test "a name that has just stopped fitting starts afresh" {
+  var rig = Rig(8, 1, options: Options { rest: 1 })
+  rig.display.set_order(0, "", "Quiche", "9:59")
+  rig.tick(3)
+  expect rig.row() == "|ich 9:59|"
+  rig.display.set_order(0, "", "Quiche", "")
+  rig.tick(each(0..3))
+  rig.display.set_order(0, "", "Quiche", "9:59")
+  rig.tick()
+  expect rig.row() == "|Qui 9:59|"
+  rig.tick()
+  expect rig.row() == "|uic 9:59|"
+}
+
+type Width = u8 where 1 <= it <= 7
+type Updates = List<Width> where it.size <= 3
+type ShortRest = Int where 0 <= it <= 4
+
+test "a name keeps going round, however often its window changes" (
+  rest: ShortRest,
+  updates: [Updates; 40],
+) {
+  var rig = Rig(10, 1, options: Options { rest })
+  rig.display.set_order(0, "", "ABCDEFGH", "--")
+  var turns = ""
+  for widths in updates {
+    for width in widths {
+      rig.display.set_order(0, "", "ABCDEFGH", "-".repeat(9 - Int(width)))
+    }
+
+    row = rig.row()
+    turns.add(if row.has('A') { "A" } else if row.has('H') { "H" } else { "-" })
+    rig.tick()
+  }
+
+  // It's never held at either end or on the way, and it never turns back.
+  expect not turns.contains("A".repeat(rest + 2)) and not turns.contains("H".repeat(rest + 2))
+  expect not turns.contains("-".repeat(7)) and not turns.contains("-A") and not turns.contains("H-")
+}
