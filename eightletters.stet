@@ -15,7 +15,7 @@ import ./line { Piece }
 import ./memory { Memory, Picture }
 import ./order { MovingName, Order }
 import ./pins { Pins }
-import ./slots { Slots }
+import ./slots { Scene, Slots }
 import ./wire { Wire }
 
 pub type Bitmap = bitmap.Bitmap
@@ -201,21 +201,21 @@ pub fn Display.refresh(edit self) -> Report fails Fault uses Pins {
   // The bytes that were sent leave the chosen text in the controller.
   claim if succeeds {
     @memory is some(record)
-      and record.holds(@slots.picture(@in_sight()))
-      and record.has_sent(@slots.picture(@in_sight()))
+      and record.holds(@slots.picture(@scene()))
+      and record.has_sent(@slots.picture(@scene()))
   }
 
-  claim slots.is_chosen_for(@slots.picture(@in_sight()), @in_sight())
+  claim slots.is_chosen_for(@slots.picture(@scene()), @scene())
   claim if succeeds {
-    result.substitutes == slots.substitutes_in(@slots.picture(@in_sight()), @in_sight())
+    result.substitutes == slots.substitutes_in(@slots.picture(@scene()), @scene().in_sight)
   }
 
   // Only that text is sent. If it hasn't changed then nor have its slots, so nothing flickers.
-  claim @slots.is_fair(@in_sight(), cell_count)
+  claim @slots.is_fair(@scene(), cell_count)
   claim before Memory.update(_, sent) {
-    slots.is_chosen_for(sent, (old self).in_sight())
-      and if (old @slots).is_fair((old self).in_sight(), cell_count) {
-        sent == (old @slots).picture((old self).in_sight())
+    slots.is_chosen_for(sent, (old self).scene())
+      and if (old @slots).is_fair((old self).scene(), cell_count) {
+        sent == (old @slots).picture((old self).scene())
       }
   }
 
@@ -246,10 +246,10 @@ pub fn Display.refresh(edit self) -> Report fails Fault uses Pins {
   if not @has_started { Pins.pause(power_on_micros) }
   @has_started = true
 
-  in_sight = @in_sight()
-  @slots.assign(in_sight)
-  picture = @slots.picture(in_sight)
-  substitutes = @slots.count_substitutes(in_sight)
+  scene = @scene()
+  @slots.assign(scene)
+  picture = @slots.picture(scene)
+  substitutes = @slots.count_substitutes(scene)
   for recoveries in 0..@options.retries {
     @send(picture) catch _ { continue }
     return Report { substitutes, recoveries }
@@ -303,16 +303,16 @@ fn Display.fill_row(edit self, row: Int, pieces: [Piece]) fails Refusal {
   @moving_names[row] = none
 }
 
-// Returns the still text, with as much of each moving name as is in its window.
-fn Display.in_sight(self) -> [Glyph; cell_count] {
-  var glyphs = @glyphs
+// Draws as much of each moving name as is in its window over the still text.
+fn Display.scene(self) -> Scene {
+  var scene = Scene { in_sight: @glyphs, still: @glyphs }
   for row in 0..@rows {
     some(name) = @moving_names[row] else continue
     start = @start_of(row) + name.window.left
-    for at, piece in name.in_sight() { glyphs[start + at] = @glyph_of(piece) }
+    for at, piece in name.in_sight() { scene.in_sight[start + at] = @glyph_of(piece) }
   }
 
-  glyphs
+  scene
 }
 
 // The controller has two lines of 40 cells. A third and a fourth row continue them.

@@ -5,6 +5,14 @@ import ./bitmap { Bitmap }
 import ./glyph { Glyph }
 import ./memory { Code, Picture }
 
+// The text in sight, and the same text without the moving names.
+pub data Scene { in_sight: [Glyph; cell_count], still: [Glyph; cell_count] }
+
+// A symbol's weight in still text, and then, only if it has none there, its weight in sight.
+type Worth = (Int, Int)
+
+const worthless: Worth = (0, 0)
+
 // A symbol keeps its slot after it leaves the screen, in case it comes back.
 pub type Slots {
   bitmaps: [Bitmap?; slot_count] = [none; slot_count],
@@ -19,26 +27,41 @@ pub type Slots {
 
 pub fn Slots.new() -> Slots { Slots {} }
 
+// Gives the slots to the still text first, and any that are left to the moving names.
+pub fn Slots.assign(edit self, scene: Scene) {
+  claim @is_fair(scene, cell_count)
+  claim if (old self).is_fair(scene, cell_count) { @bitmaps == old @bitmaps }
+
+  // If the still text needs every slot, the names are left out, so that they can't sway its ties.
+  var alone = self
+  alone.share(scene.without_names())
+  if scene.in_sight == scene.still or alone.bitmaps.all(held => weight_of(held, scene.still) > 0) {
+    self = alone
+  } else {
+    @share(scene)
+  }
+}
+
 // Gives the slots to the bitmaps that are worth most. On a tie, one that has a slot keeps it.
-pub fn Slots.assign(edit self, glyphs: [Glyph; cell_count]) {
-  claim @is_fair(glyphs, cell_count)
-  claim if (old self).is_fair(glyphs, cell_count) { @bitmaps == old @bitmaps }
+fn Slots.share(edit self, scene: Scene) {
+  claim @is_fair(scene, cell_count)
+  claim if (old self).is_fair(scene, cell_count) { @bitmaps == old @bitmaps }
 
-  var worths = [0; slot_count]
-  for slot in 0..slot_count { worths[slot] = worth(@bitmaps[slot], glyphs) }
+  var worths = [worthless; slot_count]
+  for slot in 0..slot_count { worths[slot] = worth(@bitmaps[slot], scene) }
 
-  for cell, glyph in glyphs {
+  for cell, glyph in scene.in_sight {
     // `worths` is kept up to date, so that it needn't be added up again for each cell.
-    invariant every slot in 0..slot_count { worths[slot] == worth(@bitmaps[slot], glyphs) }
+    invariant every slot in 0..slot_count { worths[slot] == worth(@bitmaps[slot], scene) }
 
     // One pass is enough: the weakest slot only gets stronger, so a symbol that loses can't win
     // later.
-    invariant @is_fair(glyphs, cell)
+    invariant @is_fair(scene, cell)
 
     :custom(symbol) = glyph else continue
     if @slot_of(symbol.bitmap) is not none { continue }
 
-    challenger = worth(symbol.bitmap, glyphs)
+    challenger = worth(symbol.bitmap, scene)
     slot = weakest(worths, @last_wanted)
     if challenger > worths[slot] {
       @bitmaps[slot] = symbol.bitmap
@@ -49,20 +72,20 @@ pub fn Slots.assign(edit self, glyphs: [Glyph; cell_count]) {
 
   @turn += 1
   for slot in 0..slot_count {
-    if worths[slot] > 0 { @last_wanted[slot] = @turn }
+    if worths[slot] > worthless { @last_wanted[slot] = @turn }
   }
 }
 
 // Returns the chosen text, in which a symbol that has no slot is replaced by its substitute.
-pub fn Slots.picture(self, glyphs: [Glyph; cell_count]) -> Picture {
-  claim if @is_fair(glyphs, cell_count) { is_chosen_for(result, glyphs) }
-  claim every cell, code in result.cells { code == @code_of(glyphs[cell]) }
+pub fn Slots.picture(self, scene: Scene) -> Picture {
+  claim if @is_fair(scene, cell_count) { is_chosen_for(result, scene) }
+  claim every cell, code in result.cells { code == @code_of(scene.in_sight[cell]) }
 
   var picture = Picture { cells: [' '; cell_count], slots: [Bitmap { rows: [0; 8] }; slot_count] }
   for cell in 0..cell_count {
-    invariant every done in 0..cell { picture.cells[done] == @code_of(glyphs[done]) }
+    invariant every done in 0..cell { picture.cells[done] == @code_of(scene.in_sight[done]) }
 
-    picture.cells[cell] = @code_of(glyphs[cell])
+    picture.cells[cell] = @code_of(scene.in_sight[cell])
   }
 
   for slot in 0..slot_count {
@@ -76,13 +99,13 @@ pub fn Slots.picture(self, glyphs: [Glyph; cell_count]) -> Picture {
   picture
 }
 
-pub fn Slots.count_substitutes(self, glyphs: [Glyph; cell_count]) -> Int {
-  claim result == substitutes_in(@picture(glyphs), glyphs)
+pub fn Slots.count_substitutes(self, scene: Scene) -> Int {
+  claim result == substitutes_in(@picture(scene), scene.in_sight)
 
   var count = 0
-  for cell, glyph in glyphs {
-    invariant count
-      == range_list(0, cell).count(at => is_substitute(@picture(glyphs).cells[at], glyphs[at]))
+  for cell, glyph in scene.in_sight {
+    invariant count == range_list(0, cell)
+      .count(at => is_substitute(@picture(scene).cells[at], scene.in_sight[at]))
 
     if @is_substituted(glyph) { count += 1 }
   }
@@ -111,8 +134,15 @@ fn Slots.code_of(self, glyph: Glyph) -> Code {
 
 fn Slots.slot_of(self, bitmap: Bitmap) -> Slot? { @bitmaps.find(bitmap) }
 
+pub fn Scene.without_names(self) -> Scene { Scene { in_sight: @still, still: @still } }
+
+fn worth(bitmap: Bitmap?, scene: Scene) -> Worth {
+  still = weight_of(bitmap, scene.still)
+  if still > 0 { (still, 0) } else { (0, weight_of(bitmap, scene.in_sight)) }
+}
+
 // Adds up the weights of the cells that want a bitmap. Symbols that look the same count together.
-fn worth(bitmap: Bitmap?, glyphs: [Glyph; cell_count]) -> Int {
+fn weight_of(bitmap: Bitmap?, glyphs: [Glyph; cell_count]) -> Int {
   glyphs.sum(glyph => if glyph is :custom(symbol) and bitmap == symbol.bitmap {
     Int(symbol.weight)
   } else {
@@ -122,7 +152,7 @@ fn worth(bitmap: Bitmap?, glyphs: [Glyph; cell_count]) -> Int {
 
 // Of the slots that are worth least, returns the one that has been off the screen longest. Taking
 // one that's still on the screen would cost extra writes to clear it.
-fn weakest(worths: [Int; slot_count], last_wanted: [Int; slot_count]) -> Slot {
+fn weakest(worths: [Worth; slot_count], last_wanted: [Int; slot_count]) -> Slot {
   claim every other in worths { worths[result] <= other }
 
   var best: Slot = 0
@@ -134,24 +164,24 @@ fn weakest(worths: [Int; slot_count], last_wanted: [Int; slot_count]) -> Slot {
 }
 
 // If one of the first cells has a symbol with no slot, each slot has one that's worth as much.
-pub spec fn Slots.is_fair(self, glyphs: [Glyph; cell_count], cells: Int) -> Bool {
-  every cell, glyph in glyphs {
+pub spec fn Slots.is_fair(self, scene: Scene, cells: Int) -> Bool {
+  every cell, glyph in scene.in_sight {
     if cell < cells and glyph is :custom(symbol) and not @bitmaps.has(symbol.bitmap) {
-      every held in @bitmaps { worth(held, glyphs) >= worth(symbol.bitmap, glyphs) }
+      every held in @bitmaps { worth(held, scene) >= worth(symbol.bitmap, scene) }
     }
   }
 }
 
 // Each cell has its letter or its symbol. It has a substitute for a symbol only if that lost its
 // slot to eight others.
-pub spec fn is_chosen_for(picture: Picture, glyphs: [Glyph; cell_count]) -> Bool {
+pub spec fn is_chosen_for(picture: Picture, scene: Scene) -> Bool {
   every cell, code in picture.cells {
-    match glyphs[cell] {
+    match scene.in_sight[cell] {
       :fixed(letter) | :undrawn(letter) => code == letter
       :custom(symbol) => if code < slot_count {
         picture.slots[code] == symbol.bitmap
       } else {
-        code == symbol.substitute and is_outranked(symbol.bitmap, picture.slots, glyphs)
+        code == symbol.substitute and is_outranked(symbol.bitmap, picture.slots, scene)
       }
     }
   }
@@ -168,15 +198,21 @@ spec fn is_substitute(code: Code, wanted: Glyph) -> Bool {
 
 // The winners are all different, from each other and from the loser, and the text needs each of
 // them. So it needs at least nine symbols.
-spec fn is_outranked(
-  loser: Bitmap,
-  winners: [Bitmap; slot_count],
-  glyphs: [Glyph; cell_count],
-) -> Bool {
+spec fn is_outranked(loser: Bitmap, winners: [Bitmap; slot_count], scene: Scene) -> Bool {
   every slot, winner in winners {
     winner != loser
       and not winners[..slot].has(winner)
-      and (any glyph in glyphs { glyph is :custom(symbol) and symbol.bitmap == winner })
-      and worth(winner, glyphs) >= worth(loser, glyphs)
+      and (any glyph in scene.in_sight { glyph is :custom(symbol) and symbol.bitmap == winner })
+      and may_come_before(winner, loser, scene)
+  }
+}
+
+// Only still cells count against a symbol in still text, and any such symbol beats the others.
+spec fn may_come_before(winner: Bitmap, loser: Bitmap, scene: Scene) -> Bool {
+  if weight_of(loser, scene.still) > 0 {
+    weight_of(winner, scene.still) >= weight_of(loser, scene.still)
+  } else {
+    weight_of(winner, scene.still) > 0
+      or weight_of(winner, scene.in_sight) >= weight_of(loser, scene.in_sight)
   }
 }

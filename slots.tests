@@ -15,10 +15,16 @@ fn glyphs_of(text: Str) -> [Glyph; cell_count] {
   glyphs
 }
 
-// Returns the chosen text, with a digit for each cell that has a slot.
+// Returns the chosen text, with a digit for each cell that has a slot. What's between a < and a >
+// is a moving name.
 fn Slots.choose(edit self, text: Str) -> Text {
-  @assign(glyphs_of(text))
-  codes = @picture(glyphs_of(text)).cells
+  var scene = Scene { in_sight: glyphs_of(text), still: glyphs_of(text) }
+  if text.find('<') is some(start) and text.find('>') is some(end) {
+    for cell in start..end { scene.still[cell] = :fixed(' ') }
+  }
+
+  @assign(scene)
+  codes = @picture(scene).cells
   codes[..text.size].map(code => if code < 8 { code + '0' } else { u8(code) }).utf8_lossy()
 }
 
@@ -29,20 +35,35 @@ fn last_choice(texts: [Str]) -> Text {
 }
 
 test last_choice {
-  ["abc defgh ha"]                   => "012 34567 70"
+  ["abc defgh ha"]                         => "012 34567 70"
   // Symbols that look the same share a slot.
-  ["abcdefgh AH"]                    => "01234567 07"
+  ["abcdefgh AH"]                          => "01234567 07"
   // More cells, or more weight, win a slot.
-  ["abcdefghi"]                      => "01234567i"
-  ["abcdefghii"]                     => "a123456700"
-  ["aabbccddeeffgghhI"]              => "aa112233445566770"
+  ["abcdefghi"]                            => "01234567i"
+  ["abcdefghii"]                           => "a123456700"
+  ["aabbccddeeffgghhI"]                    => "aa112233445566770"
   // A tie goes to the symbol that has a slot, even against one that was given a slot just now.
-  ["abcdefgh", "iabcdefgh"]          => "i01234567"
-  ["abcdefg", "abcdefghii"]          => "0123456h77"
-  ["abcdefgh", "abcdefgijj"]         => "0123456i77"
+  ["abcdefgh", "iabcdefgh"]                => "i01234567"
+  ["abcdefg", "abcdefghii"]                => "0123456h77"
+  ["abcdefgh", "abcdefgijj"]               => "0123456i77"
   // A symbol is kept while it's off the screen, and the one that has been away longest goes first.
-  ["ab", "c", "ba"]                  => "10"
-  ["abcdefgh", "abdefgh", "h", "xy"] => "20"
+  ["ab", "c", "ba"]                        => "10"
+  ["abcdefgh", "abdefgh", "h", "xy"]       => "20"
+  // Still text comes first, whatever a moving name weighs, and the heaviest of the others next.
+  ["<III>abcdefgh"]                        => " III 01234567"
+  ["<hiijk>abcdefg"]                       => " h11jk 4567023"
+  // A symbol in both is shown in both, but only its still cells count.
+  ["<aAA>bbccddeeffgghhiia"]               => " aAA 0011223344556677a"
+  ["<ai>abcdefgh"]                         => " 0i 01234567"
+  // A moving name doesn't settle a tie in still text, unless it has already won a slot.
+  ["<i>abcdefghi"]                         => " i 01234567i"
+  ["<i>", "<i>abcdefghi"]                  => " 0 1234567h0"
+  ["<xy>", "<x>abcdefghii"]                => " x 234567g100"
+  ["<xy>", "<y>abcdefghii"]                => " y 234567g100"
+  // A tie between moving symbols goes to the one with a slot, even if it has been out of sight.
+  ["<x>abcdefg", "abcdefg", "<yx>abcdefg"] => " y0 1234567"
+  // A new symbol in still text takes an idle slot before a moving name's.
+  ["<x>", "abcdefg", "<x>bcdefgh"]         => " 0 2345671"
 }
 
 // With twelve symbols, a generated text is about as likely to fit as not.

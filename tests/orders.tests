@@ -251,3 +251,36 @@ test "a name keeps going round, however often its window changes" (
   expect not turns.contains("A".repeat(rest + 2)) and not turns.contains("H".repeat(rest + 2))
   expect not turns.contains("-".repeat(7)) and not turns.contains("-A") and not turns.contains("H-")
 }
+
+test "still text keeps its accents, and a moving name has any slots that are left" {
+  var rig = Rig(16, 2)
+  rig.display.set_line(0, "àâçéèêëî")
+  rig.display.set_order(1, "", "Soup of the day ôôô", "")
+  expect rig.refresh().substitutes == 0
+  expect rig.row(1) == "|Soup of the day |"
+
+  rig.tick(6)
+  expect rig.refresh().substitutes == 3
+  expect rig.screen() == ["àâçéèêëî", "p of the day ooo"]
+
+  rig.display.set_line(0, "àâçéèêë")
+  expect rig.refresh().substitutes == 0
+  expect rig.screen() == ["àâçéèêë", "p of the day ôôô"]
+}
+
+fn beside_eight_accents(label: Str, name: Str, tail: Str) -> Text {
+  var rig = Rig(16, 2)
+  rig.display.define("🌶", chili, substitute: '!', weight: 10)
+  rig.display.set_line(0, "àâçéèêëî")
+  rig.display.set_order(1, label, name, tail)
+  rig.row(1)
+}
+
+// A label, a tail and a name that fits are still text. A name that's resting isn't.
+test beside_eight_accents {
+  "🌶", "Curry with lime rice", ""   => "|* Curry with lim|"
+  "", "Curry with lime rice", "🌶"   => "|Curry with lim *|"
+  "", "🌶 Curry", ""                 => "|* Curry         |"
+  "", "🌶 Curry with lime rice", ""  => "|! Curry with lim|"
+  "", "🌶 Curry with lime rice", "🌶" => "|* Curry with l *|"
+}
