@@ -5,7 +5,7 @@ import ../address { Address, Cell }
 import ../eightletters { Bitmap, Options, Row }
 import ../pins { Levels, Nibble, Pins }
 import ../prices { fewest_cycles, price }
-import ../rig { Rig }
+import ../rig { Rig, beef }
 import ../simulator { Controller, Simulator }
 
 // A byte that was read or written, and the cells as they were just after it.
@@ -174,5 +174,16 @@ test "every cycle of a refresh is accounted for, whichever slots it reloads" (se
     }
 
     _ = audited_refresh(edit rig, cells.chunks(20).map(row => row.map(cell => "{cell}").join("")))
+  }
+}
+
+test "every cycle of a refresh is accounted for while names move" {
+  var rig = showing(["àâçéèêëî"])
+  rig.display.set_order(0, "T12", beef, "4:59")
+  rig.display.set_order(1, "", "Île, maïs, huîtres, pâté, côte rôtie", "7€")
+  rig.display.set_order(2, "T3", "Crème brûlée et crêpe de Noël", "")
+  for _ in 0..60 {
+    _ = audited_refresh(edit rig, [])
+    rig.tick()
   }
 }
