@@ -305,11 +305,11 @@ fn Display.fill_row(edit self, row: Int, pieces: [Piece]) fails Refusal {
 
 // Draws as much of each moving name as is in its window over the still text.
 fn Display.scene(self) -> Scene {
-  var scene = Scene { in_sight: @glyphs, still: @glyphs }
+  var scene = Scene(@glyphs)
   for row in 0..@rows {
     some(name) = @moving_names[row] else continue
     start = @start_of(row) + name.window.left
-    for at, piece in name.in_sight() { scene.in_sight[start + at] = @glyph_of(piece) }
+    for at, piece in name.in_sight() { scene.draw(start + at, @glyph_of(piece)) }
   }
 
   scene

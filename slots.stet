@@ -1,17 +1,32 @@
 // Decides which symbols deserve the eight slots.
 
-import ./address { Slot, cell_count, slot_count }
+import ./address { Cell, Slot, cell_count, slot_count }
 import ./bitmap { Bitmap }
 import ./glyph { Glyph }
 import ./memory { Code, Picture }
 
 // The text in sight, and the same text without the moving names.
-pub data Scene { in_sight: [Glyph; cell_count], still: [Glyph; cell_count] }
+pub type Scene {
+  pub readonly in_sight: [Glyph; cell_count],
+  pub readonly still: [Glyph; cell_count],
+  // This spares a screen of still text from being weighed twice.
+  has_names: Bool = false,
+}
+  claim @has_names or @in_sight == @still
+  claim every cell, glyph in @still { glyph is :fixed(_) or glyph == @in_sight[cell] }
 
-// A symbol's weight in still text, and then, only if it has none there, its weight in sight.
-type Worth = (Int, Int)
+pub fn Scene.new(still: [Glyph; cell_count]) -> Scene { Scene { in_sight: still, still } }
 
-const worthless: Worth = (0, 0)
+// Puts one cell of a moving name in its window.
+pub fn Scene.draw(edit self, cell: Cell, glyph: Glyph) {
+  proved require @still[cell] == :fixed(' ')
+
+  @in_sight[cell] = glyph
+  @has_names = true
+}
+
+// The most that a symbol's cells can weigh.
+const most_weight = cell_count * Int(u16.max_value())
 
 // A symbol keeps its slot after it leaves the screen, in case it comes back.
 pub type Slots {
@@ -33,13 +48,16 @@ pub fn Slots.assign(edit self, scene: Scene) {
   claim if (old self).is_fair(scene, cell_count) { @bitmaps == old @bitmaps }
 
   // If the still text needs every slot, the names are left out, so that they can't sway its ties.
-  var alone = self
-  alone.share(scene.without_names())
-  if scene.in_sight == scene.still or alone.bitmaps.all(held => weight_of(held, scene.still) > 0) {
-    self = alone
-  } else {
-    @share(scene)
+  if scene.has_names {
+    var alone = self
+    alone.share(Scene(scene.still))
+    if alone.bitmaps.all(held => weight_of(held, scene.still) > 0) {
+      self = alone
+      return
+    }
   }
+
+  @share(scene)
 }
 
 // Gives the slots to the bitmaps that are worth most. On a tie, one that has a slot keeps it.
@@ -47,7 +65,7 @@ fn Slots.share(edit self, scene: Scene) {
   claim @is_fair(scene, cell_count)
   claim if (old self).is_fair(scene, cell_count) { @bitmaps == old @bitmaps }
 
-  var worths = [worthless; slot_count]
+  var worths = [0; slot_count]
   for slot in 0..slot_count { worths[slot] = worth(@bitmaps[slot], scene) }
 
   for cell, glyph in scene.in_sight {
@@ -72,7 +90,7 @@ fn Slots.share(edit self, scene: Scene) {
 
   @turn += 1
   for slot in 0..slot_count {
-    if worths[slot] > worthless { @last_wanted[slot] = @turn }
+    if worths[slot] > 0 { @last_wanted[slot] = @turn }
   }
 }
 
@@ -134,11 +152,11 @@ fn Slots.code_of(self, glyph: Glyph) -> Code {
 
 fn Slots.slot_of(self, bitmap: Bitmap) -> Slot? { @bitmaps.find(bitmap) }
 
-pub fn Scene.without_names(self) -> Scene { Scene { in_sight: @still, still: @still } }
-
-fn worth(bitmap: Bitmap?, scene: Scene) -> Worth {
+// A symbol in still text is ranked by its weight there alone, and above any that isn't.
+fn worth(bitmap: Bitmap?, scene: Scene) -> Int {
   still = weight_of(bitmap, scene.still)
-  if still > 0 { (still, 0) } else { (0, weight_of(bitmap, scene.in_sight)) }
+  if still > 0 { return most_weight + still }
+  if scene.has_names { weight_of(bitmap, scene.in_sight) } else { 0 }
 }
 
 // Adds up the weights of the cells that want a bitmap. Symbols that look the same count together.
@@ -152,7 +170,7 @@ fn weight_of(bitmap: Bitmap?, glyphs: [Glyph; cell_count]) -> Int {
 
 // Of the slots that are worth least, returns the one that has been off the screen longest. Taking
 // one that's still on the screen would cost extra writes to clear it.
-fn weakest(worths: [Worth; slot_count], last_wanted: [Int; slot_count]) -> Slot {
+fn weakest(worths: [Int; slot_count], last_wanted: [Int; slot_count]) -> Slot {
   claim every other in worths { worths[result] <= other }
 
   var best: Slot = 0

@@ -18,9 +18,11 @@ fn glyphs_of(text: Str) -> [Glyph; cell_count] {
 // Returns the chosen text, with a digit for each cell that has a slot. What's between a < and a >
 // is a moving name.
 fn Slots.choose(edit self, text: Str) -> Text {
-  var scene = Scene { in_sight: glyphs_of(text), still: glyphs_of(text) }
+  var scene = Scene(glyphs_of(text))
   if text.find('<') is some(start) and text.find('>') is some(end) {
-    for cell in start..end { scene.still[cell] = :fixed(' ') }
+    (before, name, after) = (text[..start], text[start..end], text[end..])
+    scene = Scene(glyphs_of(before + " ".repeat(name.size) + after))
+    for cell in start..end { scene.draw(cell, glyphs_of(text)[cell]) }
   }
 
   @assign(scene)
