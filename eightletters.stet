@@ -13,7 +13,7 @@ import ./font
 import ./glyph { Glyph, Symbol }
 import ./line { Piece }
 import ./memory { Memory, Picture }
-import ./order { MovingName, Order }
+import ./order { MovingName, Name, Order, Window }
 import ./pins { Pins }
 import ./slots { Scene, Slots }
 import ./wire { Wire }
@@ -94,6 +94,9 @@ pub type Display {
   claim 0 <= @refreshes_before_readback < @options.readback_period
   // Each cell's glyph is up to date with the symbols, whichever of the two was given first.
   claim every cell in 0..cell_count { is_glyph_for(@glyphs[cell], @pieces[cell], @symbols) }
+  claim every row, moving_name in @moving_names {
+    if moving_name is some(name) { @has_blank_window(row, name.window) }
+  }
 
 // Returns a blank display. The pins aren't touched until the first refresh.
 pub fn Display.new(columns: Int, rows: Int, options: Options = Options {}) -> Display
@@ -104,7 +107,8 @@ pub fn Display.new(columns: Int, rows: Int, options: Options = Options {}) -> Di
       and result.rows == rows
       and result.options == options
       and result.symbols.is_empty()
-      and every piece in result.pieces { piece is none }
+      and (every piece in result.pieces { piece is none })
+      and every name in result.moving_names { name is none }
   }
 
   if not is_supported(columns, rows) { fail :unsupported_size }
@@ -180,16 +184,49 @@ pub fn Display.set_line_clipped(edit self, row: Int, text: Str) fails Refusal {
 // window between them. Any of them may be empty. A name that doesn't fit is moved by `tick`, and
 // keeps its place if the row is set again with the same name.
 pub fn Display.set_order(edit self, row: Int, label: Str, name: Str, tail: Str) fails Refusal {
-  if not (0 <= row < @rows) { fail :no_such_row(row) }
-  order = Order.of(label, name, tail, @columns) else fail :no_room_for_name
+  spec left = order.margin(label)
+  spec right = order.margin(tail)
 
+  claim succeeds == (0 <= row < @rows and left + right < @columns)
+  claim if succeeds { @differs_only_in(row, old self) } else { identical(self, old self) }
+  claim if succeeds {
+    every column in 0..@columns {
+      @pieces[@first_cell(row) + column] == order.still_piece(label, name, tail, @columns, column)
+    }
+  }
+
+  // A name moves just if it's too long, and then it either takes up its old place or starts afresh.
+  claim if succeeds {
+    if @moving_names[row] is some(moving) {
+      moving.name == Name { pieces: line.pieces(name), spelling: line.spelling(name) }
+        and moving.window.left == left
+        and moving.window.width == @columns - left - right
+        and moving.follows((old @moving_names)[row])
+    } else {
+      line.pieces(name).size <= @columns - left - right
+    }
+  }
+
+  if not (0 <= row < @rows) { fail :no_such_row(row) }
+  layout = Order.of(label, name, tail, @columns) else fail :no_room_for_name
+
+  earlier = @moving_names[row].take()
   start = @start_of(row)
-  for column in 0..@columns { @put(start + column, order.still_piece_at(column)) }
-  @moving_names[row] = order.moving_name(@moving_names[row].take())
+  for column in 0..@columns { @put(start + column, layout.still_piece_at(column)) }
+  @moving_names[row] = layout.moving_name(earlier)
 }
 
 // Advances every moving name. The next refresh shows where the ticks have led.
 pub fn Display.tick(edit self) uses nothing {
+  claim identical(self, Display { ..old self, moving_names: @moving_names })
+  claim every row, moving_name in @moving_names {
+    if (old @moving_names)[row] is some(before) {
+      moving_name is some(name) and name.is_one_tick_after(before, @options.rest)
+    } else {
+      moving_name is none
+    }
+  }
+
   for edit moving_name in @moving_names {
     if edit moving_name is some(name) { name.tick(@options.rest) }
   }
@@ -219,6 +256,10 @@ pub fn Display.refresh(edit self) -> Report fails Fault uses Pins {
       }
   }
 
+  // If only the moving names have changed, no still letter gains or loses its accent.
+  claim @slots.suits(@glyphs)
+  claim if (old @slots).suits(@glyphs) { @slots.shows_as_before(@glyphs, old @slots) }
+
   // Nothing reaches the pins without also reaching the model that the proofs are about.
   claim never uses Pins.set except [
     wire.wake,
@@ -229,6 +270,7 @@ pub fn Display.refresh(edit self) -> Report fails Fault uses Pins {
   ]
 
   claim @glyphs == old @glyphs and @pieces == old @pieces and identical(@symbols, old @symbols)
+  claim @moving_names == old @moving_names
 
   // It never reports success unless a display has answered.
   claim if succeeds { wire.has_answered() }
@@ -295,16 +337,20 @@ fn Display.fill_row(edit self, row: Int, pieces: [Piece]) fails Refusal {
 
   if not (0 <= row < @rows) { fail :no_such_row(row) }
 
+  @moving_names[row] = none
   start = @start_of(row)
   for column in 0..@columns {
     @put(start + column, if column < pieces.size { pieces[column] } else { none })
   }
-
-  @moving_names[row] = none
 }
 
 // Draws as much of each moving name as is in its window over the still text.
 fn Display.scene(self) -> Scene {
+  claim result.still == @glyphs
+  claim every cell, glyph in result.in_sight {
+    is_glyph_for(glyph, @piece_in_sight(cell), @symbols)
+  }
+
   var scene = Scene(@glyphs)
   for row in 0..@rows {
     some(name) = @moving_names[row] else continue
@@ -321,6 +367,10 @@ fn Display.start_of(self, row: Int) -> Int {
 }
 
 fn Display.put(edit self, cell: Cell, piece: Piece?) {
+  proved require every row, name in @moving_names {
+    name is none or not (@first_cell(row) <= cell < @first_cell(row) + @columns)
+  }
+
   @glyphs[cell] = if piece is some(given) { @glyph_of(given) } else { space }
   @pieces[cell] = piece
 }
@@ -335,23 +385,53 @@ fn is_supported(columns: Int, rows: Int) -> Bool {
   1 <= rows <= max_rows and 1 <= columns <= if rows <= 2 { 40 } else { 20 }
 }
 
-// A row has these pieces and then blanks, and nothing else has changed but the glyphs.
+spec fn Display.first_cell(self, row: Int) -> Int {
+  [0, 40, @columns, 40 + @columns].get(row) else 0
+}
+
+// A row has these pieces and then blanks, and nothing moves on it.
 spec fn Display.has_new_row(self, before: Display, row: Int, pieces: [Piece]) -> Bool {
-  start = [0, 40, @columns, 40 + @columns].get(row) else 0
+  start = @first_cell(row)
+  @differs_only_in(row, before)
+    and (every at, name in @moving_names { at != row or name is none })
+    and every cell, piece in @pieces {
+      if start <= cell < start + @columns { piece == pieces.get(cell - start) }
+    }
+}
+
+// Nothing has changed but one row and the glyphs.
+spec fn Display.differs_only_in(self, row: Int, before: Display) -> Bool {
+  start = @first_cell(row)
   identical(self, Display {
     ..before,
     pieces: @pieces,
     glyphs: @glyphs,
     moving_names: @moving_names,
   })
+    and (every at, name in @moving_names { at == row or name == before.moving_names[at] })
     and every cell, piece in @pieces {
-      piece
-        == if start <= cell < start + @columns {
-          pieces.get(cell - start)
-        } else {
-          before.pieces[cell]
-        }
+      start <= cell < start + @columns or piece == before.pieces[cell]
     }
+}
+
+// The window is inside one of the display's rows, and has no still text.
+spec fn Display.has_blank_window(self, row: Int, window: Window) -> Bool {
+  start = @first_cell(row) + window.left
+  row < @rows and window.left + window.width <= @columns and every cell, piece in @pieces {
+    if start <= cell < start + window.width { piece is none }
+  }
+}
+
+// Returns what a moving name has in this cell, if it's in the window of one.
+spec fn Display.moving_piece(self, cell: Int) -> Piece? {
+  row = cell / 40 + if @rows > 2 and cell % 40 >= @columns { 2 } else { 0 }
+  some(some(name)) = @moving_names.get(row) else return none
+  at = cell - @first_cell(row) - name.window.left
+  if 0 <= at < name.window.width { name.name.pieces.get(name.first + at) } else { none }
+}
+
+spec fn Display.piece_in_sight(self, cell: Cell) -> Piece? {
+  @moving_piece(cell) else @pieces[cell]
 }
 
 // The caller's drawing comes before the font's. An accent that can't be combined has neither.

@@ -65,6 +65,8 @@ pub type MovingName {
 pub fn MovingName.in_sight(self) -> [Piece] { @name.pieces[@first..@first + @window.width] }
 
 pub fn MovingName.tick(edit self, rest: Rest) {
+  claim @is_one_tick_after(old self, rest)
+
   if (@first == 0 or @is_at_end()) and @rested < rest {
     @rested += 1
   } else {
@@ -84,3 +86,60 @@ fn MovingName.resized(take self, window: Window) -> MovingName {
 }
 
 fn MovingName.is_at_end(self) -> Bool { @first + @window.width == @name.pieces.size }
+
+// The cells that a label or a tail takes from the window.
+pub spec fn margin(text: Str) -> Int {
+  cells = line.pieces(text).size
+  cells + min(cells, 1)
+}
+
+// The label is at the left edge, the tail is at the right, and a name that fits follows the label.
+pub spec fn still_piece(label: Str, name: Str, tail: Str, columns: Int, column: Int) -> Piece? {
+  fits = margin(label) + line.pieces(name).size + margin(tail) <= columns
+  line.pieces(label).get(column)
+    else line.pieces(tail).get(column - (columns - line.pieces(tail).size))
+    else if fits { line.pieces(name).get(column - margin(label)) } else { none }
+}
+
+// Which cell is first when the name shows its end.
+spec fn MovingName.end(self) -> Int { @name.pieces.size - @window.width }
+
+pub spec fn MovingName.is_one_tick_after(self, before: MovingName, rest: Int) -> Bool {
+  @name == before.name
+    and @window == before.window
+    and if 0 < before.first < @end() or before.rested >= rest {
+      @rested == 0 and @first == if before.first < @end() { before.first + 1 } else { 0 }
+    } else {
+      @rested == before.rested + 1 and @first == before.first
+    }
+}
+
+// Says where a name is just after it's set, given the one that was moving on its row.
+pub spec fn MovingName.follows(self, earlier: MovingName?) -> Bool {
+  if earlier is some(before) and before.name == @name {
+    shows_end = before.first == before.end() or before.first >= @end()
+    @rested == before.rested and @first == if shows_end { @end() } else { before.first }
+  } else {
+    @rested == 0 and @first == 0
+  }
+}
+
+// The name finishes its rest at its end within this many ticks, whatever windows it's given.
+spec fn MovingName.ticks_left(self, rest: Int) -> Int {
+  resting = max(rest - @rested, 0)
+  if @first == @end() { return resting + 1 }
+  (if @first == 0 { resting } else { 0 }) + (@name.pieces.size - @first) + rest
+}
+
+// Every tick brings the end of a name's round nearer, and no new label or tail puts it off.
+pub proof fn keeps_going_round(before: MovingName, after: MovingName, rest: Rest) {
+  claim 1 <= before.ticks_left(rest) <= before.name.pieces.size + 2 * rest
+  claim if after.name == before.name and after.follows(before) {
+    after.ticks_left(rest) <= before.ticks_left(rest)
+  }
+
+  claim if after.is_one_tick_after(before, rest) {
+    after.ticks_left(rest) < before.ticks_left(rest)
+      or (before.first == before.end() and after.first == 0)
+  }
+}

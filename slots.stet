@@ -47,6 +47,10 @@ pub fn Slots.assign(edit self, scene: Scene) {
   claim @is_fair(scene, cell_count)
   claim if (old self).is_fair(scene, cell_count) { @bitmaps == old @bitmaps }
 
+  // Once still text has had its slots, the moving names can't change how it's shown.
+  claim @suits(scene.still)
+  claim if (old self).suits(scene.still) { @shows_as_before(scene.still, old self) }
+
   // If the still text needs every slot, the names are left out, so that they can't sway its ties.
   if scene.has_names {
     var alone = self
@@ -64,6 +68,7 @@ pub fn Slots.assign(edit self, scene: Scene) {
 fn Slots.share(edit self, scene: Scene) {
   claim @is_fair(scene, cell_count)
   claim if (old self).is_fair(scene, cell_count) { @bitmaps == old @bitmaps }
+  claim if (old self).suits(scene.still) { @keeps_slots_of(scene.still, old self) }
 
   var worths = [0; slot_count]
   for slot in 0..slot_count { worths[slot] = worth(@bitmaps[slot], scene) }
@@ -75,6 +80,7 @@ fn Slots.share(edit self, scene: Scene) {
     // One pass is enough: the weakest slot only gets stronger, so a symbol that loses can't win
     // later.
     invariant @is_fair(scene, cell)
+    invariant if (old self).suits(scene.still) { @keeps_slots_of(scene.still, old self) }
 
     :custom(symbol) = glyph else continue
     if @slot_of(symbol.bitmap) is not none { continue }
@@ -161,6 +167,9 @@ fn worth(bitmap: Bitmap?, scene: Scene) -> Int {
 
 // Adds up the weights of the cells that want a bitmap. Symbols that look the same count together.
 fn weight_of(bitmap: Bitmap?, glyphs: [Glyph; cell_count]) -> Int {
+  claim 0 <= result <= most_weight
+  claim (result > 0) == any glyph in glyphs { glyph is :custom(symbol) and bitmap == symbol.bitmap }
+
   glyphs.sum(glyph => if glyph is :custom(symbol) and bitmap == symbol.bitmap {
     Int(symbol.weight)
   } else {
@@ -188,6 +197,28 @@ pub spec fn Slots.is_fair(self, scene: Scene, cells: Int) -> Bool {
       every held in @bitmaps { worth(held, scene) >= worth(symbol.bitmap, scene) }
     }
   }
+}
+
+// The slots would be fair to this still text if there were no moving names.
+pub spec fn Slots.suits(self, still: [Glyph; cell_count]) -> Bool {
+  every glyph in still {
+    if glyph is :custom(symbol) and not @bitmaps.has(symbol.bitmap) {
+      every held in @bitmaps { weight_of(held, still) >= weight_of(symbol.bitmap, still) }
+    }
+  }
+}
+
+// No symbol of this still text has won a slot or lost one.
+spec fn Slots.keeps_slots_of(self, still: [Glyph; cell_count], before: Slots) -> Bool {
+  every slot, held in @bitmaps {
+    held == before.bitmaps[slot]
+      or (weight_of(held, still) == 0 and weight_of(before.bitmaps[slot], still) == 0)
+  }
+}
+
+// Each cell of this still text has the slot, letter or substitute that it had.
+pub spec fn Slots.shows_as_before(self, still: [Glyph; cell_count], before: Slots) -> Bool {
+  every glyph in still { @code_of(glyph) == before.code_of(glyph) }
 }
 
 // Each cell has its letter or its symbol. It has a substitute for a symbol only if that lost its
