@@ -3,7 +3,8 @@
 A Stet package that drives HD44780 character displays over a four-bit bus. You give it lines of
 text and bitmaps. It shares the display's eight programmable slots among the symbols on the screen,
 uses plain letters for the rest, sends only what has changed, and recovers when the bus loses a
-half-byte. It comes with a simulated display, and hasn't been tried on a real one.
+half-byte. It also lays out order rows, whose long names scroll. It comes with a simulated display,
+and hasn't been tried on a real one.
 
 ## Using it
 Add it to your program with `stet add PATH_TO_THIS_FOLDER kitchen/eightletters`.
@@ -35,6 +36,8 @@ fn main() {
 | `Display(columns, rows, options)` | Makes a display of up to 40×2 or 20×4. Keep one for each panel. |
 | `set_line(row, text)` | Replaces a row's text. It fails if the text is too long. |
 | `set_line_clipped(row, text)` | Does the same, but drops what doesn't fit. |
+| `set_order(row, label, name, tail)` | Replaces a row with an order. It fails if the name would have no cell. |
+| `tick()` | Advances every name that's too long for its row. |
 | `define(character, bitmap, substitute, weight)` | Draws a symbol of your own, or redraws one. |
 | `refresh()` | Updates the panel, and reports its substitutes and recoveries. |
 | `request_readback()` | Makes the next refresh read the whole memory back. |
@@ -52,6 +55,34 @@ hardware, check that a read after a write moves the cursor on, and that the stat
 
 demo/main.stet is a program that prints an order screen, with the dots in each slot.
 
+## Order rows
+An order has a label at the left edge, a tail at the right, and a name of any length in the window
+between them. Any of them may be empty. Orders and plain lines can share a screen.
+
+```stet
+var display = Display(columns: 20, rows: 4)
+beef = "Bœuf à la bourguignonne"
+
+display.set_order(0, "T12", beef, "9:59")   // |T12 Bœuf à la b 9:59|
+for _ in 0..6 { display.tick() }            // |T12 f à la bour 9:59|
+display.set_order(0, "T12", beef, "10:00")  // |T12 f à la bou 10:00|
+```
+
+The comments show the row after a refresh. Call `tick` on a timer of your own. It doesn't use the
+pins, and the next refresh shows where the ticks have led.
+
+A name that fits never moves. A longer one rests at its start, moves one cell on each tick, rests at
+its end, and goes back to its start. A rest is `Options.rest` (3) ticks. Set the row as often as its
+timer changes, since the same name keeps its place.
+
+Everything but the moving names is still text, which gets its slots first. So a name can't take an
+accent from the rest of the screen. Moving names share any slots that are left, and only their
+characters that are in sight need one.
+
+**Put an allergy mark in the label or the tail.** In a moving name it scrolls out of sight, and it
+may be shown as its substitute however much it weighs. Give it plenty of weight too, since it still
+competes with the other still text.
+
 ## How it works
 The controller's status holds its cursor address, whose halves come back swapped after a slip. The
 driver reads it after every cursor move and every run of writes, so a slip can only garble the run
@@ -67,10 +98,11 @@ cell and slot, with no checks, would take 292 cycles.
 
 | Between refreshes | Bus cycles | Time on the bus | Processor time, with the simulator |
 |-|-:|-:|-:|
-| Nothing changes | 14 | 0.5 ms | 0.4 µs |
-| A counter ticks | 22 | 0.7 ms | 1.7 µs |
-| One order changes | 101 | 2.8 ms | 3.8 µs |
-| All 80 cells get new symbols | 380 | 11 ms | 17 µs |
+| Nothing changes | 14 | 0.5 ms | 0.5 µs |
+| A counter ticks | 22 | 0.7 ms | 1.9 µs |
+| One order changes | 101 | 2.8 ms | 5.2 µs |
+| All 80 cells get new symbols | 380 | 11 ms | 20 µs |
+| Four orders are set again, and their names move | 87 | 2.5 ms | 6.3 µs |
 
 ## What's proved
 The proofs follow each byte that's sent into a model of the controller (controller.stet), and check
@@ -81,17 +113,26 @@ fault does to the display is only tested.
 - **Text.** `set_line` changes its own row and nothing else, and `define` redraws its character
   wherever it's used. Each is refused just when it should be, and then changes nothing. Splitting
   text into characters, and the built-in letters and substitutes, are only tested.
+- **Orders.** `set_order` puts the label, the name and the tail in their places, and changes no other
+  row. It's refused just when it should be, and then changes nothing. A tick moves each moving name
+  as described above, and changes nothing else. A refresh shows each name where it is, and never
+  moves one, even if it fails.
+- **Going round.** The same name keeps its place and its rest when its row is set again, and any
+  other starts afresh. So long as a name is too long, every tick brings the end of its round nearer,
+  and no new label or tail puts that off. Telling that two encodings are one name is only tested.
+- **Still text.** If only ticks have come since the last refresh, then after the next one every cell
+  outside the moving names' windows has the same letter, symbol or substitute as before.
 - **Slots.** The driver never writes to a slot while a cell shows it, and wouldn't if the run were
   one byte longer.
 - **The result.** After a completed refresh, every cell of the controller has the chosen text, and
   every slot that's shown has the right dots.
 - **Substitutes.** A symbol that has a bitmap gets its substitute only if all eight slots hold other
-  symbols, all different and all needed by the text. `Report.substitutes` is the number of cells
-  that have a substitute.
+  symbols, all different and all needed by the text in sight. A symbol in still text only loses to
+  others in still text. `Report.substitutes` is the number of cells that have a substitute.
 - **Needless writes.** Unless it resets the display, a refresh writes to no cell or slot if the text
-  and symbols haven't changed, and loads only the slots that need new dots. A cell only gets its old
-  code or its new one, or a blank while a load holds up both. The number of bus cycles, and which
-  symbols keep their slots when the text does change, are only tested.
+  and symbols haven't changed and no name has moved, and loads only the slots that need new dots. A
+  cell only gets its old code or its new one, or a blank while a load holds up both. The number of
+  bus cycles, and which symbols keep their slots when the text does change, are only tested.
 - **Readbacks.** At least one completed refresh in each `readback_period` reads back. A readback
   only passes if every cell and loaded slot reads as the driver wrote it, and it restores the
   settings, whatever they were.
@@ -112,13 +153,16 @@ All of this is tested on the simulator, which counts timing errors and writes to
   random bursts. A burst of any length is noticed in a run of any length.
 - So does one stray pulse at any point of those, or a brown-out at any point of a slot swap or a
   readback. One that comes in the last bus cycle, or between refreshes, is mended by the next.
+- Losing or repeating any one half-byte while a name goes round leaves the same screens as no fault.
 - Pauses that take 100 µs or 50 ms don't hide a loss, a stray pulse or a brown-out in a small refresh.
 - Nothing more is promised of a fault that leaves the status right: a flipped bit, a stray
   instruction, or a stray pulse together with another slip. It can change a cell or a shown slot,
   and stay on the screen until the next readback, which mends it.
 - A refresh succeeds on a working display, and fails on one that's unplugged or has a stuck pin.
 - The start-up and every write keep to the datasheet's waits.
-- The slots go to the symbols with the most weight.
+- The slots go to the symbols with the most weight, in still text and then in moving names.
+- Random orders, lines and ticks show what a plain model does. If still text changes too, the ticks
+  since the last refresh make no difference to how it's shown.
 - Every bus cycle of a refresh with no fault or readback is one that a plain model expects. Each pass
   over the cells takes as few as an exhaustive search finds, out of the plans that go once around
   memory from the cursor. A refresh that reloads a shown slot makes two passes, which are planned

@@ -59,4 +59,12 @@ fn main() {
   measure("80 symbols change", (edit display, turn) => {
     for row in 0..4 { display.set_line(row, crowded[(turn + row) % crowded.size]) }
   })
+
+  measure("four names move", (edit display, turn) => {
+    for row in 0..4 {
+      display.set_order(row, "T{row}", dishes[row], "{turn / 4 % 90 + 10}:00")
+    }
+
+    display.tick()
+  })
 }

@@ -38,6 +38,23 @@ fn dots(lcd: Simulator, slot: Int, y: Int) -> Text {
   text
 }
 
+fn show_orders(edit display: Display, edit lcd: Simulator) {
+  beef = "Bœuf à la bourguignonne"
+  display.set_line(0, "Orders")
+  display.set_order(1, "T12", beef, "9:59")
+  display.set_order(2, "T3", "Pâté", "2:10")
+
+  // A warning goes in the label or the tail, where it's always in sight and comes first for a slot.
+  display.set_order(3, "T7🌶", "Crêpe jalapeño et maïs", "0:45")
+  show("Each order has a table, a dish and a timer.", edit display, edit lcd)
+
+  for _ in 0..6 { display.tick() }
+  show("Six ticks later, the long names have rested and moved.", edit display, edit lcd)
+
+  display.set_order(1, "T12", beef, "10:00")
+  show("A timer grows, and its name keeps its place.", edit display, edit lcd)
+}
+
 fn main() {
   var lcd = Simulator(), display = Display(columns, rows)
 
@@ -64,4 +81,6 @@ fn main() {
   lcd.controller.text[0] = '9'
   display.request_readback()
   show("An upset turns a 2 into a 9, and a readback catches it.", edit display, edit lcd)
+
+  show_orders(edit display, edit lcd)
 }

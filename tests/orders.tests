@@ -284,3 +284,10 @@ test beside_eight_accents {
   "", "🌶 Curry with lime rice", ""  => "|! Curry with lim|"
   "", "🌶 Curry with lime rice", "🌶" => "|* Curry with l *|"
 }
+
+test "a name may be any length" {
+  var rig = Rig(8, 1, options: Options { rest: 0 })
+  rig.display.set_order(0, "", "{"-".repeat(100_000)}Pâté", "")
+  rig.tick(100_004 - 8)
+  expect rig.row() == "|----Pâté|"
+}
