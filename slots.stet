@@ -80,6 +80,8 @@ fn Slots.share(edit self, scene: Scene) {
     // One pass is enough: the weakest slot only gets stronger, so a symbol that loses can't win
     // later.
     invariant @is_fair(scene, cell)
+
+    // A moving name's symbol can only win a slot that the still text doesn't use.
     invariant if (old self).suits(scene.still) { @keeps_slots_of(scene.still, old self) }
 
     :custom(symbol) = glyph else continue
