@@ -1,7 +1,9 @@
 # Notes
 
 ## Open questions
-None.
+- Should the check after a mend reset the display for a byte that has only just gone wrong? The
+  ticket resets "if anything is still wrong", but never for wrong bytes alone. For now that byte is
+  mended too, and only one that's wrong again after its own mend causes a reset.
 
 ## Rules that must always hold
 1. A letter on the screen never turns into another: a slot is never redefined while a cell still
@@ -16,8 +18,10 @@ None.
 7. Once refreshed, ticks have changed nothing outside the windows of moving names: no letter there
    gains or loses its accent.
 8. However often its label and tail are updated, a moving name keeps going round.
+9. Wrong bytes alone never make a working display reset or clear.
+10. A refresh that found wrong bytes never succeeds until it has read them back right.
 
-Rules 1 to 6 also hold while names move.
+Rules 1 to 6 also hold while names move, and during a mend.
 
 Rules 1 and 3 cover any one of these, at any point of a refresh or between two: any number of lost
 half-bytes, a single stray pulse, a brown-out, or a pulled plug. Once the driver has recovered, they
@@ -64,6 +68,17 @@ driver has noticed it. Those can change a shown slot or a cell, and only rule 5 
 - A cell holds one code point, after accents have been combined. So `define` refuses ẹ́, 👍🏽 and 🇫🇷,
   and those emoji take two cells.
 
+### Mends
+- Any readback that finds wrong bytes, with the bus in step, rewrites them in that refresh. That
+  covers all 80 cells, even those off the panel, and every slot that's been loaded since the reset.
+- A wrong slot's cells go blank while it's rewritten, and so do the next slot's if its last row is
+  wrong. Rule 1 needs that. No other cell that was right changes.
+- A mend is checked by reading the whole memory again. A slip at any point, or a byte that's wrong
+  again after it was rewritten, causes a reset and uses a retry. The mend itself uses none.
+- `Report.mended` counts each wrong cell or slot once. It leaves out a mend that ended in a reset,
+  and a wrong byte that the refresh's new text replaced before the readback.
+- A mend doesn't move a name, change which symbols have slots, or change when a readback is due.
+
 ### The controller and its bus
 - The controller is the HD44780, with its usual A00 alphabet. Nothing has run on a real one.
 - In a slip, the controller misses one pulse of the enable pin, and from then on pairs each half
@@ -73,7 +88,7 @@ driver has noticed it. Those can change a shown slot or a cell, and only rule 5 
 - Only a reset clears the screen. An ordinary refresh never does, even if that would take fewer cycles.
 - A stray pulse or a brown-out in a refresh's last bus cycle may be left for the next refresh.
 - A brown-out takes three retries, since the controller ignores the first two as it powers up.
-- Every reset is followed by a readback, and any wrong byte in a readback causes a reset.
+- Every reset is followed by a readback.
 - The first refresh waits 40 ms for the controller to power up.
 - Writes are timed for the datasheet's slowest oscillator. A slower controller makes refreshes fail.
 - A one-row display is driven in two-line mode.
