@@ -119,30 +119,35 @@ pub fn Bus.check(self) fails Fault {
   if status != @cursor.status() { fail :out_of_step }
 }
 
-// Fails unless the memory from `start` on holds these bytes.
-pub fn Bus.read_back(edit self, start: Address, expected: [u8]) fails Fault {
+// Reads the memory from `start` on, and notes whether each byte differs from the one expected.
+pub fn Bus.read_back(edit self, start: Address, expected: [u8], edit is_wrong: [Bool]) fails Fault {
   proved require @is_tracking()
     and @cursor.can_check()
     and start.can_check()
     and start.after(expected.size).can_check()
+  proved require is_wrong.size == expected.size
   claim if succeeds { @keeps_memory(old self) and @cursor.can_check() }
-  claim if succeeds { has_read(expected) }
+  claim if succeeds { has_compared(expected, is_wrong) }
 
   // This moves even if the cursor is there already, since a read is stale unless it follows a move.
   @move_to(start)
 
-  var is_right = true
   for at, byte in expected {
     invariant @keeps_memory(old self) and @cursor == start.after(at)
-    invariant if is_right { has_read(expected[..at]) }
+    invariant has_compared(expected[..at], is_wrong)
 
-    if @wire.read() != byte { is_right = false }
+    is_wrong[at] = @wire.read() != byte
     @cursor = @cursor.next()
+
+    // Lost reads look wrong too. If all of the text's were lost, the last check would still pass.
+    if is_wrong[at] and @cursor.can_check() { @check() }
   }
 
-  // A slip would garble the reads too, so that's ruled out before the memory is blamed.
   @check()
-  if not is_right { fail :wrong_memory }
+
+  // After a slip, a check may get half of a byte in place of the status, and pass. So the memory
+  // isn't blamed until the beacon has shown that the bus is in step.
+  if is_wrong.has(true) { @move_to(beacon) }
 }
 
 // The settings and the scroll position can't be read back, so this sends them again instead.
@@ -247,7 +252,8 @@ pub spec fn is_written(before: Controller, after: Controller, at: Address, byte:
     }
 }
 
-spec fn has_read(bytes: [u8]) -> Bool {
-  Wire.read.calls.size == bytes.size
-    and every at, byte in bytes { Wire.read.calls[at].result == byte }
+spec fn has_compared(expected: [u8], is_wrong: [Bool]) -> Bool {
+  Wire.read.calls.size == expected.size
+    and expected.size <= is_wrong.size
+    and every at, byte in expected { is_wrong[at] == (Wire.read.calls[at].result != byte) }
 }

@@ -216,6 +216,47 @@ test "a load that skips a row either fails, or leaves the cursor in the right pl
   }
 }
 
+// Reads back the text, which should be blank, or a slot, whose rows should all be 0x10.
+fn wrong_bytes(edit bus: Bus, start: Address) -> List<Bool> {
+  expected = if start is :text(_) { List.filled(80, u8(' ')) } else { List.filled(8, u8(0x10)) }
+  var is_wrong = List.filled(expected.size, false)
+  bus.read_back(start, expected, edit is_wrong)
+  is_wrong
+}
+
+test "a readback tells which bytes are wrong" {
+  var lcd = Simulator()
+  var bus = started(edit lcd)
+  cell = each(0..80)
+  lcd.controller.text[cell / 40 * 0x40 + cell % 40] = each(u8(0), 'X', 0xff)
+  is_wrong = with Pins = edit lcd { wrong_bytes(edit bus, :text(0)) }
+  expect is_wrong == List.filled_by(80, other => other == cell)
+}
+
+// Every byte's low half is 0, which can pass for half of the status where a readback ends.
+test "a readback never blames the memory for a burst of losses" {
+  set_time_limit(120s)
+  var ready = Simulator(each(DecidingHalf.all))
+  ready_bus = started(edit ready)
+  ready.controller.patterns = [0x10; 64]
+  start = each([Address.text(0)] + List.filled_by(8, slot => Address.pattern(slot * 8)))
+  cycles = if start is :text(_) { 4 + 160 + 2 } else { 4 + 16 + 2 }
+  is_slow = each(false, true)
+  for first in 0..cycles {
+    for burst in [1, 2, 3, cycles - 6] {
+      var lcd = copy ready, bus = copy ready_bus
+      for lost in first..first + burst { lcd.lose_half_byte(lost) }
+      with Pins = edit lcd {
+        if is_slow {
+          with Pins = SlowPins {} { expect wrong_bytes(edit bus, start) fails _ }
+        } else {
+          expect wrong_bytes(edit bus, start) fails _
+        }
+      }
+    }
+  }
+}
+
 test "wherever the cursor rests, a check notices a stray pulse or a brown-out" {
   var lcd = Simulator(each(DecidingHalf.all))
   var bus = started(edit lcd)

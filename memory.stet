@@ -4,6 +4,7 @@ import ./address { Address, Cell, PatternRow, Slot, cell_count, rows_per_slot, s
 import ./bitmap { Bitmap, Row }
 import ./bus { Bus, Fault }
 import ./controller { Controller }
+import ./damage { Damage }
 import ./plan
 import ./wire { Wire }
 
@@ -68,19 +69,31 @@ pub fn Memory.read_back(edit self) fails Fault {
   proved require @is_between_runs()
   claim Wire.write never called
   claim if succeeds { @is_between_runs() and Bus.renew_settings returned _ }
-  claim if succeeds {
-    was_read_back(:text(0), @cells) and @has_read_slots(slot_count)
-  }
+  claim if succeeds { last Memory.find_damage returned found and found.is_empty() }
 
   @bus.renew_settings()
-  for slot in 0..slot_count {
-    invariant @is_between_runs() and @has_read_slots(slot)
+  if not @find_damage().is_empty() { fail :wrong_memory }
+}
 
-    if @slots[slot] is some(loaded) { @bus.read_back(row_address(slot, 0), loaded.rows) }
+// Compares every cell and loaded slot with the record.
+fn Memory.find_damage(edit self) -> Damage {
+  proved require @is_between_runs()
+  claim if succeeds { @is_between_runs() }
+  claim if succeeds {
+    was_read_back(:text(0), @cells, result.cells) and @has_read_slots(slot_count, result)
   }
 
-  @bus.read_back(:text(0), @cells)
+  var damage = Damage {}
+  for slot in 0..slot_count {
+    invariant @is_between_runs() and @has_read_slots(slot, damage)
+
+    some(loaded) = @slots[slot] else continue
+    @bus.read_back(row_address(slot, 0), loaded.rows, edit damage.slots[slot])
+  }
+
+  @bus.read_back(:text(0), @cells, edit damage.cells)
   @bus.rest()
+  damage
 }
 
 // Returns as much of the wanted text as can be shown without the waiting slots. A cell that's to
@@ -311,16 +324,18 @@ spec fn Memory.is_settled(self, slot: Slot, before: Memory, picture: Picture) ->
   }
 }
 
-spec fn Memory.has_read_slots(self, count: Int) -> Bool {
+spec fn Memory.has_read_slots(self, count: Int, damage: Damage) -> Bool {
   every slot in 0..slot_count {
     if slot < count and @slots[slot] is some(loaded) {
-      was_read_back(row_address(slot, 0), loaded.rows)
+      was_read_back(row_address(slot, 0), loaded.rows, damage.slots[slot])
     }
   }
 }
 
-spec fn was_read_back(start: Address, bytes: [u8]) -> Bool {
-  any Bus.read_back(_, from, expected) returned _ { from == start and expected == bytes }
+spec fn was_read_back(start: Address, bytes: [u8], is_wrong: [Bool]) -> Bool {
+  any Bus.read_back(_, from, expected, found) returned _ {
+    from == start and expected == bytes and found == is_wrong
+  }
 }
 
 pub spec fn Memory.is_between_runs(self) -> Bool { @is_true() and @bus.cursor.can_check() }
