@@ -8,3 +8,8 @@ pub data Damage {
 }
 
 pub fn Damage.is_empty(self) -> Bool { self == Damage {} }
+
+// Returns how many cells and slots have a wrong byte.
+pub fn Damage.count(self) -> Int {
+  @cells.count(is_wrong => is_wrong) + @slots.count(rows => rows.has(true))
+}

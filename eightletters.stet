@@ -71,6 +71,8 @@ pub data Report {
   substitutes: Int,
   // How many times the display was reset after a fault.
   recoveries: Int,
+  // How many cells and slots a readback found wrong, and put right without a reset.
+  mended: Int,
 }
 
 pub type Display {
@@ -232,8 +234,9 @@ pub fn Display.tick(edit self) uses nothing {
   }
 }
 
-// Makes the display show the current text. After a fault it resets the controller and redraws. If
-// that keeps failing then so does this, and the next call starts afresh.
+// Makes the display show the current text. Wrong bytes that a readback finds are mended where they
+// are. After any other fault it resets the controller and redraws. If that keeps failing then so
+// does this, and the next call starts afresh.
 pub fn Display.refresh(edit self) -> Report fails Fault uses Pins {
   // The bytes that were sent leave the chosen text in the controller.
   claim if succeeds {
@@ -293,12 +296,12 @@ pub fn Display.refresh(edit self) -> Report fails Fault uses Pins {
   picture = @slots.picture(scene)
   substitutes = @slots.count_substitutes(scene)
   for recoveries in 0..@options.retries {
-    @send(picture) catch _ { continue }
-    return Report { substitutes, recoveries }
+    mended = @send(picture) catch _ { continue }
+    return Report { substitutes, recoveries, mended }
   }
 
-  @send(picture)
-  Report { substitutes, recoveries: @options.retries }
+  mended = @send(picture)
+  Report { substitutes, recoveries: @options.retries, mended }
 }
 
 // Makes the next refresh read the memory back, as you might after a motor or a solenoid has run.
@@ -308,7 +311,8 @@ pub fn Display.request_readback(edit self) {
   @refreshes_before_readback = 0
 }
 
-fn Display.send(edit self, picture: Picture) fails Fault {
+// Makes one attempt at a refresh, and returns how many cells and slots it mended.
+fn Display.send(edit self, picture: Picture) -> Int fails Fault {
   claim if succeeds { @memory is some(record) and record.holds(picture) } else { @memory is none }
   claim if succeeds {
     Memory.read_back returned _
@@ -320,15 +324,16 @@ fn Display.send(edit self, picture: Picture) fails Fault {
   is_readback_due = @memory is none or @refreshes_before_readback <= 0
 
   // The record is put back only on success, so a fault leaves the controller's state unknown.
-  var record = @memory.take() else memory.reset()
+  var record = @memory.take() else memory.reset(), mended = 0
   record.update(picture)
   if is_readback_due {
-    record.read_back()
+    mended = record.read_back()
     @refreshes_before_readback = @options.readback_period
   }
 
   @refreshes_before_readback -= 1
   @memory = record
+  mended
 }
 
 fn Display.fill_row(edit self, row: Int, pieces: [Piece]) fails Refusal {

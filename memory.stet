@@ -63,16 +63,24 @@ pub fn Memory.update(edit self, picture: Picture) fails Fault {
   @bus.rest()
 }
 
-// Fails unless the controller holds all that the record says, and mends any setting that has
-// changed.
-pub fn Memory.read_back(edit self) fails Fault {
+// Mends any setting or cell that has changed, and returns how many cells that was. It fails unless
+// the controller then holds all that the record says.
+pub fn Memory.read_back(edit self) -> Int fails Fault {
   proved require @is_between_runs()
-  claim Wire.write never called
+  claim before Wire.write(_, _) {
+    last Memory.find_damage returned found and not found.is_empty()
+  }
+
   claim if succeeds { @is_between_runs() and Bus.renew_settings returned _ }
   claim if succeeds { last Memory.find_damage returned found and found.is_empty() }
 
   @bus.renew_settings()
+  damage = @find_damage()
+  if damage.is_empty() { return 0 }
+
+  @write_stale_cells(@cells, damage.cells)
   if not @find_damage().is_empty() { fail :wrong_memory }
+  damage.count()
 }
 
 // Compares every cell and loaded slot with the record.
@@ -252,10 +260,20 @@ fn Memory.write_cells(edit self, wanted: [Code; cell_count]) {
     at is :text(cell) and byte == wanted[cell] and old @cells != wanted
   }
 
-  if @cells == wanted { return }
+  if @cells != wanted { @write_stale_cells(wanted, is_wrong: [false; cell_count]) }
+}
+
+// Writes the cells that differ from the record, and those where the record is known to be wrong.
+fn Memory.write_stale_cells(edit self, wanted: [Code; cell_count], is_wrong: [Bool; cell_count]) {
+  proved require @is_between_runs()
+  claim if succeeds { @cells == wanted and @is_between_runs() }
+  claim @slots == old @slots
+  claim before Bus.write(_, at, byte) { at is :text(cell) and byte == wanted[cell] }
 
   var is_stale = [false; cell_count]
-  for cell in 0..cell_count { is_stale[cell] = @cells[cell] != wanted[cell] }
+  for cell in 0..cell_count {
+    is_stale[cell] = is_wrong[cell] or @cells[cell] != wanted[cell]
+  }
 
   route = plan.cheapest(@bus.cursor, is_stale)
   for at, cell in route.cells() {

@@ -14,7 +14,7 @@ fn show(title: Str, edit display: Display, edit lcd: Simulator) {
 
   Console.print(title)
   counts = "substitutes: {report.substitutes}, recoveries: {report.recoveries}"
-  Console.print("bus cycles: {lcd.cycles - before}, {counts}")
+  Console.print("bus cycles: {lcd.cycles - before}, {counts}, mended: {report.mended}")
 
   border = "─".repeat(columns)
   Console.print("┌{border}┐    ⓪      ①      ②      ③      ④      ⑤      ⑥      ⑦")
@@ -80,7 +80,7 @@ fn main() {
 
   lcd.controller.text[0] = '9'
   display.request_readback()
-  show("An upset turns a 2 into a 9, and a readback catches it.", edit display, edit lcd)
+  show("An upset turns a 2 into a 9, and a readback mends it in place.", edit display, edit lcd)
 
   show_orders(edit display, edit lcd)
 }

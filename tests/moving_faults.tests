@@ -74,13 +74,11 @@ test "a readback mends an upset in a window, and doesn't move the name" {
   var rig = with_beef()
   rig.tick(4)
   _ = rig.refresh()
-  if each(false, true) {
-    rig.lcd.controller.text[6] = '#'
-  } else {
-    rig.lcd.controller.patterns[0] ^= 1
-  }
+  is_cell = each(false, true)
+  if is_cell { rig.lcd.controller.text[6] = '#' } else { rig.lcd.controller.patterns[0] ^= 1 }
 
   rig.display.request_readback()
-  expect rig.refresh().recoveries == 1
+  report = rig.refresh()
+  expect (report.mended, report.recoveries) == if is_cell { (1, 0) } else { (0, 1) }
   expect rig.screen()[0] == "T12 œuf à la bo 4:59"
 }

@@ -1,6 +1,6 @@
 // Changes the controller's state behind the driver's back, as an electrical upset would.
 
-import ../eightletters { Bitmap, Options, Row }
+import ../eightletters { Bitmap, Options, Report, Row }
 import ../pins { Levels, Nibble, Pins }
 import ../rig { Rig, dinner }
 import ../simulator { DecidingHalf, Simulator }
@@ -28,7 +28,8 @@ test "a readback mends any flipped bit of any cell or slot" {
       chip.patterns[at - 80] ^= mask
     }
 
-    expect rig.refresh().recoveries == 1
+    report = rig.refresh()
+    expect (report.mended, report.recoveries) == if at < 80 { (1, 0) } else { (0, 1) }
     expect rig.matches(ready)
   }
 }
@@ -62,8 +63,11 @@ test "one refresh in each period reads back" {
   var rig = showing_menu(Options { readback_period: period })
   for _ in 0..3 {
     rig.lcd.controller.text[0] = '#'
-    for _ in 1..period { expect rig.refresh().recoveries == 0 }
-    expect rig.refresh().recoveries == 1
+    for _ in 1..period {
+      expect rig.refresh() is Report { mended: 0, recoveries: 0, .. }
+    }
+
+    expect rig.refresh() is Report { mended: 1, recoveries: 0, .. }
     expect rig.screen() == menu
   }
 }

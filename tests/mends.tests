@@ -1,0 +1,122 @@
+// Upsets cells and slots, and watches a readback put them right where they are.
+
+import ../eightletters { Options, Report }
+import ../pins { Levels, Nibble, Pins }
+import ../rig { Rig, beef }
+import ../simulator { DecidingHalf, Simulator }
+
+const orders: List<Text> = ["T12 Crème brûlée", "T7 Soup", "", ""]
+
+fn two_orders(options: Options = Options {}, half: DecidingHalf = :second) -> Rig {
+  var rig = Rig(deciding_half: half, options: options)
+  _ = rig.show(orders)
+  rig
+}
+
+// The cell at this address of the controller got this code.
+data Change { address: Int, code: u8 }
+
+// Passes everything on, and notes each change to a cell. One cell may be stuck.
+type Watcher { lcd: Simulator, stuck: Change? = none, changes: List<Change> = [] }
+
+Watcher is Pins {
+  fn set(edit self, levels: Levels) {
+    before = @lcd.controller.text
+    with Pins = edit @lcd { Pins.set(levels) }
+    if @stuck is some(cell) { @lcd.controller.text[cell.address] = cell.code }
+    if @lcd.controller.text == before { return }
+
+    for address, code in @lcd.controller.text {
+      if code != before[address] { @changes.push(Change { address, code }) }
+    }
+  }
+
+  fn sample(edit self) -> Nibble {
+    with Pins = edit @lcd { Pins.sample() }
+  }
+
+  fn pause(edit self, micros: u16) {
+    with Pins = edit @lcd { Pins.pause(micros) }
+  }
+}
+
+fn read_back(edit rig: Rig) -> Report {
+  rig.display.request_readback()
+  rig.refresh()
+}
+
+// Reads back, expects a mend with no reset, and returns every change to a cell.
+fn expect_mend(edit rig: Rig, mended: Int) -> List<Change> {
+  var watcher = Watcher { lcd: rig.lcd }
+  rig.display.request_readback()
+  report = with Pins = edit watcher { rig.display.refresh() }
+  rig.lcd = watcher.lcd
+  expect report.mended == mended and report.recoveries == 0
+  expect rig.lcd.controller.shown_slot_writes == 0
+  expect rig.lcd.timing_errors == 0 and rig.lcd.ignored_bytes == 0
+  watcher.changes
+}
+
+test "a wrong letter is mended, and no other cell changes at any moment" {
+  var rig = two_orders()
+  rig.lcd.controller.text[2] = '3'
+  expect expect_mend(edit rig, 1) == [Change { address: 2, code: '2' }]
+  expect rig.screen() == orders
+  expect expect_mend(edit rig, 0).is_empty()
+}
+
+test "several cells are mended, with no retries" {
+  var rig = two_orders(Options { retries: 0 })
+  for address in [0x00, 0x43, 0x67] { rig.lcd.controller.text[address] = 'X' }
+  expect expect_mend(edit rig, 3).size == 3
+  expect rig.screen() == orders
+}
+
+test "a cell that's off the panel is mended" {
+  var rig = Rig(16, 2)
+  _ = rig.show(["Tea"])
+  rig.lcd.controller.text[20] = 'X'
+  expect expect_mend(edit rig, 1) == [Change { address: 20, code: ' ' }]
+}
+
+test "a mend doesn't move a name" {
+  var rig = Rig()
+  rig.display.set_order(0, "T12", beef, "4:59")
+  rig.tick(6)
+  expect rig.row() == "|T12 f à la bour 4:59|"
+  rig.lcd.controller.text[8] = 'X'
+  expect expect_mend(edit rig, 1) == [Change { address: 8, code: 'l' }]
+  expect rig.screen()[0] == "T12 f à la bour 4:59"
+  rig.tick()
+  expect rig.row() == "|T12  à la bourg 4:59|"
+}
+
+test "a stuck cell fails the refresh after every retry, and the next works once it's free" {
+  options = each(Options {}, Options { retries: 0 })
+  var rig = two_orders(options)
+  var watcher = Watcher { lcd: rig.lcd, stuck: Change { address: 2, code: 'X' } }
+  rig.display.request_readback()
+  with Pins = edit watcher { expect rig.display.refresh() fails :wrong_memory }
+
+  // Each reset clears the first cell.
+  expect watcher.changes.count(change => change == Change { address: 0, code: ' ' })
+    == options.retries
+
+  rig.lcd = watcher.lcd
+  expect rig.refresh() is Report { mended: 0, recoveries: 0, .. }
+  expect rig.screen() == orders
+}
+
+test "any one half-byte can be lost from a mend, which then counts nothing" {
+  var ready = two_orders(half: each(DecidingHalf.all))
+  ready.lcd.controller.text[2] = '3'
+  var unharmed = copy ready
+  _ = read_back(edit unharmed)
+  for lost in 0..unharmed.lcd.cycles - ready.lcd.cycles {
+    var rig = copy ready
+    rig.lcd.lose_half_byte(lost)
+    expect read_back(edit rig) is Report { mended: 0, recoveries: 1, .. }
+    expect rig.screen() == orders
+    expect rig.matches(unharmed) and rig.lcd.controller.shown_slot_writes == 0
+  }
+}
