@@ -63,8 +63,8 @@ pub fn Memory.update(edit self, picture: Picture) fails Fault {
   @bus.rest()
 }
 
-// Mends any setting or cell that has changed, and returns how many cells that was. It fails unless
-// the controller then holds all that the record says.
+// Mends any setting or byte that has changed, and returns how many cells and slots were wrong. It
+// fails unless the controller then holds all that the record says.
 pub fn Memory.read_back(edit self) -> Int fails Fault {
   proved require @is_between_runs()
   claim before Wire.write(_, _) {
@@ -78,7 +78,7 @@ pub fn Memory.read_back(edit self) -> Int fails Fault {
   damage = @find_damage()
   if damage.is_empty() { return 0 }
 
-  @write_stale_cells(@cells, damage.cells)
+  @mend(damage)
   if not @find_damage().is_empty() { fail :wrong_memory }
   damage.count()
 }
@@ -102,6 +102,30 @@ fn Memory.find_damage(edit self) -> Damage {
   @bus.read_back(:text(0), @cells, edit damage.cells)
   @bus.rest()
   damage
+}
+
+// Rewrites the wrong bytes. A slot is taken off the screen for that, as it is for any other load.
+fn Memory.mend(edit self, damage: Damage) {
+  proved require @is_between_runs()
+  claim if succeeds { @is_between_runs() and @cells == old @cells }
+
+  var is_waiting = [false; slot_count]
+  for slot in 0..slot_count {
+    is_waiting[slot] = damage.slots[slot].has(true) or damage.slots[slot_before(slot)][last_row]
+  }
+
+  // The wrong cells go first, since an upset can make one show any slot.
+  wanted = @cells
+  @write_stale_cells(without_slots(wanted, wanted, is_waiting), damage.cells)
+
+  for slot, is_wrong in damage.slots {
+    some(loaded) = @slots[slot] else continue
+    first = is_wrong.find(true) else continue
+    last = is_wrong.find_last_where(row => row) else continue
+    @write_rows(slot, loaded, first, last + 1)
+  }
+
+  @write_cells(wanted)
 }
 
 // Returns as much of the wanted text as can be shown without the waiting slots. A cell that's to
@@ -144,7 +168,7 @@ fn Memory.may_spill(self, slot: Slot, bitmap: Bitmap) -> Bool {
 
 // Whether a load that's still to be done could change this slot.
 fn Memory.is_at_risk(self, slot: Slot, picture: Picture) -> Bool {
-  previous: Slot = if slot == 0 { slot_count - 1 } else { slot - 1 }
+  previous = slot_before(slot)
   @needs_loading(slot, picture)
     or (@needs_loading(previous, picture) and @may_spill(previous, picture.slots[previous]))
 }
@@ -209,7 +233,25 @@ fn Memory.load_slot(edit self, slot: Slot, bitmap: Bitmap) {
     }
   }
 
+  @write_rows(slot, bitmap, start, end)
+}
+
+// Gives a slot this bitmap in one run. The rows outside `first..end` have to be right already.
+fn Memory.write_rows(edit self, slot: Slot, bitmap: Bitmap, first: Int, end: Int) {
+  proved require 0 <= first <= end <= rows_per_slot and @is_between_runs()
+  proved require not @cells.has(Code(slot))
+    and not (first < end == rows_per_slot and @cells.has(Code((slot + 1) % slot_count)))
+  proved require every row in 0..rows_per_slot {
+    first <= row < end or (@slots[slot] is some(loaded) and loaded.rows[row] == bitmap.rows[row])
+  }
+
+  claim if succeeds { @is_between_runs() and @slots[slot] == bitmap }
+  claim @cells == old @cells
+  claim every other in 0..slot_count { other == slot or @slots[other] == (old @slots)[other] }
+  claim before Bus.write(_, at, _) { at is :pattern(_) }
+
   // The status can't be checked at the last row of every other slot, so a run can't begin there.
+  var start = first
   if start == last_row and not row_address(slot, last_row).can_check() { start -= 1 }
 
   for row in start..end {
@@ -286,6 +328,10 @@ fn Memory.write_stale_cells(edit self, wanted: [Code; cell_count], is_wrong: [Bo
     @bus.write(:text(cell), wanted[cell])
     @cells[cell] = wanted[cell]
   }
+}
+
+fn slot_before(slot: Slot) -> Slot {
+  if slot == 0 { slot_count - 1 } else { slot - 1 }
 }
 
 fn row_address(slot: Slot, row: Int) -> Address {

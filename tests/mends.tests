@@ -72,6 +72,44 @@ test "several cells are mended, with no retries" {
   expect rig.screen() == orders
 }
 
+test "a slot that's off the screen is mended, and needs no load when its symbol comes back" {
+  var rig = Rig(16, 2)
+  _ = rig.show(["Café"])
+  _ = rig.show(["Tea"])
+  var unharmed = copy rig
+  for row in [2, 3] { rig.lcd.controller.patterns[row] ^= 4 }
+  expect expect_mend(edit rig, 1).is_empty()
+  expect rig.lcd.controller.patterns == unharmed.lcd.controller.patterns
+
+  // There's only the opening check, a move, four cells and a check.
+  before = rig.lcd.cycles
+  _ = rig.show(["Café"])
+  expect rig.screen()[0] == "Café" and rig.lcd.cycles - before == 2 + 4 + 4 * 2 + 2
+}
+
+test "a shown slot's cells are blank while it's mended, as are the next slot's for a last row" {
+  var rig = Rig(16, 2)
+  _ = rig.show(["àâçéèêëî"])
+  (slot, row) = (each(0..8), each(0..8))
+  rig.lcd.controller.patterns[slot * 8 + row] ^= 1
+  changes = expect_mend(edit rig, 1)
+  expect rig.screen()[0] == "àâçéèêëî"
+
+  // Each slot is shown in the cell with its number.
+  hidden = if row == 7 { [slot, (slot + 1) % 8].sorted() } else { [slot].sorted() }
+  expect changes.sorted_by(change => change.address) == hidden.flat_map(address => {
+    [Change { address, code: ' ' }, Change { address, code: u8(address) }]
+  })
+}
+
+test "a cell that has come to show a wrong slot is mended before the slot is" {
+  var rig = two_orders()
+  rig.lcd.controller.text[0x50] = each(u8(0), 1, 8, 9)
+  rig.lcd.controller.patterns[7] ^= 1
+  _ = expect_mend(edit rig, 2)
+  expect rig.screen() == orders
+}
+
 test "a cell that's off the panel is mended" {
   var rig = Rig(16, 2)
   _ = rig.show(["Tea"])

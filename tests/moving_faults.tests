@@ -1,6 +1,6 @@
 // Harms the bus while names move, and compares the result with a display that came to no harm.
 
-import ../eightletters { Options }
+import ../eightletters { Options, Report }
 import ../rig { Rig, beef }
 import ../simulator { DecidingHalf }
 
@@ -74,11 +74,13 @@ test "a readback mends an upset in a window, and doesn't move the name" {
   var rig = with_beef()
   rig.tick(4)
   _ = rig.refresh()
-  is_cell = each(false, true)
-  if is_cell { rig.lcd.controller.text[6] = '#' } else { rig.lcd.controller.patterns[0] ^= 1 }
+  if each(false, true) {
+    rig.lcd.controller.text[6] = '#'
+  } else {
+    rig.lcd.controller.patterns[0] ^= 1
+  }
 
   rig.display.request_readback()
-  report = rig.refresh()
-  expect (report.mended, report.recoveries) == if is_cell { (1, 0) } else { (0, 1) }
+  expect rig.refresh() is Report { mended: 1, recoveries: 0, .. }
   expect rig.screen()[0] == "T12 œuf à la bo 4:59"
 }

@@ -28,9 +28,8 @@ test "a readback mends any flipped bit of any cell or slot" {
       chip.patterns[at - 80] ^= mask
     }
 
-    report = rig.refresh()
-    expect (report.mended, report.recoveries) == if at < 80 { (1, 0) } else { (0, 1) }
-    expect rig.matches(ready)
+    expect rig.refresh() is Report { mended: 1, recoveries: 0, .. }
+    expect rig.matches(ready) and rig.lcd.controller.shown_slot_writes == 0
   }
 }
 
@@ -56,6 +55,17 @@ test "an upset that sends a run of text to the slots is mended" {
   rig.display.request_readback()
   expect rig.show(lines).recoveries == 1
   expect rig.screen() == lines
+}
+
+// The first line's addresses are all in the slots too, so there the status doesn't give this away.
+test "a run of text that goes to a slot unnoticed is mended in both places" {
+  var rig = showing_menu()
+  _ = rig.show(["Th"])
+  _ = rig.show(["Thé"])
+  rig.lcd.controller.is_in_patterns = true
+  rig.display.request_readback()
+  expect rig.show(["Thé vert"]) is Report { mended: 5, recoveries: 0, .. }
+  expect rig.screen()[0] == "Thé vert"
 }
 
 test "one refresh in each period reads back" {
@@ -104,7 +114,7 @@ test "a symbol that's kept off the screen is read back too" {
   _ = rig.show([])
   rig.lcd.controller.patterns[0] ^= 1
   rig.display.request_readback()
-  expect rig.refresh().recoveries == 1
+  expect rig.refresh() is Report { mended: 1, recoveries: 0, .. }
   _ = rig.show(menu)
   expect rig.screen() == menu
 }
