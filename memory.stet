@@ -75,12 +75,18 @@ pub fn Memory.read_back(edit self) -> Int fails Fault {
   claim if succeeds { last Memory.find_damage returned found and found.is_empty() }
 
   @bus.renew_settings()
-  damage = @find_damage()
-  if damage.is_empty() { return 0 }
 
-  @mend(damage)
-  if not @find_damage().is_empty() { fail :wrong_memory }
-  damage.count()
+  // Each reading after the first checks a mend. Noise comes in bursts, so it may also find a byte
+  // that has only just gone wrong, which gets a mend of its own. No byte gets two.
+  var mended = Damage {}
+  loop {
+    damage = @find_damage()
+    if damage.is_empty() { return mended.count() }
+    if damage.overlaps(mended) { fail :wrong_memory }
+
+    @mend(damage)
+    mended.add(damage)
+  }
 }
 
 // Compares every cell and loaded slot with the record.

@@ -16,14 +16,27 @@ fn two_orders(options: Options = Options {}, half: DecidingHalf = :second) -> Ri
 // The cell at this address of the controller got this code.
 data Change { address: Int, code: u8 }
 
-// Passes everything on, and notes each change to a cell. One cell may be stuck.
-type Watcher { lcd: Simulator, stuck: Change? = none, changes: List<Change> = [] }
+// Passes everything on, and notes each change to a cell. It can also hold a cell or a row of dots
+// stuck, or upset both as a bus cycle begins.
+type Watcher {
+  lcd: Simulator,
+  stuck: Change? = none,
+  stuck_row: Int? = none,
+  upset_cycle: Int? = none,
+  changes: List<Change> = [],
+}
 
 Watcher is Pins {
   fn set(edit self, levels: Levels) {
+    if @upset_cycle == @lcd.cycles and levels.is_enabled {
+      @lcd.controller.text[0x41] = '#'
+      @lcd.controller.patterns[1] = 0x1f
+    }
+
     before = @lcd.controller.text
     with Pins = edit @lcd { Pins.set(levels) }
     if @stuck is some(cell) { @lcd.controller.text[cell.address] = cell.code }
+    if @stuck_row is some(row) { @lcd.controller.patterns[row] = 0xff }
     if @lcd.controller.text == before { return }
 
     for address, code in @lcd.controller.text {
@@ -143,6 +156,33 @@ test "a stuck cell fails the refresh after every retry, and the next works once 
   rig.lcd = watcher.lcd
   expect rig.refresh() is Report { mended: 0, recoveries: 0, .. }
   expect rig.screen() == orders
+}
+
+test "a stuck row of dots fails the refresh" {
+  var rig = two_orders()
+  var watcher = Watcher { lcd: rig.lcd, stuck_row: each(0..24) }
+  rig.display.request_readback()
+  with Pins = edit watcher { expect rig.display.refresh() fails :wrong_memory }
+  expect watcher.lcd.controller.shown_slot_writes == 0
+}
+
+test "a second upset at any point of a mend causes no reset, and a slot still counts once" {
+  var ready = two_orders(Options { retries: 0 })
+  ready.lcd.controller.text[2] = '3'
+  ready.lcd.controller.patterns[5] ^= 1
+  var once = copy ready
+  expect read_back(edit once).mended == 2
+  for cycle in ready.lcd.cycles..once.lcd.cycles {
+    var rig = copy ready, watcher = Watcher { lcd: ready.lcd, upset_cycle: cycle }
+    rig.display.request_readback()
+    report = with Pins = edit watcher { rig.display.refresh() }
+    rig.lcd = watcher.lcd
+
+    // A byte that goes wrong after its last reading is left for the next readback.
+    expect report.mended == if rig.screen()[1] == "T7 Soup" { 3 } else { 2 }
+    _ = read_back(edit rig)
+    expect rig.matches(once) and rig.lcd.controller.shown_slot_writes == 0
+  }
 }
 
 test "any one half-byte can be lost from a mend, which then counts nothing" {
