@@ -16,8 +16,11 @@ pub const check_cycles = 2
 // The datasheet's wait, with room for the slowest oscillator that it allows.
 const clear_micros: u16 = 2200
 
+// The controller ignores this one's last bit. If that were 0, one that had just lost power would
+// take the low half for "use four bits", and a readback would take the brown-out for an upset.
+const return_home: u8 = 0x03
+
 const clear_display: u8 = 0x01
-const return_home: u8 = 0x02
 const count_up: u8 = 0x06
 const display_on: u8 = 0x0c
 const four_bits_two_lines: u8 = 0x28
@@ -156,8 +159,7 @@ pub fn Bus.renew_settings(edit self) fails Fault {
   proved require @cursor.can_check()
   claim if succeeds { @keeps_memory(old self) and @cursor.can_check() }
 
-  // The settings go last. A controller that has just lost power takes the halves of `return_home`
-  // for two instructions, which show its cursor and put it back in step.
+  // The settings go last, since a fault can turn the halves of `return_home` into other settings.
   @end_run()
   @go_home(return_home)
   @send_settings()

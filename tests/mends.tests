@@ -1,8 +1,9 @@
 // Upsets cells and slots, and watches a readback put them right where they are.
 
+import random
 import ../eightletters { Options, Report }
 import ../pins { Levels, Nibble, Pins }
-import ../rig { Rig, beef }
+import ../rig { Rig, beef, random_lines }
 import ../simulator { DecidingHalf, Simulator }
 
 const orders: List<Text> = ["T12 Crème brûlée", "T7 Soup", "", ""]
@@ -182,6 +183,81 @@ test "a second upset at any point of a mend causes no reset, and a slot still co
     expect report.mended == if rig.screen()[1] == "T7 Soup" { 3 } else { 2 }
     _ = read_back(edit rig)
     expect rig.matches(once) and rig.lcd.controller.shown_slot_writes == 0
+  }
+}
+
+test "a mend doesn't change when the next readback is due" {
+  var rig = two_orders(Options { readback_period: 4 }), unharmed = copy rig
+  rig.lcd.controller.text[2] = '3'
+  _ = expect_mend(edit rig, 1)
+  _ = expect_mend(edit unharmed, 0)
+  extra_cycles = rig.lcd.cycles - unharmed.lcd.cycles
+  for _ in 0..9 {
+    _ = rig.refresh()
+    _ = unharmed.refresh()
+    expect rig.lcd.cycles - unharmed.lcd.cycles == extra_cycles
+  }
+}
+
+test "the readback after a start-up or a recovery mends too" {
+  var rig = Rig(options: Options { retries: 1 })
+  recoveries = each(0, 1)
+  if recoveries == 1 {
+    _ = rig.refresh()
+    rig.lcd.stray_pulse()
+  }
+
+  for row, text in orders { rig.display.set_line(row, text) }
+  var unharmed = copy rig
+  _ = unharmed.refresh()
+
+  // This is after the slots have been read, and before the second line is.
+  var watcher = Watcher { lcd: rig.lcd, upset_cycle: unharmed.lcd.cycles - 150 }
+  report = with Pins = edit watcher { rig.display.refresh() }
+  rig.lcd = watcher.lcd
+  expect report == Report { substitutes: 0, recoveries, mended: 2 }
+  expect rig.matches(unharmed)
+}
+
+test "every byte can be wrong at once" {
+  var rig = Rig(options: Options { retries: 0 })
+  _ = rig.show(["àâçéèêëî"])
+  unharmed = copy rig
+  byte = each(u8(0x10), 0xff)
+  for cell in 0..80 { rig.lcd.controller.text[cell / 40 * 0x40 + cell % 40] = byte }
+  rig.lcd.controller.patterns = [0xff; 64]
+  _ = expect_mend(edit rig, 80 + 8)
+  expect rig.matches(unharmed)
+}
+
+test "random upsets are counted and mended, and disturb only what they must" (seed: u64) {
+  var rng = random.new(seed), rig = Rig(options: Options { retries: 0, readback_period: 1000 })
+  _ = rig.show(["àâçéèêëî"])
+  for _ in 0..4 {
+    _ = rig.show(random_lines(edit rng))
+    right = copy rig.lcd.controller
+    var upset = copy right
+    for _ in 0..rng.below(30) {
+      upset.text[rng.below(2) * 0x40 + rng.below(40)] = u8(rng.below([16, 256][rng.below(2)]))
+    }
+
+    for _ in 0..rng.below(6) { upset.patterns[rng.below(64)] = u8(rng.below(256)) }
+    rig.lcd.controller = upset
+
+    cells = List.filled_by(128, at => at).filter(at => upset.text[at] != right.text[at])
+    rows = List.filled_by(64, at => at).filter(at => upset.patterns[at] != right.patterns[at])
+    changes = expect_mend(edit rig, cells.size + Set.of(rows.map(row => row / 8)).size)
+    expect rig.lcd.controller.text == right.text and rig.lcd.controller.patterns == right.patterns
+
+    hidden = rows.flat_map(row => [row / 8, (row + 1) / 8 % 8])
+    for change in changes {
+      code = right.text[change.address]
+      if hidden.has(Int(code)) {
+        expect change.code == ' ' or change.code == code
+      } else {
+        expect cells.has(change.address) and change.code == code
+      }
+    }
   }
 }
 

@@ -236,6 +236,37 @@ test "slow pins don't hide a fault at any point of a refresh" {
   }
 }
 
+// The slots' runs begin early, skip a row, and could spill into a shown slot.
+test "a fault at any point of a mend is overcome, and changes no shown slot" {
+  set_time_limit(120s)
+  var ready = Rig(8, 2, each(DecidingHalf.all))
+  _ = ready.show(["àâçéè", "soup"])
+  for row in [15, 30] { ready.lcd.controller.patterns[row] ^= 1 }
+  ready.lcd.controller.text[0] = '#'
+  ready.lcd.controller.text[0x41] = 9
+  ready.display.request_readback()
+  var unharmed = copy ready
+  expect unharmed.refresh() is Report { mended: 4, recoveries: 0, .. }
+
+  (harm, least_pause) = (each(Harm.all), each(u16(0), 100, 50_000))
+  for cycle in ready.lcd.cycles..unharmed.lcd.cycles - 1 {
+    var display = copy ready.display
+    var saboteur = Saboteur { lcd: ready.lcd, cycle, harm, least_pause }
+    with Pins = edit saboteur {
+      if harm == :unplug {
+        expect display.refresh() fails :no_answer
+        continue
+      }
+
+      report = display.refresh()
+      expect report.mended == 0 and report.recoveries > 0
+    }
+
+    rig = Rig { display, lcd: saboteur.lcd }
+    expect rig.matches(unharmed) and rig.lcd.controller.shown_slot_writes == 0
+  }
+}
+
 // X's load ends by reading a row. Five losses leave that read half done, so the check takes the 1
 // of slot 1's old dots and the 0 of 0x0E for 0x10. A sixth stops the move to cell 0x0E.
 test "half of a row of dots can't pass for half of the status" {
@@ -264,8 +295,8 @@ test "half of a row of dots can't pass for half of the status" {
   expect Rig { display, lcd: saboteur.lcd }.matches(unharmed)
 }
 
-// The controller is back on eight bits, and takes the 0 and the 2 of "return home" for "show the
-// cursor" and "use four bits". A blank screen then reads back as it should.
+// The controller is back on eight bits, and takes the 0 of "return home" for "show the cursor". A
+// blank screen would then read back as it should.
 test "a brown-out just before the cursor is sent home doesn't leave it blinking" {
   var ready = Rig()
   _ = ready.refresh()
