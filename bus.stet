@@ -158,6 +158,8 @@ pub fn Bus.renew_settings(edit self) fails Fault {
   // The controller needn't be set up on entry, so the proof covers whatever an upset has done.
   proved require @cursor.can_check()
   claim if succeeds { @keeps_memory(old self) and @cursor.can_check() }
+  claim Wire.write never called
+  claim if fails { Bus.check failed _ }
 
   // The settings go last, since a fault can turn the halves of `return_home` into other settings.
   @end_run()

@@ -7,7 +7,11 @@ pub data Damage {
   slots: [[Bool; rows_per_slot]; slot_count] = [[false; rows_per_slot]; slot_count],
 }
 
-pub fn Damage.is_empty(self) -> Bool { self == Damage {} }
+pub fn Damage.is_empty(self) -> Bool {
+  claim result == (not @cells.has(true) and every rows in @slots { not rows.has(true) })
+
+  not @cells.has(true) and @slots.all(rows => not rows.has(true))
+}
 
 // Returns how many cells and slots have a wrong byte.
 pub fn Damage.count(self) -> Int {
@@ -16,6 +20,8 @@ pub fn Damage.count(self) -> Int {
 
 // Whether some byte is wrong in both.
 pub fn Damage.overlaps(self, other: Damage) -> Bool {
+  claim result == @shares_a_byte_with(other)
+
   for cell in 0..cell_count {
     if @cells[cell] and other.cells[cell] { return true }
   }
@@ -30,13 +36,65 @@ pub fn Damage.overlaps(self, other: Damage) -> Bool {
 }
 
 pub fn Damage.add(edit self, other: Damage) {
-  for cell in 0..cell_count {
-    if other.cells[cell] { @cells[cell] = true }
+  claim is_union(@cells, old @cells, other.cells)
+  claim every slot, rows in @slots { is_union(rows, (old @slots)[slot], other.slots[slot]) }
+  claim if not (other.is_empty() or (old self).shares_a_byte_with(other)) {
+    @right_bytes() < (old self).right_bytes()
   }
 
+  mark(edit @cells, other.cells)
   for slot in 0..slot_count {
-    for row in 0..rows_per_slot {
-      if other.slots[slot][row] { @slots[slot][row] = true }
+    invariant is_union(@cells, old @cells, other.cells)
+    invariant every later in slot..slot_count { @slots[later] == (old @slots)[later] }
+    invariant every done in 0..slot {
+      is_union(@slots[done], (old @slots)[done], other.slots[done])
     }
+
+    invariant @right_bytes() <= (old self).right_bytes()
+    invariant if adds_to(old @cells, other.cells)
+        or any done in 0..slot { adds_to((old @slots)[done], other.slots[done]) } {
+      @right_bytes() < (old self).right_bytes()
+    }
+
+    mark(edit @slots[slot], other.slots[slot])
   }
+}
+
+fn mark(edit is_wrong: [Bool], more: [Bool]) {
+  proved require is_wrong.size == more.size
+  claim is_union(is_wrong, old is_wrong, more)
+  claim right_in(is_wrong) <= right_in(old is_wrong)
+  claim if adds_to(old is_wrong, more) { right_in(is_wrong) < right_in(old is_wrong) }
+
+  for at, is_marked in more {
+    invariant every other, flag in is_wrong {
+      flag == ((old is_wrong)[other] or (other < at and more[other]))
+    }
+
+    invariant right_in(is_wrong) <= right_in(old is_wrong)
+    invariant if adds_to(old is_wrong, more[..at]) { right_in(is_wrong) < right_in(old is_wrong) }
+
+    if is_marked { is_wrong[at] = true }
+  }
+}
+
+pub spec fn Damage.shares_a_byte_with(self, other: Damage) -> Bool {
+  (any cell, is_wrong in @cells { is_wrong and other.cells[cell] }) or any slot, rows in @slots {
+    any row, is_wrong in rows { is_wrong and other.slots[slot][row] }
+  }
+}
+
+pub spec fn Damage.right_bytes(self) -> Int {
+  right_in(@cells) + @slots.sum(rows => right_in(rows))
+}
+
+spec fn right_in(is_wrong: [Bool]) -> Int { is_wrong.count(flag => not flag) }
+
+spec fn is_union(both: [Bool], first: [Bool], second: [Bool]) -> Bool {
+  both.size == first.size == second.size
+    and every at, flag in both { flag == (first[at] or second[at]) }
+}
+
+spec fn adds_to(is_wrong: [Bool], more: [Bool]) -> Bool {
+  any at, flag in more { flag and is_wrong.get(at) == false }
 }

@@ -288,6 +288,11 @@ pub fn Display.refresh(edit self) -> Report fails Fault uses Pins {
     Memory.read_back returned _ or @refreshes_before_readback == old @refreshes_before_readback - 1
   }
 
+  // It reports what its last attempt mended, and nothing from one that ended in a reset.
+  claim if succeeds {
+    last Display.send returned mended and result.mended == mended
+  }
+
   if not @has_started { Pins.pause(power_on_micros) }
   @has_started = true
 
@@ -296,6 +301,9 @@ pub fn Display.refresh(edit self) -> Report fails Fault uses Pins {
   picture = @slots.picture(scene)
   substitutes = @slots.count_substitutes(scene)
   for recoveries in 0..@options.retries {
+    // An attempt that follows a fault reads back, whether or not that was due.
+    invariant @memory is none or @refreshes_before_readback == old @refreshes_before_readback
+
     mended = @send(picture) catch _ { continue }
     return Report { substitutes, recoveries, mended }
   }
@@ -314,10 +322,23 @@ pub fn Display.request_readback(edit self) {
 // Makes one attempt at a refresh, and returns how many cells and slots it mended.
 fn Display.send(edit self, picture: Picture) -> Int fails Fault {
   claim if succeeds { @memory is some(record) and record.holds(picture) } else { @memory is none }
+  claim before Memory.update(_, sent) { sent == picture }
+  claim if succeeds { wire.has_answered() }
   claim if succeeds {
     Memory.read_back returned _
       or (old @memory is not none
         and @refreshes_before_readback == old @refreshes_before_readback - 1)
+  }
+
+  // Whatever a readback mends, the next one is due a whole period later.
+  claim if succeeds {
+    if Memory.read_back called {
+      @refreshes_before_readback == @options.readback_period - 1
+        and last Memory.read_back returned mended
+        and result == mended
+    } else {
+      result == 0
+    }
   }
 
   // Whatever made a reset necessary may not be over, so a redraw is always read back.

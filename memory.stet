@@ -5,6 +5,7 @@ import ./bitmap { Bitmap, Row }
 import ./bus { Bus, Fault }
 import ./controller { Controller }
 import ./damage { Damage }
+import ./pins { Pins }
 import ./plan
 import ./wire { Wire }
 
@@ -67,12 +68,33 @@ pub fn Memory.update(edit self, picture: Picture) fails Fault {
 // fails unless the controller then holds all that the record says.
 pub fn Memory.read_back(edit self) -> Int fails Fault {
   proved require @is_between_runs()
-  claim before Wire.write(_, _) {
-    last Memory.find_damage returned found and not found.is_empty()
+
+  // Only a mend writes, and only after a reading that found something wrong.
+  claim never uses Pins.set except [Bus.renew_settings, Memory.find_damage, Memory.mend]
+  claim before Memory.mend(_, damage) {
+    not damage.is_empty() and last Memory.find_damage returned found and found == damage
   }
 
   claim if succeeds { @is_between_runs() and Bus.renew_settings returned _ }
+  claim if succeeds { @cells == old @cells and @slots == old @slots }
   claim if succeeds { last Memory.find_damage returned found and found.is_empty() }
+
+  claim if succeeds {
+    after Memory.find_damage(_) returned found {
+      found.is_empty() or Memory.mend(_, found) returned _
+    }
+  }
+
+  // Wrong bytes only make it fail if one of them is wrong again after its mend.
+  claim if fails {
+    Bus.check failed _ or (last Memory.find_damage returned found and was_mended_before(found))
+  }
+
+  claim if succeeds {
+    result
+      == range_list(0, cell_count).count(cell => was_cell_mended(cell))
+        + range_list(0, slot_count).count(slot => was_slot_mended(slot))
+  }
 
   @bus.renew_settings()
 
@@ -80,8 +102,26 @@ pub fn Memory.read_back(edit self) -> Int fails Fault {
   // that has only just gone wrong, which gets a mend of its own. No byte gets two.
   var mended = Damage {}
   loop {
+    decreases mended.right_bytes()
+    invariant @is_between_runs() and @cells == old @cells and @slots == old @slots
+    invariant every cell, is_wrong in mended.cells { is_wrong == was_cell_mended(cell) }
+    invariant every slot, rows in mended.slots {
+      every row, is_wrong in rows { is_wrong == was_row_mended(slot, row) }
+    }
+
     damage = @find_damage()
-    if damage.is_empty() { return mended.count() }
+    if damage.is_empty() {
+      prove mended.cells == range_list(0, cell_count).map(cell => was_cell_mended(cell))
+      prove every slot in 0..slot_count { mended.slots[slot].has(true) == was_slot_mended(slot) }
+      prove mended.slots.map(rows => rows.has(true))
+        == range_list(0, slot_count).map(slot => was_slot_mended(slot))
+      prove mended.cells.count(is_wrong => is_wrong)
+        == range_list(0, cell_count).count(cell => was_cell_mended(cell))
+      prove mended.slots.count(rows => rows.has(true))
+        == range_list(0, slot_count).count(slot => was_slot_mended(slot))
+      return mended.count()
+    }
+
     if damage.overlaps(mended) { fail :wrong_memory }
 
     @mend(damage)
@@ -93,6 +133,13 @@ pub fn Memory.read_back(edit self) -> Int fails Fault {
 fn Memory.find_damage(edit self) -> Damage {
   proved require @is_between_runs()
   claim if succeeds { @is_between_runs() }
+  claim @cells == old @cells and @slots == old @slots
+  claim Wire.write never called
+  claim if succeeds {
+    every slot, rows in result.slots { @slots[slot] is not none or not rows.has(true) }
+  }
+
+  claim if fails { Bus.check failed _ }
   claim if succeeds {
     was_read_back(:text(0), @cells, result.cells) and @has_read_slots(slot_count, result)
   }
@@ -113,7 +160,33 @@ fn Memory.find_damage(edit self) -> Damage {
 // Rewrites the wrong bytes. A slot is taken off the screen for that, as it is for any other load.
 fn Memory.mend(edit self, damage: Damage) {
   proved require @is_between_runs()
-  claim if succeeds { @is_between_runs() and @cells == old @cells }
+  claim if succeeds {
+    @is_between_runs() and @cells == old @cells and @slots == old @slots
+  }
+
+  claim if fails { Bus.check failed _ }
+
+  // Every wrong byte is written again.
+  claim if succeeds {
+    every cell in 0..cell_count {
+      if damage.cells[cell] { was_written(:text(cell)) }
+    }
+  }
+
+  claim if succeeds { @has_rewritten_slots(slot_count, damage) }
+
+  // A cell only gets the code that it should have, or a blank while its slot is at risk. Nothing is
+  // reset or cleared.
+  claim never uses Pins.set except [Bus.write, Bus.skip]
+  claim before Bus.write(_, at, byte) {
+    if at is :text(cell) {
+      byte == (old @cells)[cell] or (byte == blank and is_hidden_by(damage, (old @cells)[cell]))
+    }
+  }
+
+  claim before Memory.write_rows(_, slot, bitmap, _, _) {
+    damage.slots[slot].has(true) and (old @slots)[slot] == bitmap
+  }
 
   var is_waiting = [false; slot_count]
   for slot in 0..slot_count {
@@ -125,6 +198,10 @@ fn Memory.mend(edit self, damage: Damage) {
   @write_stale_cells(without_slots(wanted, wanted, is_waiting), damage.cells)
 
   for slot, is_wrong in damage.slots {
+    invariant @is_between_runs() and @slots == old @slots
+    invariant @cells == without_slots(wanted, wanted, is_waiting)
+    invariant @has_rewritten_slots(slot, damage)
+
     some(loaded) = @slots[slot] else continue
     first = is_wrong.find(true) else continue
     last = is_wrong.find_last_where(row => row) else continue
@@ -255,6 +332,9 @@ fn Memory.write_rows(edit self, slot: Slot, bitmap: Bitmap, first: Int, end: Int
   claim @cells == old @cells
   claim every other in 0..slot_count { other == slot or @slots[other] == (old @slots)[other] }
   claim before Bus.write(_, at, _) { at is :pattern(_) }
+  claim if succeeds {
+    every row in first..end { was_written(row_address(slot, row)) }
+  }
 
   // The status can't be checked at the last row of every other slot, so a run can't begin there.
   var start = first
@@ -262,6 +342,7 @@ fn Memory.write_rows(edit self, slot: Slot, bitmap: Bitmap, first: Int, end: Int
 
   for row in start..end {
     invariant @bus.is_tracking() and @has_true_cells()
+    invariant every done in start..row { was_written(row_address(slot, done)) }
     invariant every index in 0..64 {
       @chip().patterns[index]
         == if slot * rows_per_slot + start <= index < slot * rows_per_slot + row {
@@ -317,6 +398,11 @@ fn Memory.write_stale_cells(edit self, wanted: [Code; cell_count], is_wrong: [Bo
   claim if succeeds { @cells == wanted and @is_between_runs() }
   claim @slots == old @slots
   claim before Bus.write(_, at, byte) { at is :text(cell) and byte == wanted[cell] }
+  claim if succeeds {
+    every cell in 0..cell_count {
+      if is_wrong[cell] { was_written(:text(cell)) }
+    }
+  }
 
   var is_stale = [false; cell_count]
   for cell in 0..cell_count {
@@ -330,6 +416,8 @@ fn Memory.write_stale_cells(edit self, wanted: [Code; cell_count], is_wrong: [Bo
     invariant every other in 0..cell_count {
       @cells[other] == wanted[other] or route.cells()[at..].has(other)
     }
+
+    invariant every done in route.cells()[..at] { was_written(:text(done)) }
 
     @bus.write(:text(cell), wanted[cell])
     @cells[cell] = wanted[cell]
@@ -392,6 +480,45 @@ spec fn Memory.is_settled(self, slot: Slot, before: Memory, picture: Picture) ->
   if @needs_loading(slot, picture) {
     @slots[slot] == before.slots[slot] and not @can_load(slot, picture.slots[slot])
   }
+}
+
+// This code shows a wrong slot, or the slot after one whose last row is wrong.
+spec fn is_hidden_by(damage: Damage, code: Code) -> Bool {
+  code < slot_count
+    and (damage.slots[code].has(true)
+      or damage.slots[(Int(code) + slot_count - 1) % slot_count][last_row])
+}
+
+spec fn was_written(at: Address) -> Bool {
+  any Bus.write(_, to, _) returned _ { to == at }
+}
+
+spec fn Memory.has_rewritten_slots(self, count: Int, damage: Damage) -> Bool {
+  every slot in 0..slot_count {
+    every row in 0..rows_per_slot {
+      if slot < count and @slots[slot] is not none and damage.slots[slot][row] {
+        was_written(row_address(slot, row))
+      }
+    }
+  }
+}
+
+spec fn was_cell_mended(cell: Int) -> Bool {
+  any Memory.mend(_, damage) returned _ { damage.cells.get(cell) == true }
+}
+
+spec fn was_row_mended(slot: Int, row: Int) -> Bool {
+  any Memory.mend(_, damage) returned _ {
+    damage.slots.get(slot) is some(rows) and rows.get(row) == true
+  }
+}
+
+spec fn was_slot_mended(slot: Int) -> Bool {
+  any row in 0..rows_per_slot { was_row_mended(slot, row) }
+}
+
+spec fn was_mended_before(found: Damage) -> Bool {
+  any Memory.mend(_, damage) returned _ { found.shares_a_byte_with(damage) }
 }
 
 spec fn Memory.has_read_slots(self, count: Int, damage: Damage) -> Bool {
