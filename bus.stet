@@ -137,7 +137,6 @@ pub fn Bus.read_back(edit self, start: Address, expected: [u8], edit is_wrong: [
 
   for at, byte in expected {
     invariant @keeps_memory(old self) and @cursor == start.after(at)
-    invariant has_compared(expected[..at], is_wrong)
 
     is_wrong[at] = @wire.read() != byte
     @cursor = @cursor.next()

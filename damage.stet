@@ -44,12 +44,6 @@ pub fn Damage.add(edit self, other: Damage) {
 
   mark(edit @cells, other.cells)
   for slot in 0..slot_count {
-    invariant is_union(@cells, old @cells, other.cells)
-    invariant every later in slot..slot_count { @slots[later] == (old @slots)[later] }
-    invariant every done in 0..slot {
-      is_union(@slots[done], (old @slots)[done], other.slots[done])
-    }
-
     invariant @right_bytes() <= (old self).right_bytes()
     invariant if adds_to(old @cells, other.cells)
         or any done in 0..slot { adds_to((old @slots)[done], other.slots[done]) } {
@@ -67,13 +61,6 @@ fn mark(edit is_wrong: [Bool], more: [Bool]) {
   claim if adds_to(old is_wrong, more) { right_in(is_wrong) < right_in(old is_wrong) }
 
   for at, is_marked in more {
-    invariant every other, flag in is_wrong {
-      flag == ((old is_wrong)[other] or (other < at and more[other]))
-    }
-
-    invariant right_in(is_wrong) <= right_in(old is_wrong)
-    invariant if adds_to(old is_wrong, more[..at]) { right_in(is_wrong) < right_in(old is_wrong) }
-
     if is_marked { is_wrong[at] = true }
   }
 }

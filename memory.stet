@@ -146,8 +146,6 @@ fn Memory.find_damage(edit self) -> Damage {
 
   var damage = Damage {}
   for slot in 0..slot_count {
-    invariant @is_between_runs() and @has_read_slots(slot, damage)
-
     some(loaded) = @slots[slot] else continue
     @bus.read_back(row_address(slot, 0), loaded.rows, edit damage.slots[slot])
   }
