@@ -2,9 +2,9 @@
 
 A Stet package that drives HD44780 character displays over a four-bit bus. You give it lines of
 text and bitmaps. It shares the display's eight programmable slots among the symbols on the screen,
-uses plain letters for the rest, sends only what has changed, and recovers when the bus loses a
-half-byte. It also lays out order rows, whose long names scroll. It comes with a simulated display,
-and hasn't been tried on a real one.
+uses plain letters for the rest, sends only what has changed, mends upsets in place, and recovers
+when the bus loses a half-byte. It also lays out order rows, whose long names scroll. It comes with
+a simulated display, and hasn't been tried on a real one.
 
 ## Using it
 Add it to your program with `stet add PATH_TO_THIS_FOLDER kitchen/eightletters`.
@@ -39,15 +39,16 @@ fn main() {
 | `set_order(row, label, name, tail)` | Replaces a row with an order. It fails if the name would have no cell. |
 | `tick()` | Advances every name that's too long for its row. |
 | `define(character, bitmap, substitute, weight)` | Draws a symbol of your own, or redraws one. |
-| `refresh()` | Updates the panel, and reports its substitutes and recoveries. |
+| `refresh()` | Updates the panel, and reports its substitutes, its recoveries and what it mended. |
 | `request_readback()` | Makes the next refresh read the whole memory back. |
 
 Most accented letters of European languages are built in. When more than eight symbols are needed,
 the slots go to those with the most weight, added up over their cells.
 
 Only `refresh` uses the pins. Call it on a timer even when nothing has changed: each call checks
-the bus, and one in `Options.readback_period` (16) reads the memory back. After a fault it resets
-the controller and redraws, up to `Options.retries` (8) times, and then fails.
+the bus, and one in `Options.readback_period` (16) reads the memory back and mends any wrong
+bytes. After any other fault it resets the controller and redraws, up to `Options.retries` (8)
+times, and then fails.
 
 To connect other pins, provide the three operations in pins.stet. R/W has to be wired. On real
 hardware, check that a read after a write moves the cursor on, and that the status goes from 0x3F to
@@ -82,6 +83,20 @@ characters that are in sight need one.
 **Put an allergy mark in the label or the tail.** In a moving name it scrolls out of sight, and it
 may be shown as its substitute however much it weighs. Give it plenty of weight too, since it still
 competes with the other still text.
+
+## Mends
+When a readback finds wrong bytes and the bus is in step, that refresh rewrites them where they are,
+with no reset and no clear. It then reads the whole memory again. If a mended byte is still wrong,
+or the bus has slipped, it resets and redraws, which uses a retry. The mend itself uses none.
+
+A slot is never written while it's shown. So a wrong symbol's cells go blank while its dots are
+rewritten, and so do the next slot's if its last row is wrong. No other cell that was right changes.
+
+`Report.mended` counts each wrong cell or slot once, even if it's off the panel. A mend that ends in
+a reset counts nothing. Log it with `Report.recoveries` to find the terminals with bad wiring.
+
+On a 20×4 display with all eight slots loaded, a readback takes 13 ms on the bus. It takes 24 ms if
+it mends a letter or a symbol, and 36 ms if every byte is wrong.
 
 ## How it works
 The controller's status holds its cursor address, whose halves come back swapped after a slip. The
@@ -129,13 +144,20 @@ fault does to the display is only tested.
 - **Substitutes.** A symbol that has a bitmap gets its substitute only if all eight slots hold other
   symbols, all different and all needed by the text in sight. A symbol in still text only loses to
   others in still text. `Report.substitutes` is the number of cells that have a substitute.
-- **Needless writes.** Unless it resets the display, a refresh writes to no cell or slot if the text
+- **Needless writes.** Apart from a reset or a mend, a refresh writes to no cell or slot if the text
   and symbols haven't changed and no name has moved, and loads only the slots that need new dots. A
   cell only gets its old code or its new one, or a blank while a load holds up both. The number of
   bus cycles, and which symbols keep their slots when the text does change, are only tested.
 - **Readbacks.** At least one completed refresh in each `readback_period` reads back. A readback
-  only passes if every cell and loaded slot reads as the driver wrote it, and it restores the
-  settings, whatever they were.
+  only passes if every cell and loaded slot reads as the driver wrote it, after any mend. It
+  restores the settings, whatever they were.
+- **Mends.** A readback writes only after it has read something wrong. It then rewrites every wrong
+  byte, loads no other slot, and never resets or clears. A cell only gets its right code, or a blank
+  if its slot or the last row of the one before is wrong. The readback only fails if a check of the
+  status does, or a byte is wrong again after its mend. `Report.mended` is the number of cells and
+  slots that the last attempt found wrong, and the next readback is due when it would have been.
+  The model has no upsets, so it's only tested that a cell which an upset has made show a slot is
+  mended before that slot is. Telling a slip from wrong bytes is only tested too.
 - **Failure.** A refresh only succeeds if something has pulled a data pin low, and only fails once
   it has used all of its retries.
 - **Checks.** A check never passes if either of its reads was lost. No run is so long that a cursor
@@ -153,6 +175,10 @@ All of this is tested on the simulator, which counts timing errors and writes to
   random bursts. A burst of any length is noticed in a run of any length.
 - So does one stray pulse at any point of those, or a brown-out at any point of a slot swap or a
   readback. One that comes in the last bus cycle, or between refreshes, is mended by the next.
+- Any flipped bit, random upsets, and every byte being wrong are mended and counted, with no reset
+  and no write to a shown slot. A second upset at any point of a mend causes no reset either.
+- A loss, a stray pulse or a brown-out in a mend causes a reset, counts nothing, and changes no
+  shown slot. A cell or a row of dots that's stuck fails the refresh.
 - Losing or repeating any one half-byte while a name goes round leaves the same screens as no fault.
 - Pauses that take 100 µs or 50 ms don't hide a loss, a stray pulse or a brown-out in a small refresh.
 - Nothing more is promised of a fault that leaves the status right: a flipped bit, a stray

@@ -82,5 +82,9 @@ fn main() {
   display.request_readback()
   show("An upset turns a 2 into a 9, and a readback mends it in place.", edit display, edit lcd)
 
+  for row in [2, 3] { lcd.controller.patterns[2 * 8 + row] ^= 0x1f }
+  display.request_readback()
+  show("Another spoils two rows of a symbol, which counts as one mend.", edit display, edit lcd)
+
   show_orders(edit display, edit lcd)
 }

@@ -100,6 +100,19 @@ test "a readback can be asked for, and writes nothing if all is well" {
   expect rig.matches(before)
 }
 
+test "a mend of one letter adds a short run and a second reading, and takes under 24 ms" {
+  var rig = showing_menu()
+  rig.lcd.controller.text[2] = '#'
+  before = copy rig.lcd
+  rig.display.request_readback()
+  expect rig.refresh().mended == 1
+
+  // The wrong byte gets a check. The second reading has a detour, but no opening check or settings.
+  expect rig.lcd.cycles - before.cycles
+    == readback_cycles + 2 + (4 + 2 + 2) + (4 + readback_cycles - 2 - 20)
+  expect rig.lcd.micros - before.micros < 24_000
+}
+
 test "a reset is followed by a readback, even if none is due" {
   var rig = showing_menu()
   rig.lcd.stray_pulse()
