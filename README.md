@@ -177,8 +177,8 @@ All of this is tested on the simulator, which counts timing errors and writes to
   readback. One that comes in the last bus cycle, or between refreshes, is mended by the next.
 - Any flipped bit, random upsets, and every byte being wrong are mended and counted, with no reset
   and no write to a shown slot. A second upset at any point of a mend causes no reset either.
-- A loss, a stray pulse or a brown-out before a mend's last bus cycle causes a reset, counts nothing,
-  and changes no shown slot. A cell or a row of dots that's stuck fails the refresh.
+- A loss, a stray pulse or a brown-out before a mend's last bus cycle causes a reset, counts
+  nothing, and changes no shown slot. A cell or a row of dots that's stuck fails the refresh.
 - Losing or repeating any one half-byte while a name goes round leaves the same screens as no fault.
 - Pauses that take 100 µs or 50 ms don't hide a loss, a stray pulse or a brown-out in a small refresh.
 - Nothing more is promised of a fault that leaves the status right: a flipped bit, a stray

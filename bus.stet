@@ -128,7 +128,7 @@ pub fn Bus.read_back(edit self, start: Address, expected: [u8], edit is_wrong: [
     and @cursor.can_check()
     and start.can_check()
     and start.after(expected.size).can_check()
-  proved require is_wrong.size == expected.size
+  require is_wrong.size == expected.size
   claim if succeeds { @keeps_memory(old self) and @cursor.can_check() }
   claim if succeeds { has_compared(expected, is_wrong) }
 
