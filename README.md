@@ -122,8 +122,14 @@ cell and slot, with no checks, would take 292 cycles.
 ## What's proved
 The proofs follow each byte that's sent into a model of the controller (controller.stet), and check
 the exact levels that it puts on the pins (wire.stet). They hold whatever the controller held before
-its reset. They assume that it then gets each half-byte once, and they leave out timing. So what a
-fault does to the display is only tested.
+its reset. They leave out two things, which are only tested:
+
+- **What a fault does to the display.** The model gets each half-byte once, and has no upsets and no
+  timing. So the rules on what the controller holds are proved for a display with no faults.
+- **When a refresh resets.** It should only do so at start-up, after a failed check of the bus, or
+  after a mend that didn't take. A driver that reset more often would still meet these rules.
+
+The rules:
 
 - **Text.** `set_line` changes its own row and nothing else, and `define` redraws its character
   wherever it's used. Each is refused just when it should be, and then changes nothing. Splitting
@@ -135,34 +141,35 @@ fault does to the display is only tested.
 - **Going round.** The same name keeps its place and its rest when its row is set again, and any
   other starts afresh. So long as a name is too long, every tick brings the end of its round nearer,
   and no new label or tail puts that off. Telling that two encodings are one name is only tested.
-- **Still text.** If only ticks have come since the last refresh, then after the next one every cell
-  outside the moving names' windows has the same letter, symbol or substitute as before.
-- **Slots.** The driver never writes to a slot while a cell shows it, and wouldn't if the run were
-  one byte longer.
+- **Still text.** Ticks alone never change a letter, symbol or substitute outside the moving names'
+  windows, from one completed refresh to the next.
+- **Slots.** The driver never writes to a slot while a cell shows it, and wouldn't if a stray pulse
+  added one byte to the write.
 - **The result.** After a completed refresh, every cell of the controller has the chosen text, and
   every slot that's shown has the right dots.
 - **Substitutes.** A symbol that has a bitmap gets its substitute only if all eight slots hold other
   symbols, all different and all needed by the text in sight. A symbol in still text only loses to
   others in still text. `Report.substitutes` is the number of cells that have a substitute.
-- **Needless writes.** Apart from a reset or a mend, a refresh writes to no cell or slot if the text
-  and symbols haven't changed and no name has moved, and loads only the slots that need new dots. A
-  cell only gets its old code or its new one, or a blank while a load holds up both. The number of
-  bus cycles, and which symbols keep their slots when the text does change, are only tested.
+- **Needless writes.** Apart from a reset or a mend, a refresh writes to no cell or slot if nothing
+  has changed or moved, and loads only the slots that need new dots. A cell only gets its old
+  character, its new one, or a blank while it waits for a slot. The number of bus cycles, and which
+  symbols keep their slots when the text does change, are only tested.
 - **Readbacks.** At least one completed refresh in each `readback_period` reads back. A readback
-  only passes if every cell and loaded slot reads as the driver wrote it, after any mend. It
-  restores the settings, whatever they were.
+  restores the controller's settings. It only passes once every cell, and every slot that's been
+  loaded since the last reset, reads as the driver wrote it. So a slot that was found wrong before
+  a reset may not be read again (bug 1 in REVIEWS.md).
 - **Mends.** A readback writes only after it has read something wrong. It then rewrites every wrong
-  byte, loads no other slot, and never resets or clears. A cell only gets its right code, or a blank
-  if its slot or the last row of the one before is wrong. The readback only fails if a check of the
-  status does, or a byte is wrong again after its mend. `Report.mended` is the number of cells and
-  slots that the last attempt found wrong, and the next readback is due when it would have been.
-  The model has no upsets, so it's only tested that a cell which an upset has made show a slot is
-  mended before that slot is. Telling a slip from wrong bytes is only tested too.
-- **Failure.** A refresh only succeeds if something has pulled a data pin low, and only fails once
-  it has used all of its retries.
-- **Checks.** A check never passes if either of its reads was lost. No run is so long that a cursor
-  that fell short could give the right status, with its halves swapped or not. That a slip does no
-  more to the status than that is only tested.
+  byte, and loads no other slot. A cell only gets its right character, or a blank while it waits for
+  a slot. The readback itself never clears the screen, and only fails if a check of the bus does, or
+  a byte is wrong again after its mend. Telling a slip from wrong bytes is only tested.
+- **Counting mends.** `Report.mended` is the number of cells and slots that the refresh found wrong,
+  leaving out any before a reset. A mend doesn't change when the next readback is due.
+- **Failure.** A refresh never succeeds unless something answers on the data pins, and only fails
+  once it has used all of its retries. That it succeeds on a working display is only tested.
+- **Checks.** A check of the bus only passes if the status has the cursor's address, and never if
+  either half of it was lost. The checkpoints are close enough that lost writes can't leave the
+  cursor at an address that passes, even with its halves swapped. That the driver checks at each
+  checkpoint, and after every run of writes, is only tested.
 - **Ending.** A refresh ends, as long as the pins' operations do. No index or sum in the driver can
   go out of range, apart from a 64-bit count of refreshes. That leaves out the simulator and the
   Unicode library.
@@ -172,13 +179,14 @@ All of this is tested on the simulator, which counts timing errors and writes to
 
 - Losing any one half-byte of a start-up, a slot swap or a readback leaves the same text and
   symbols as losing none, and changes no shown slot. So does losing any two in a small refresh, or
-  random bursts. A burst of any length is noticed in a run of any length.
+  random bursts. A burst of any length is noticed in any run of writes.
 - So does one stray pulse at any point of those, or a brown-out at any point of a slot swap or a
   readback. One that comes in the last bus cycle, or between refreshes, is mended by the next.
 - Any flipped bit, random upsets, and every byte being wrong are mended and counted, with no reset
   and no write to a shown slot. A second upset at any point of a mend causes no reset either.
 - A loss, a stray pulse or a brown-out before a mend's last bus cycle causes a reset, counts
-  nothing, and changes no shown slot. A cell or a row of dots that's stuck fails the refresh.
+  nothing, and changes no shown slot. A cell or a row of dots that's stuck fails the refresh. That
+  doesn't yet hold for a slot that's off the screen (bug 1 in REVIEWS.md).
 - Losing or repeating any one half-byte while a name goes round leaves the same screens as no fault.
 - Pauses that take 100 µs or 50 ms don't hide a loss, a stray pulse or a brown-out in a small refresh.
 - Nothing more is promised of a fault that leaves the status right: a flipped bit, a stray
