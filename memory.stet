@@ -295,6 +295,7 @@ fn Memory.load_hidden_slots(edit self, picture: Picture) {
 fn Memory.load_slot(edit self, slot: Slot, bitmap: Bitmap) {
   proved require @is_between_runs() and @can_load(slot, bitmap)
   claim if succeeds { @is_between_runs() and @slots[slot] == bitmap }
+  claim if fails { @slots == old @slots }
   claim @cells == old @cells
   claim every other in 0..slot_count { other == slot or @slots[other] == (old @slots)[other] }
   claim before Bus.write(_, at, _) { at is :pattern(_) }
@@ -327,6 +328,7 @@ fn Memory.write_rows(edit self, slot: Slot, bitmap: Bitmap, first: Int, end: Int
   }
 
   claim if succeeds { @is_between_runs() and @slots[slot] == bitmap }
+  claim if fails { @slots == old @slots }
   claim @cells == old @cells
   claim every other in 0..slot_count { other == slot or @slots[other] == (old @slots)[other] }
   claim before Bus.write(_, at, _) { at is :pattern(_) }
