@@ -275,8 +275,8 @@ pub fn Display.refresh(edit self) -> Report fails Fault uses Pins {
   claim @glyphs == old @glyphs and @pieces == old @pieces and identical(@symbols, old @symbols)
   claim @moving_names == old @moving_names
 
-  // It never reports success unless a display has answered.
-  claim if succeeds { wire.has_answered() }
+  // It never reports success unless a display has answered, on data pins that aren't stuck.
+  claim if succeeds { wire.has_seen_both_levels() }
 
   // It only gives up after using every retry, and it reports those that it used.
   claim terminates
@@ -323,7 +323,7 @@ pub fn Display.request_readback(edit self) {
 fn Display.send(edit self, picture: Picture) -> Int fails Fault {
   claim if succeeds { @memory is some(record) and record.holds(picture) } else { @memory is none }
   claim before Memory.update(_, sent) { sent == picture }
-  claim if succeeds { wire.has_answered() }
+  claim if succeeds { wire.has_seen_both_levels() }
   claim if succeeds {
     Memory.read_back returned _
       or (old @memory is not none

@@ -36,7 +36,7 @@ pub fn reset() -> Memory fails Fault {
 pub fn Memory.update(edit self, picture: Picture) fails Fault {
   proved require @is_between_runs()
   claim if succeeds { @holds(picture) and @is_between_runs() }
-  claim if succeeds { wire.has_answered() }
+  claim if succeeds { wire.has_seen_both_levels() }
 
   // Nothing is written if nothing has changed, and no slot is loaded unless it has to be.
   claim before Bus.write(_, _, _) { not (old self).holds(picture) }

@@ -89,8 +89,11 @@ pub fn Rig.slot_holds(self, slot: Int, bitmap: Bitmap) -> Bool {
   @lcd.controller.patterns[slot * 8..slot * 8 + 8] == bitmap.rows
 }
 
+// Whether it looks like a display that has had no faults, and its bus is in step.
+pub fn Rig.matches(self, unharmed: Rig) -> Bool { @looks_like(unharmed) and @lcd.is_in_step() }
+
 // Whether every cell, shown slot and setting is as it is on a display that has had no faults.
-pub fn Rig.matches(self, unharmed: Rig) -> Bool {
+pub fn Rig.looks_like(self, unharmed: Rig) -> Bool {
   (chip, model) = (@lcd.controller, unharmed.lcd.controller)
   has_slots = model.text.filter(code => code < 8).all(code => {
     start = Int(code) * 8
@@ -104,5 +107,5 @@ pub fn Rig.matches(self, unharmed: Rig) -> Bool {
     and not chip.shows_cursor
     and not chip.scrolls_on_write
 
-  chip.text == model.text and has_slots and has_settings and @lcd.is_in_step()
+  chip.text == model.text and has_slots and has_settings
 }

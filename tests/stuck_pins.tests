@@ -1,9 +1,10 @@
 // Holds one of the seven pins high or low, for reads and writes alike.
 
-import ../eightletters { Report }
+import random
+import ../eightletters { Options, Report }
 import ../pins { Levels, Nibble, Pins }
-import ../rig { Rig }
-import ../simulator { Simulator }
+import ../rig { Rig, dinner, lunch, random_lines }
+import ../simulator { DecidingHalf, Simulator }
 
 type Pin = d4 | d5 | d6 | d7 | register_select | read_write | enable
 
@@ -81,4 +82,104 @@ test "with any pin stuck, a letter after the last one is shown or the refresh fa
       if refresh_with(edit rig, stuck) is not none { expect rig.screen()[row] == text }
     }
   }
+}
+
+// A pin that sticks in the last bus cycles may leave the bus out of step, with the screen right.
+fn expect_right_or_failure(ready: Rig, stuck: Stuck, unharmed: Rig) {
+  var rig = copy ready
+  if refresh_with(edit rig, stuck) is not none { expect rig.looks_like(unharmed) }
+}
+
+// Tries each pin at each level, from the start of the refresh.
+fn expect_no_pin_hides(ready: Rig) {
+  var unharmed = copy ready
+  _ = unharmed.refresh()
+  for pin in Pin.all {
+    for is_high in [false, true] {
+      expect_right_or_failure(ready, Stuck { pin, is_high }, unharmed)
+    }
+  }
+}
+
+// Tries each pin at each level, from each bus cycle of the refresh.
+fn expect_no_pin_hides_at_any_point(ready: Rig) {
+  var unharmed = copy ready
+  _ = unharmed.refresh()
+  (pin, is_high) = (each(Pin.all), each(false, true))
+  for delay in 0..unharmed.lcd.cycles - ready.lcd.cycles {
+    expect_right_or_failure(ready, Stuck { pin, is_high, delay }, unharmed)
+  }
+}
+
+// Returns a blank display that gives up at its first fault.
+fn blank_display() -> Rig {
+  var rig = Rig(40, 2, options: Options { retries: 0 })
+  _ = rig.refresh()
+  rig
+}
+
+// Sets the 80 cells of a 40×2 display.
+fn set_cells(edit rig: Rig, cells: [Char]) {
+  for row in 0..2 {
+    rig.display.set_line(row, cells[row * 40..row * 40 + 40].map(cell => "{cell}").join(""))
+  }
+}
+
+test "no stuck pin lets a refresh succeed with any letter wrong in any cell" {
+  set_time_limit(120s)
+  blank = blank_display()
+  letter = each(List.filled_by(94, at => Char(u8(at + '!'))) + "äöüπ█é".char_list())
+  for cell in 0..80 {
+    var ready = copy blank
+    set_cells(edit ready, List.filled_by(80, at => if at == cell { letter } else { ' ' }))
+    expect_no_pin_hides(ready)
+  }
+}
+
+test "no stuck pin lets a refresh succeed with a run of any length wrong" {
+  set_time_limit(120s)
+  blank = blank_display()
+  start = each(0..80)
+  for length in 1..=80 {
+    var ready = copy blank
+    cells =
+      List.filled_by(80, at => Char(if (at - start).floor_mod(80) < length { 'H' } else { ' ' }))
+    set_cells(edit ready, cells)
+    expect_no_pin_hides(ready)
+  }
+}
+
+test "a pin can stick at any point of a start-up, a slot swap or a mend" {
+  set_time_limit(120s)
+  var ready = Rig(deciding_half: each(DecidingHalf.all), options: Options { retries: 1 })
+  kind = each("start-up", "swap", "mend")
+  if kind != "start-up" { _ = ready.show(lunch) }
+  if kind == "mend" {
+    _ = ready.lcd.controller.execute(0x08)
+    ready.lcd.controller.text[2] ^= 4
+    ready.lcd.controller.patterns[5] ^= 1
+    ready.display.request_readback()
+  } else {
+    for row, text in dinner { ready.display.set_line(row, text) }
+  }
+
+  expect_no_pin_hides_at_any_point(ready)
+}
+
+test "a pin that stays stuck never lets a wrong screen pass" (seed: u64, pin: Pin, is_high: Bool) {
+  var rng = random.new(seed), rig = Rig(), quiet = Rig(), lines = random_lines(edit rng)
+  _ = rig.show(lines)
+  _ = quiet.show(lines)
+  for turn in 0..20 {
+    if rng.below(2) == 0 { lines[rng.below(4)] = "T{rng.below(40)} Soup" }
+    for row, text in lines { rig.display.set_line(row, text) }
+    _ = quiet.show(lines)
+    delay = if turn == 0 { rng.below(2) * rng.below(30) } else { 0 }
+    if refresh_with(edit rig, Stuck { pin, is_high, delay }) is not none {
+      expect rig.looks_like(quiet)
+    }
+  }
+
+  _ = rig.refresh()
+  expect rig.matches(quiet)
 }
