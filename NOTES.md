@@ -1,9 +1,7 @@
 # Notes
 
 ## Open questions
-- Should the check after a mend reset the display for a byte that has only just gone wrong? The
-  ticket resets "if anything is still wrong", but never for wrong bytes alone. For now that byte is
-  mended too, and only one that's wrong again after its own mend causes a reset.
+None.
 
 ## Rules that must always hold
 1. A letter on the screen never turns into another: a slot is never redefined while a cell still
@@ -20,6 +18,7 @@
 8. However often its label and tail are updated, a moving name keeps going round.
 9. Wrong bytes alone never make a working display reset or clear.
 10. A refresh that found wrong bytes never succeeds until it has read them back right.
+11. A refresh never succeeds with a wrong screen because a pin is stuck.
 
 Rules 1 to 6 also hold while names move, and during a mend.
 
@@ -28,6 +27,9 @@ half-bytes, a single stray pulse, a brown-out, or a pulled plug. Once the driver
 cover the next. They don't cover a fault that leaves the status right, since the bus has no
 checksum. That's a flipped bit, a stray instruction, or a stray pulse with another slip before the
 driver has noticed it. Those can change a shown slot or a cell, and only rule 5 covers them.
+
+Rule 11 covers any one of the seven pins, held high or low for reads and writes alike, from any
+point until the refresh ends. One that comes free sooner has flipped some bits.
 
 ## Other rules that a user would notice
 ### Order rows
@@ -75,6 +77,7 @@ driver has noticed it. Those can change a shown slot or a cell, and only rule 5 
   wrong. Rule 1 needs that. No other cell that was right changes.
 - A mend is checked by reading the whole memory again. A slip at any point, or a byte that's wrong
   again after it was rewritten, causes a reset and uses a retry. The mend itself uses none.
+- A byte that goes wrong during a mend is mended too.
 - `Report.mended` counts each wrong cell or slot once. It leaves out a mend that ended in a reset,
   and a wrong byte that the refresh's new text replaced before the readback.
 - A mend doesn't move a name, change which symbols have slots, or change when a readback is due.
@@ -86,7 +89,9 @@ driver has noticed it. Those can change a shown slot or a cell, and only rule 5 
 - A pass goes once around memory from the cursor. A refresh that reloads a shown slot makes two,
   which are planned apart, and a cell goes in the first that can show it.
 - Only a reset clears the screen. An ordinary refresh never does, even if that would take fewer cycles.
-- A stray pulse or a brown-out in a refresh's last bus cycle may be left for the next refresh.
+- A stray pulse in a refresh's last bus cycle may be left for the next refresh.
+- A refresh that sends anything ends by testing the pins, which leaves the cursor on cell 30.
+- A stuck pin has no fault of its own. It's reported as no answer, or as a bus that's out of step.
 - A brown-out takes three retries, since the controller ignores the first two as it powers up.
 - Every reset is followed by a readback.
 - The first refresh waits 40 ms for the controller to power up.

@@ -18,6 +18,12 @@ pub type Address = text(Cell) | pattern(PatternRow)
 // busy, so a controller that reports this address is in step, whatever came before.
 pub const beacon: Address = :text(48)
 
+// The cursor is left here between refreshes. The status is 0x1E, which has the beacon's virtue, and
+// takes every data pin both high and low. No cell has that code, so nor can one be read in its
+// place while RS is stuck high.
+pub const resting_place: Address = :text(30)
+pub const before_rest: Address = :text(29)
+
 // Returns the status of an idle controller whose cursor is here.
 pub fn Address.status(self) -> u8 {
   match self {
@@ -37,10 +43,6 @@ pub fn Address.next(self) -> Address {
 // Whether the status is worth reading here. A lost read gives 0xF, so if the status ends in 0xF
 // anyway, the read could put the bus out of step and still look right.
 pub fn Address.can_check(self) -> Bool { @status() % 16 != 0xf }
-
-// Whether the cursor can be left here between refreshes. If the two halves of the status were the
-// same, it would look right after a stray pulse or a brown-out.
-pub fn Address.can_rest(self) -> Bool { @can_check() and swapped(@status()) != @status() }
 
 // Whether a run has to be checked before it goes on past here. One that lost enough half-bytes
 // could stop at 0x24 and pass for 0x42, so a checkpoint lies between every such pair. In the slots

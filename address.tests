@@ -11,12 +11,9 @@ test "the status follows the datasheet's addresses" {
 test "only a few cells have a status that can mislead" {
   cells = all_addresses()[..80]
   expect cells.filter(at => not at.can_check()).map(at => at.status()) == [0x0f, 0x1f, 0x4f, 0x5f]
-  expect cells.filter(at => at.can_check() and not at.can_rest()).map(at => at.status())
-    == [0x00, 0x11, 0x22, 0x44, 0x55, 0x66]
 }
 
 test "a detour never needs a detour of its own" {
-  expect beacon.can_rest()
   for at in all_addresses() {
     expect not needs_detour(at, beacon) and not needs_detour(waypoint(at), at)
     for from in all_addresses() { expect not needs_detour(from, waypoint(at)) }

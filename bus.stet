@@ -4,7 +4,7 @@
 // run of writes. So a slip can garble the run that it happens in, but nothing is ever written until
 // the cursor is known to be in the right place. A run also ends at each checkpoint that it reaches.
 
-import ./address { Address, beacon, can_reach, needs_detour, waypoint }
+import ./address { Address, beacon, before_rest, can_reach, needs_detour, resting_place, waypoint }
 import ./controller { Controller }
 import ./pins { Pins }
 import ./wire { Wire }
@@ -12,6 +12,7 @@ import ./wire { Wire }
 // Each of these takes two bus cycles, one for each half.
 pub const write_cycles = 2
 pub const check_cycles = 2
+const read_cycles = 2
 
 // The datasheet's wait, with room for the slowest oscillator that it allows.
 const clear_micros: u16 = 2200
@@ -97,14 +98,25 @@ pub fn Bus.skip(edit self) fails Fault {
   @check()
 }
 
-// Confirms all that was written, and leaves the cursor where `check` will notice any slip.
+// Confirms all that was written, and that no pin is stuck, since a stuck pin can pass other checks.
+// It leaves the cursor where `check` will notice any slip.
 pub fn Bus.rest(edit self) fails Fault {
   proved require @is_tracking() and @cursor.can_check()
-  claim if succeeds { @keeps_memory(old self) and @cursor.can_rest() }
+  claim if succeeds {
+    @keeps_memory(old self) and @is_at_rest() and wire.has_seen_both_levels()
+  }
 
-  @end_run()
-  if not @cursor.can_rest() { @move_to(beacon) }
+  // The cursor stays where it is if R/W is stuck high, which only shows if it has to go somewhere.
+  if @cursor == before_rest { @move_to(beacon) }
+  @move_to(before_rest)
+
+  // If RS is stuck low, this reads the status instead, and doesn't move the cursor on.
+  _ = @wire.read()
+  @cursor = resting_place
+  @check()
 }
+
+pub fn Bus.is_at_rest(self) -> Bool { @cursor == resting_place and @unchecked == 0 }
 
 // Fails unless the controller is idle, in step, and has its cursor where it should be.
 pub fn Bus.check(self) fails Fault {
@@ -174,7 +186,13 @@ pub fn move_cycles(from: Address, to: Address) -> Int {
 
 // Returns the bus cycles that `rest` takes once the run has been checked.
 pub fn rest_cycles(at: Address) -> Int {
-  if at.can_rest() { 0 } else { move_cycles(at, beacon) }
+  moves = if at == before_rest {
+    move_cycles(at, beacon) + move_cycles(beacon, at)
+  } else {
+    move_cycles(at, before_rest)
+  }
+
+  moves + read_cycles + check_cycles
 }
 
 fn Bus.end_run(edit self) {

@@ -39,8 +39,8 @@ test "a run costs one move, its bytes and one check, and keeps to the datasheet'
   expect lcd.controller.text[0x40..0x42] == "up".bytes
   expect lcd.timing_errors == 0 and lcd.ignored_bytes == 0
 
-  // The second line begins at a checkpoint.
-  expect lcd.cycles - before == 4 + (4 + 2) + (4 + 2)
+  // The second line begins at a checkpoint. The rest is a move, a read and a check.
+  expect lcd.cycles - before == 4 + (4 + 2) + (4 + 2) + (4 + 2 + 2)
 }
 
 test "a reset works whatever half-byte was pending, and whatever instruction came before" {

@@ -115,7 +115,7 @@ test "a refresh sends only what has changed" {
   _ = rig.refresh()
   expect rig.lcd.cycles - before == 2
   _ = rig.show(["Table 12", "3 crêpes"])
-  expect rig.lcd.cycles - before == 2 + 10
+  expect rig.lcd.cycles - before == 2 + 18
 }
 
 type Pick = u8 where it < 16

@@ -61,7 +61,9 @@ pub fn Memory.update(edit self, picture: Picture) fails Fault {
   }
 
   @write_cells(picture.cells)
-  @bus.rest()
+
+  // Any write leaves a run open, so this only spares an update that has sent nothing.
+  if not @bus.is_at_rest() { @bus.rest() }
 }
 
 // Mends any setting or byte that has changed, and returns how many cells and slots were wrong. It

@@ -25,8 +25,8 @@ test planned {
   // A run can't begin or end at 0x0F.
   30, [15]       => [14, 15]
   30, [14]       => [14, 15]
-  // The cursor can't rest at 0x11, and one more cell is cheaper than a move.
-  30, [16]       => [16, 17]
+  // A rest takes a detour from 0x1D, and one more cell is cheaper than that.
+  30, [28]       => [28, 29]
   // From 0x12 to 0x21 would take a detour.
   18, [33, 34]   => [32, 33, 34]
 }
@@ -72,5 +72,5 @@ test "no plan takes fewer bus cycles, however many cells are stale" (seed: u64) 
 }
 
 test "a whole screen takes no move from wherever the cursor is, and five checkpoints" {
-  expect measured_cycles(:text(7), List.filled_by(80, cell => Cell(cell))) == 162 + 5 * 2
+  expect measured_cycles(:text(7), List.filled_by(80, cell => Cell(cell))) == 162 + 5 * 2 + 8
 }

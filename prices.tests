@@ -6,6 +6,11 @@ fn move_price(from: Address, to: Address) -> Int {
   if to == from { 0 } else if address.needs_detour(from, to) { 8 } else { 4 }
 }
 
+// A move to cell 29, by way of another if it's there already, and then a read and a check.
+pub fn rest_price(at: Address) -> Int {
+  4 + if at == :text(29) { 8 } else { move_price(at, :text(29)) }
+}
+
 // Tries every possible run after every other, once around memory from the cursor.
 pub fn fewest_cycles(cursor: Address, stale: [Cell]) -> Int {
   origin = if cursor is :text(cell) { cell } else { 0 }
@@ -16,7 +21,7 @@ pub fn fewest_cycles(cursor: Address, stale: [Cell]) -> Int {
   var from_end = [0; 81]
   for end in reverse 0..81 {
     at = if end == 0 { cursor } else { ring[end] }
-    var best = if is_stale[end..].has(true) { 1_000_000 } else if at.can_rest() { 0 } else { 4 }
+    var best = if is_stale[end..].has(true) { 1_000_000 } else { rest_price(at) }
     for start in end..80 {
       move = move_price(at, ring[start])
       for stop in start + 1..81 {
@@ -45,5 +50,5 @@ pub fn price(cursor: Address, visits: [Address]) -> Int {
     at = visit.next()
   }
 
-  cycles + if at.can_rest() { 0 } else { 4 }
+  cycles + rest_price(at)
 }

@@ -106,9 +106,16 @@ fn audited_refresh(edit rig: Rig, lines: [Text]) -> Int {
   (before, after) = (copy rig.lcd.controller, copy watcher.lcd.controller)
   cycles = watcher.lcd.cycles - rig.lcd.cycles
 
-  // There's a check at the start, and an extra one after each row that's skipped.
-  checks = 1 + watcher.visits.count(visit => visit.is_read)
-  expect cycles == 2 * checks + price(cursor_of(before), watcher.visits.map(visit => visit.at))
+  // A refresh that sends anything ends with a rest, which reads one cell.
+  if watcher.visits.pop() is some(last) {
+    expect last.at == :text(29) and last.is_read and not watcher.visits.is_empty()
+
+    // There's a check at the start, and an extra one after each row that's skipped.
+    checks = 1 + watcher.visits.count(visit => visit.is_read)
+    expect cycles == 2 * checks + price(cursor_of(before), watcher.visits.map(visit => visit.at))
+  } else {
+    expect cycles == 2
+  }
 
   // A load that puts nothing on the screen at risk comes first.
   (shown, wanted) = (cells_of(before), cells_of(after))
@@ -144,15 +151,17 @@ test "a cell that waits for a slot keeps its letter until the slot is ready" {
   var rig = showing(["-àâçéèêëî", "-à la carte"])
 
   // ô takes slot 0 from à. One à goes blank, the other becomes an a, and the c is left alone.
-  (clear, load, fill) = (8 + 8, 4 + 2 * 7 + 2, 8 + 8)
-  expect audited_refresh(edit rig, ["-ôâçéèêëî", "-a la ôarte"]) == 2 + clear + load + fill
+  // The load's move, from 0x02 to 0x00, takes a detour.
+  (clear, load, fill, rest) = (8 + 8, 8 + 2 * 7 + 2, 8 + 8, 8)
+  expect audited_refresh(edit rig, ["-ôâçéèêëî", "-a la ôarte"]) == 2 + clear + load + fill + rest
 }
 
 test "the next slot's cells are blanked only if a load writes its own slot's last row" {
   var rig = showing(["", "-àâçéèêëî"])
   (letter, blanked, rows) = each(("ô", 1, 7), ("ø", 2, 8))
   pass = 4 + 2 * blanked + 2
-  expect audited_refresh(edit rig, ["", "-{letter}âçéèêëî"]) == 2 + pass + (4 + 2 * rows + 2) + pass
+  expect audited_refresh(edit rig, ["", "-{letter}âçéèêëî"])
+    == 2 + pass + (4 + 2 * rows + 2) + pass + 8
 }
 
 test "every cycle of a refresh is accounted for, whichever slots it reloads" (seed: u64) {

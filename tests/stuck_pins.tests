@@ -3,7 +3,7 @@
 import random
 import ../eightletters { Options, Report }
 import ../pins { Levels, Nibble, Pins }
-import ../rig { Rig, dinner, lunch, random_lines }
+import ../rig { Rig, random_lines }
 import ../simulator { DecidingHalf, Simulator }
 
 type Pin = d4 | d5 | d6 | d7 | register_select | read_write | enable
@@ -79,7 +79,7 @@ test "with any pin stuck, a letter after the last one is shown or the refresh fa
       _ = rig.refresh()
       text = " ".repeat(column) + "1H"
       rig.display.set_line(row, text)
-      if refresh_with(edit rig, stuck) is not none { expect rig.screen()[row] == text }
+      expect refresh_with(edit rig, stuck) is none or rig.screen()[row] == text
     }
   }
 }
@@ -87,7 +87,7 @@ test "with any pin stuck, a letter after the last one is shown or the refresh fa
 // A pin that sticks in the last bus cycles may leave the bus out of step, with the screen right.
 fn expect_right_or_failure(ready: Rig, stuck: Stuck, unharmed: Rig) {
   var rig = copy ready
-  if refresh_with(edit rig, stuck) is not none { expect rig.looks_like(unharmed) }
+  expect refresh_with(edit rig, stuck) is none or rig.looks_like(unharmed)
 }
 
 // Tries each pin at each level, from the start of the refresh.
@@ -151,16 +151,19 @@ test "no stuck pin lets a refresh succeed with a run of any length wrong" {
 
 test "a pin can stick at any point of a start-up, a slot swap or a mend" {
   set_time_limit(120s)
-  var ready = Rig(deciding_half: each(DecidingHalf.all), options: Options { retries: 1 })
+  var ready = Rig(8, 2, each(DecidingHalf.all), Options { retries: 1 })
   kind = each("start-up", "swap", "mend")
-  if kind != "start-up" { _ = ready.show(lunch) }
+  if kind != "start-up" {
+    _ = ready.show([if kind == "swap" { "àâçéèêëî" } else { "Thé" }])
+  }
+
   if kind == "mend" {
     _ = ready.lcd.controller.execute(0x08)
     ready.lcd.controller.text[2] ^= 4
     ready.lcd.controller.patterns[5] ^= 1
     ready.display.request_readback()
   } else {
-    for row, text in dinner { ready.display.set_line(row, text) }
+    ready.display.set_line(0, "Côte")
   }
 
   expect_no_pin_hides_at_any_point(ready)

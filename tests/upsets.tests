@@ -7,8 +7,8 @@ import ../simulator { DecidingHalf, Simulator }
 
 const menu: List<Text> = ["Pâté à l'ail 7€", "Crème brûlée", "Bœuf niçois", "Thé"]
 
-// The opening check, the settings, eight slots, the text, a detour, and a move to rest.
-const readback_cycles = 2 + 20 + 8 * (4 + 16 + 2) + (4 + 160 + 2) + 4 + 4
+// The opening check, the settings, eight slots, the text, a detour, and a rest.
+const readback_cycles = 2 + 20 + 8 * (4 + 16 + 2) + (4 + 160 + 2) + 4 + 8
 
 fn showing_menu(options: Options = Options {}, half: DecidingHalf = :second) -> Rig {
   var rig = Rig(deciding_half: half, options: options)
@@ -46,12 +46,11 @@ test "a readback undoes any instruction that the driver didn't send" {
 
 test "an upset that sends a run of text to the slots is mended" {
   var rig = showing_menu()
-  _ = rig.show(["", "", "", "Th"])
-  _ = rig.show(["", "", "", "Thé"])
+  _ = rig.show(["", "", "Table 12:"])
 
   // The status doesn't say which memory the cursor is in, and the next run needs no move.
   rig.lcd.controller.is_in_patterns = true
-  lines: List<Text> = ["", "", "", "Thé vert"]
+  lines: List<Text> = ["", "", "Table 12: Thé glacés", ""]
   rig.display.request_readback()
   expect rig.show(lines).recoveries == 1
   expect rig.screen() == lines
@@ -60,12 +59,13 @@ test "an upset that sends a run of text to the slots is mended" {
 // The first line's addresses are all in the slots too, so there the status doesn't give this away.
 test "a run of text that goes to a slot unnoticed is mended in both places" {
   var rig = showing_menu()
-  _ = rig.show(["Th"])
-  _ = rig.show(["Thé"])
+  _ = rig.show(["", "", "T12 : Thé"])
   rig.lcd.controller.is_in_patterns = true
   rig.display.request_readback()
-  expect rig.show(["Thé vert"]) is Report { mended: 5, recoveries: 0, .. }
-  expect rig.screen()[0] == "Thé vert"
+
+  // The four letters go to the end of one slot and the start of the next.
+  expect rig.show(["", "", "T12 : Thé vert"]) is Report { mended: 6, recoveries: 0, .. }
+  expect rig.screen()[2] == "T12 : Thé vert"
 }
 
 test "one refresh in each period reads back" {
@@ -107,9 +107,10 @@ test "a mend of one letter adds a short run and a second reading, and takes unde
   rig.display.request_readback()
   expect rig.refresh().mended == 1
 
-  // The wrong byte gets a check. The second reading has a detour, but no opening check or settings.
+  // The wrong byte gets a check, and then the beacon. The second reading has a detour, but no
+  // opening check or settings.
   expect rig.lcd.cycles - before.cycles
-    == readback_cycles + 2 + (4 + 2 + 2) + (4 + readback_cycles - 2 - 20)
+    == readback_cycles + 2 + 4 + (4 + 2 + 2) + (4 + readback_cycles - 2 - 20)
   expect rig.lcd.micros - before.micros < 24_000
 }
 
@@ -201,13 +202,6 @@ test "a refresh overcomes a brown-out at any point, and fails if it's unplugged 
     var display = copy ready.display, saboteur = Saboteur { lcd: ready.lcd, cycle, harm }
     with Pins = edit saboteur {
       match harm {
-        // A controller that's starting up reads as 8, which is also the beacon's low half. So in
-        // the very last cycle, a brown-out is left for the next refresh, as one just after it would
-        // be.
-        :brown_out if cycle == unharmed.lcd.cycles - 1 => {
-          expect unharmed.lcd.controller.counter == 0x48 and display.refresh().recoveries == 0
-          expect display.refresh().recoveries > 0
-        }
         :brown_out => expect display.refresh().recoveries > 0
         else => expect display.refresh() fails :no_answer
       }
@@ -239,10 +233,7 @@ test "slow pins don't hide a fault at any point of a refresh" {
   for cycle in ready.lcd.cycles..unharmed.lcd.cycles {
     var display = copy ready.display
     var saboteur = Saboteur { lcd: ready.lcd, cycle, harm, least_pause }
-    with Pins = edit saboteur {
-      _ = display.refresh()
-      if harm == :brown_out and cycle == unharmed.lcd.cycles - 1 { _ = display.refresh() }
-    }
+    with Pins = edit saboteur { _ = display.refresh() }
 
     rig = Rig { display, lcd: saboteur.lcd }
     expect rig.matches(unharmed) and rig.lcd.controller.shown_slot_writes == 0
