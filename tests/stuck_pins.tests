@@ -1,7 +1,7 @@
 // Holds one of the seven pins high or low, for reads and writes alike.
 
 import random
-import ../eightletters { Options, Report }
+import ../eightletters { Bitmap, Options, Report, Row }
 import ../pins { Levels, Nibble, Pins }
 import ../rig { Rig, random_lines }
 import ../simulator { DecidingHalf, Simulator }
@@ -185,4 +185,19 @@ test "a pin that stays stuck never lets a wrong screen pass" (seed: u64, pin: Pi
 
   _ = rig.refresh()
   expect rig.matches(quiet)
+}
+
+// If RS sticks high after X's load, the checks read old dots: a row of A, and then three of B.
+test "rows of dots can't pass for the status" {
+  var ready = blank_display()
+  for at, name in ["A", "B", "C", "D", "E", "F", "G", "H"] {
+    ready.display.define(name, Bitmap { rows: [Row(at + 1); 8] }, '?')
+  }
+
+  ready.display.define("B", Bitmap { rows: [0, 0, 0x02, 0x1d, 0x1e, 0, 0, 0] }, '?')
+  ready.display.define("X", Bitmap { rows: [9; 8] }, '?')
+  _ = ready.show(["", "ABCDEFGH"])
+  _ = ready.show([])
+  ready.display.set_line(0, " X")
+  expect_no_pin_hides_at_any_point(ready)
 }
