@@ -156,6 +156,27 @@ test "a move that begins out of step fails, whatever was written last" {
   }
 }
 
+// Passes everything on, except that RS is stuck high.
+type AlwaysData {}
+
+AlwaysData is Pins {
+  fn set(self, levels: Levels) { Pins.set(Levels { ..levels, is_data: true }) }
+
+  forward sample, pause
+}
+
+// In the text, it's the status at rest that gives this pin away.
+test "a move out of the slots fails if RS is stuck high, whatever dots they hold" {
+  var ready = Simulator()
+  var ready_bus = started(edit ready)
+  ready.controller.patterns = [u8(each(0..32)); 64]
+  with Pins = edit ready { ready_bus.move_to(:pattern(8)) }
+  for to in checkable_addresses().filter(at => at is :text(_)) {
+    var lcd = copy ready, bus = copy ready_bus
+    with Pins = edit lcd, Pins = AlwaysData {} { expect bus.move_to(to) fails _ }
+  }
+}
+
 fn write_two_and_check(edit bus: Bus) {
   for _ in 0..2 { bus.write(bus.cursor, 0x1f) }
   bus.end_run()
