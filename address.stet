@@ -74,7 +74,10 @@ pub fn needs_detour(from: Address, to: Address) -> Bool {
   hides_stray = to.status() == from.status() / 16 * 0x11
     or (to is :pattern(_) and to.status() == swapped(from.next().status()))
 
-  hides_loss or hides_stray
+  // If RS is stuck high, a cursor never leaves the slots, and a row of dots is read for the status.
+  hides_stuck_pin = from is :pattern(_) and to is :text(_) and to.status() < 0x20
+
+  hides_loss or hides_stray or hides_stuck_pin
 }
 
 fn swapped(status: u8) -> u8 { status % 16 * 16 + status / 16 }

@@ -70,7 +70,7 @@ test "a slot that's off the screen is reloaded from its first changed row to its
   _ = rig.show(picture_of("2", solid(1)))
   _ = rig.show(picture_of("x", solid(1)))
   picture = picture_of("2", Bitmap { rows: [1, 1, 7, 1, 7, 1, 1, 1] })
-  expect rig.show(picture) == 2 + (4 + 3 * 2 + 2) + (4 + 2 + 2) + 8
+  expect rig.show(picture) == 2 + (4 + 3 * 2 + 2) + (8 + 2 + 2) + 8
   expect rig.is_showing(picture)
 }
 

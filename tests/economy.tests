@@ -151,8 +151,8 @@ test "a cell that waits for a slot keeps its letter until the slot is ready" {
   var rig = showing(["-àâçéèêëî", "-à la carte"])
 
   // ô takes slot 0 from à. One à goes blank, the other becomes an a, and the c is left alone.
-  // The load's move, from 0x02 to 0x00, takes a detour.
-  (clear, load, fill, rest) = (8 + 8, 8 + 2 * 7 + 2, 8 + 8, 8)
+  // The moves into the slots and out again both take a detour.
+  (clear, load, fill, rest) = (8 + 8, 8 + 2 * 7 + 2, 12 + 8, 8)
   expect audited_refresh(edit rig, ["-ôâçéèêëî", "-a la ôarte"]) == 2 + clear + load + fill + rest
 }
 
