@@ -1,12 +1,16 @@
 // Loses unbroken runs of half-bytes. An even number of them leaves the bus in step.
 
+import random
+import ../eightletters { Options }
 import ../rig { Rig }
 import ../simulator { DecidingHalf }
 
 const orders: List<Text> = ["T12 Crème brûlée", "T7 Soup", "", ""]
 
-fn lose_run(edit rig: Rig, first: Int, count: Int) {
-  for lost in first..first + count { rig.lcd.lose_half_byte(lost) }
+data Run { first: Int, count: Int }
+
+fn lose(edit rig: Rig, run: Run) {
+  for lost in run.first..run.first + run.count { rig.lcd.lose_half_byte(lost) }
 }
 
 // Returns how many bus cycles the next refresh takes if nothing is lost.
@@ -26,7 +30,7 @@ test "a readback that loses two half-bytes in a row still undoes an upset settin
   ready.display.request_readback()
   for first in 0..cycles_of(ready) - 1 {
     var rig = copy ready
-    lose_run(edit rig, first, 2)
+    lose(edit rig, Run { first, count: 2 })
     _ = rig.refresh()
     expect rig.matches(unharmed)
   }
@@ -37,8 +41,90 @@ test "a start-up that loses half-bytes 18 and 19, and any later two, switches th
   ready.display.set_line(0, "T12 Soup")
   for second in 20..cycles_of(ready) {
     var rig = copy ready
-    for first in [18, second] { lose_run(edit rig, first, 2) }
+    for first in [18, second] { lose(edit rig, Run { first, count: 2 }) }
     _ = rig.refresh()
     expect rig.lcd.controller.is_on and rig.screen()[0] == "T12 Soup"
+  }
+}
+
+// Loses each run of up to `longest` in turn, and expects the refresh to fail or be right. Returns
+// the runs that it succeeded with.
+fn expect_no_run_hides(ready: Rig, unharmed: Rig, longest: Int = Int.max_value()) -> List<Run> {
+  var survived = List<Run>()
+  for first in 0..cycles_of(ready) {
+    for count in 1..=longest {
+      var rig = copy ready
+      lose(edit rig, Run { first, count })
+      if succeeds_at_refresh(edit rig) {
+        expect rig.looks_like(unharmed)
+        survived.push(Run { first, count })
+      }
+
+      // A longer run would only go on past the end of this refresh.
+      if rig.lcd.cycles - ready.lcd.cycles <= first + count { break }
+    }
+  }
+
+  survived
+}
+
+fn succeeds_at_refresh(edit rig: Rig) -> Bool {
+  _ = rig.refresh() catch _ { return false }
+  true
+}
+
+// With no retries, a run that's noticed ends the refresh, so that every run can be tried.
+fn without_retries() -> Rig { Rig(20, 4, each(DecidingHalf.all), Options { retries: 0 }) }
+
+test "no run of losses lets any wrong setting outlast a readback" {
+  var ready = without_retries()
+  _ = ready.show(["T12 Café"])
+  unharmed = copy ready
+
+  // One line, off with a cursor, counting down and scrolling on each write, and scrolled.
+  for instruction in [u8(0x20), 0x0b, 0x05, 0x18] { _ = ready.lcd.controller.execute(instruction) }
+  ready.display.request_readback()
+  _ = expect_no_run_hides(ready, unharmed)
+}
+
+test "no run that a start-up survives lets a short one leave a setting wrong" {
+  set_time_limit(120s)
+  var ready = without_retries()
+  ready.display.set_line(0, "T12")
+  var unharmed = copy ready
+  _ = unharmed.refresh()
+  for run in expect_no_run_hides(ready, unharmed) {
+    var harmed = copy ready
+    lose(edit harmed, run)
+    _ = expect_no_run_hides(harmed, unharmed, longest: 3)
+  }
+}
+
+// Most of these runs are short, and come while the settings are sent.
+fn random_run(edit rng: random.Rng) -> Run {
+  Run {
+    first: rng.below([40, 130, 600][rng.below(3)]),
+    count: 1 + rng.below([2, 6, 200][rng.below(3)]),
+  }
+}
+
+test "retries keep every setting right through a run, or two at start-up" (
+  seed: u64,
+  half: DecidingHalf,
+) {
+  var rng = random.new(seed), unharmed = Rig(deciding_half: half)
+  for row, text in orders { unharmed.display.set_line(row, text) }
+  new = copy unharmed
+  _ = unharmed.refresh()
+  for _ in 0..10 {
+    var starting = copy new
+    for _ in 0..2 { lose(edit starting, random_run(edit rng)) }
+    if succeeds_at_refresh(edit starting) { expect starting.looks_like(unharmed) }
+
+    var upset = copy unharmed
+    _ = upset.lcd.controller.execute(u8(rng.below(0x40)))
+    upset.display.request_readback()
+    lose(edit upset, random_run(edit rng))
+    if succeeds_at_refresh(edit upset) { expect upset.looks_like(unharmed) }
   }
 }
