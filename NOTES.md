@@ -19,6 +19,8 @@ None.
 9. Wrong bytes alone never make a working display reset or clear.
 10. A refresh that found wrong bytes never succeeds until it has read them back right.
 11. A refresh never succeeds with a wrong screen because a pin is stuck.
+12. One run of lost half-bytes, however long, never lets an upset of a cell or a setting outlast a
+    readback that succeeds.
 
 Rules 1 to 6 also hold while names move, and during a mend.
 
@@ -27,6 +29,10 @@ half-bytes, a single stray pulse, a brown-out, or a pulled plug. Once the driver
 cover the next. They don't cover a fault that leaves the status right, since the bus has no
 checksum. That's a flipped bit, a stray instruction, or a stray pulse with another slip before the
 driver has noticed it. Those can change a shown slot or a cell, and only rule 5 covers them.
+
+A display can't be asked for its settings, so rules 3 and 5 have a limit for those. A readback that
+succeeds leaves every setting right despite any one unbroken run of lost half-bytes, and a start-up
+does despite any two. More runs can leave a setting wrong until the next readback.
 
 Rule 11 covers any one of the seven pins, held high or low for reads and writes alike, from any
 point until the refresh ends. One that comes free sooner has flipped some bits.

@@ -219,14 +219,18 @@ fn Bus.jump(edit self, to: Address) {
   @check()
 }
 
-// Each setting is checked alone, since two slips in a row would put the bus back in step.
+// A setting doesn't change the status, so nothing shows if both of its halves are lost. Each is
+// sent twice, with a check after each, and one run of losses can't take both without failing that
+// check.
 fn Bus.send_settings(edit self) {
   proved require @cursor.can_check()
 
   @move_to(beacon)
   for setting in [four_bits_two_lines, count_up, display_on] {
-    @wire.execute(setting)
-    @check()
+    for _ in 0..2 {
+      @wire.execute(setting)
+      @check()
+    }
   }
 }
 

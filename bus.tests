@@ -66,7 +66,7 @@ test "a reset that loses a half-byte either works or says that it didn't" {
   var lcd = Simulator(each(DecidingHalf.all))
   if each(false, true) { _ = started(edit lcd) }
   if each(false, true) { lcd.stray_pulse() }
-  lcd.lose_half_byte(each(0..26))
+  lcd.lose_half_byte(each(0..38))
   _ = started(edit lcd) catch _ { return }
   expect is_ready(lcd)
 }
