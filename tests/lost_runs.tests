@@ -128,3 +128,18 @@ test "retries keep every setting right through a run, or two at start-up" (
     if succeeds_at_refresh(edit upset) { expect upset.looks_like(unharmed) }
   }
 }
+
+// A read that's lost gives 0xFF, which is the code of █.
+test "a readback of a test pattern can't lose all of its reads and pass" {
+  var ready = Rig(options: Options { retries: 30 })
+  _ = ready.show(List.filled(4, "█".repeat(20)))
+  unharmed = copy ready
+  ready.lcd.controller.text[2] = 'X'
+  ready.display.request_readback()
+  for first in 0..cycles_of(ready) {
+    var rig = copy ready
+    lose(edit rig, Run { first, count: 160 })
+    _ = rig.refresh()
+    expect rig.matches(unharmed)
+  }
+}
