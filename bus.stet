@@ -152,12 +152,13 @@ pub fn Bus.read_back(edit self, start: Address, expected: [u8], edit is_wrong: [
 
     is_wrong[at] = @wire.read() != byte
     @cursor = @cursor.next()
+    @unchecked += 1
 
     // Lost reads look wrong too. If all of the text's were lost, the last check would still pass.
     if is_wrong[at] and @cursor.can_check() { @check() }
   }
 
-  @check()
+  @end_run()
 
   // After a slip, a check may get half of a byte in place of the status, and pass. So the memory
   // isn't blamed until the beacon has shown that the bus is in step.

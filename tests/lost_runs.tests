@@ -143,3 +143,14 @@ test "a readback of a test pattern can't lose all of its reads and pass" {
     expect rig.matches(unharmed)
   }
 }
+
+// Each of these has ones in neither half, in one, or in both, as a lost read does.
+test "no run of losses lets a wrong cell outlast a readback" {
+  set_time_limit(120s)
+  var ready = without_retries()
+  _ = ready.show(List.filled(4, each(" ", "O", "ü", "█").repeat(20)))
+  unharmed = copy ready
+  ready.lcd.controller.text[each(0x02, 0x67)] = 'X'
+  ready.display.request_readback()
+  _ = expect_no_run_hides(ready, unharmed)
+}
