@@ -150,12 +150,12 @@ pub fn Bus.read_back(edit self, start: Address, expected: [u8], edit is_wrong: [
   for at, byte in expected {
     invariant @keeps_memory(old self) and @cursor == start.after(at)
 
+    // A lost read gives 0xFF, which may be what's expected. So reads make runs, as writes do.
+    if @cursor.is_checkpoint() { @end_run() }
     is_wrong[at] = @wire.read() != byte
     @cursor = @cursor.next()
     @unchecked += 1
-
-    // Lost reads look wrong too. If all of the text's were lost, the last check would still pass.
-    if is_wrong[at] and @cursor.can_check() { @check() }
+    proof address.checkpoints_are_enough(@cursor)
   }
 
   @end_run()

@@ -261,7 +261,7 @@ test "a readback never blames the memory for a burst of losses" {
   ready_bus = started(edit ready)
   ready.controller.patterns = [0x10; 64]
   start = each([Address.text(0)] + List.filled_by(8, slot => Address.pattern(slot * 8)))
-  cycles = if start is :text(_) { 4 + 160 + 2 } else { 4 + 16 + 2 }
+  cycles = if start is :text(_) { 4 + 160 + 5 * 2 + 2 } else { 4 + 16 + 2 }
   is_slow = each(false, true)
   for first in 0..cycles {
     for burst in [1, 2, 3, cycles - 6] {

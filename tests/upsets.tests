@@ -7,8 +7,9 @@ import ../simulator { DecidingHalf, Simulator }
 
 const menu: List<Text> = ["Pâté à l'ail 7€", "Crème brûlée", "Bœuf niçois", "Thé"]
 
-// The opening check, the settings, eight slots, the text, a detour, and a rest.
-const readback_cycles = 2 + 32 + 8 * (4 + 16 + 2) + (4 + 160 + 2) + 4 + 8
+// The opening check, the settings, eight slots, the text with five checkpoints, a detour, and a
+// rest.
+const readback_cycles = 2 + 32 + 8 * (4 + 16 + 2) + (4 + 160 + 5 * 2 + 2) + 4 + 8
 
 fn showing_menu(options: Options = Options {}, half: DecidingHalf = :second) -> Rig {
   var rig = Rig(deciding_half: half, options: options)
@@ -107,10 +108,10 @@ test "a mend of one letter adds a short run and a second reading, and takes unde
   rig.display.request_readback()
   expect rig.refresh().mended == 1
 
-  // The wrong byte gets a check, and then the beacon. The second reading has a detour, but no
-  // opening check or settings.
+  // The wrong byte adds a move to the beacon. The second reading has a detour, but no opening check
+  // or settings.
   expect rig.lcd.cycles - before.cycles
-    == readback_cycles + 2 + 4 + (4 + 2 + 2) + (4 + readback_cycles - 2 - 32)
+    == readback_cycles + 4 + (4 + 2 + 2) + (4 + readback_cycles - 2 - 32)
   expect rig.lcd.micros - before.micros < 24_000
 }
 
