@@ -1,6 +1,7 @@
 // Spoils a slot that's off the screen, and follows it through the resets that come after.
 
-import ../eightletters { Report }
+import random
+import ../eightletters { Bitmap, Options, Report, Row }
 import ../pins { Levels, Nibble, Pins }
 import ../rig { Rig }
 import ../simulator { DecidingHalf, Simulator }
@@ -8,15 +9,25 @@ import ../simulator { DecidingHalf, Simulator }
 // This row of the slots holds these dots, whatever is written there.
 data Stuck { row: Int, dots: u8 }
 
-// Passes everything on, holds a row stuck, and counts the times that the first cell is cleared.
-type Watcher { lcd: Simulator, stuck: Stuck? = none, clears: Int = 0 }
+// Passes everything on, and can hold a row stuck.
+type Watcher {
+  lcd: Simulator,
+  stuck: Stuck? = none,
+  // How many times the first cell has gone blank.
+  clears: Int = 0,
+  // How many bus cycles had passed when each row of the slots was first read.
+  read_by: Map<Int, Int> = Map(),
+}
 
 Watcher is Pins {
   fn set(edit self, levels: Levels) {
-    before = @lcd.controller.text[0]
+    (before, row) = (@lcd.controller.text[0], @lcd.controller.counter)
     with Pins = edit @lcd { Pins.set(levels) }
     if @stuck is some(stuck) { @lcd.controller.patterns[stuck.row] = stuck.dots }
     if before != ' ' and @lcd.controller.text[0] == ' ' { @clears += 1 }
+    if levels.is_read and @lcd.controller.is_in_patterns and @lcd.controller.counter != row {
+      _ = @read_by.get_or_insert(row, @lcd.cycles)
+    }
   }
 
   fn sample(edit self) -> Nibble {
@@ -67,4 +78,52 @@ test "a slip after a slot has been read wrong doesn't leave it wrong" {
   rig.lcd.lose_half_byte(100)
   expect rig.refresh() is Report { recoveries: 1, mended: 0, .. }
   expect rig.lcd.controller.patterns == right
+}
+
+test "a row that has been read wrong is put right, whatever slips after that" {
+  set_time_limit(120s)
+  var ready = Rig(8, 2, each(DecidingHalf.all))
+  for text in ["àâ", "Tea"] { _ = ready.show([text]) }
+  right = ready.lcd.controller.patterns
+  row = each(0, 7, 12, 14, 15)
+  ready.lcd.controller.patterns[row] ^= 0xf
+  ready.display.request_readback()
+
+  var display = copy ready.display, watcher = Watcher { lcd: ready.lcd }
+  with Pins = edit watcher { _ = display.refresh() }
+  is_lost = each(false, true)
+  for cycle in watcher.read_by[row]..watcher.lcd.cycles {
+    var rig = copy ready
+    delay = cycle - ready.lcd.cycles
+    if is_lost { rig.lcd.lose_half_byte(delay) } else { rig.lcd.repeat_half_byte(delay) }
+    _ = rig.refresh()
+    expect rig.lcd.controller.patterns == right and rig.lcd.controller.shown_slot_writes == 0
+  }
+}
+
+// Each row is one of two, so a stuck row is right for half of the symbols that its slot gets.
+test "once a stuck row has been found, no refresh succeeds with a symbol that it spoils" (
+  seed: u64,
+) {
+  var rng = random.new(seed), rig = Rig(16, 2, options: Options { retries: rng.below(3) })
+  names = "ABCDEFGHIJKL".char_list()
+  for name in names {
+    var rows = [Row(0); 8]
+    for edit row in rows { row = Row(rng.below(2) * 0x1f) }
+    rig.display.define("{name}", Bitmap { rows }, '?')
+  }
+
+  _ = rig.show(["ABCDEFGH"])
+  var quiet = copy rig, is_found = false
+  stuck = Stuck { row: rng.below(64), dots: 0x1f }
+  for _ in 0..12 {
+    text = List.filled_by(rng.below(9), _ => "{names[rng.below(names.size)]}").join("")
+    rig.display.set_line(0, text)
+    _ = quiet.show([text])
+    if not is_found { rig.display.request_readback() }
+    if refresh_with(edit rig, stuck) { expect rig.matches(quiet) } else { is_found = true }
+  }
+
+  _ = rig.refresh()
+  expect rig.matches(quiet)
 }
