@@ -17,7 +17,8 @@ None.
    gains or loses its accent.
 8. However often its label and tail are updated, a moving name keeps going round.
 9. Wrong bytes alone never make a working display reset or clear.
-10. A refresh that found wrong bytes never succeeds until it has read them back right.
+10. A refresh that found wrong bytes never succeeds until it has read them back right, on the screen
+    or off it.
 11. A refresh never succeeds with a wrong screen because a pin is stuck.
 12. One run of lost half-bytes, however long, never lets an upset of a cell or a setting outlast a
     readback that succeeds.
@@ -84,6 +85,10 @@ point until the refresh ends. One that comes free sooner has flipped some bits.
 - A mend is checked by reading the whole memory again. A slip at any point, or a byte that's wrong
   again after it was rewritten, causes a reset and uses a retry. The mend itself uses none.
 - A byte that goes wrong during a mend is mended too.
+- A slot that's read wrong, or whose reading a fault cuts short, is in doubt until it has read right
+  with the same dots. Each reset loads it again, even if it's off the screen.
+- No refresh succeeds while a slot is in doubt. So once a stuck row of dots has been found, every
+  refresh fails until it's free, whatever the text. Each of them still draws the text.
 - `Report.mended` counts each wrong cell or slot once. It leaves out a mend that ended in a reset,
   and a wrong byte that the refresh's new text replaced before the readback.
 - A mend doesn't move a name, change which symbols have slots, or change when a readback is due.

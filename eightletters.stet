@@ -5,14 +5,14 @@ pub module
 
 must only panic explicitly
 
-import ./address { Cell, cell_count }
+import ./address { Cell, cell_count, slot_count }
 import ./alphabet
 import ./bitmap
 import ./bus
 import ./font
 import ./glyph { Glyph, Symbol }
 import ./line { Piece }
-import ./memory { Memory, Picture }
+import ./memory { Doubts, Memory, Picture }
 import ./order { MovingName, Name, Order, Window }
 import ./pins { Pins }
 import ./slots { Scene, Slots }
@@ -89,6 +89,7 @@ pub type Display {
   slots: Slots = Slots(),
   // This is none while the controller's state is unknown.
   memory: Memory? = none,
+  doubts: Doubts = [none; slot_count],
   has_started: Bool = false,
   refreshes_before_readback: Int = 0,
 } where is_supported(columns, rows)
@@ -345,10 +346,12 @@ fn Display.send(edit self, picture: Picture) -> Int fails Fault {
   is_readback_due = @memory is none or @refreshes_before_readback <= 0
 
   // The record is put back only on success, so a fault leaves the controller's state unknown.
-  var record = @memory.take() else memory.reset(), mended = 0
+  var record = @memory.take() else memory.reset(edit @doubts), mended = 0
   record.update(picture)
   if is_readback_due {
-    mended = record.read_back()
+    // This comes after the update, so that a display with a stuck dot can still be read.
+    if not record.can_settle(@doubts) { fail :wrong_memory }
+    mended = record.read_back(edit @doubts)
     @refreshes_before_readback = @options.readback_period
   }
 

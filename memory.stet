@@ -19,6 +19,10 @@ const last_row = rows_per_slot - 1
 // A slot's bitmap only matters if some cell has its code.
 pub data Picture { cells: [Code; cell_count], slots: [Bitmap; slot_count] }
 
+// The dots that each slot should have, from when it's read wrong until it has read right. These
+// outlast a reset, which would otherwise forget a slot that's off the screen.
+pub type Doubts = [Bitmap?; slot_count]
+
 // After a fault the record can't be trusted, so get another Memory from `reset`.
 pub type Memory {
   bus: Bus,
@@ -27,10 +31,29 @@ pub type Memory {
   pub readonly slots: [Bitmap?; slot_count] = [none; slot_count],
 }
 
-pub fn reset() -> Memory fails Fault {
+// Blanks every cell. Each slot that's in doubt is then loaded and read again, before an update can
+// give it other dots.
+pub fn reset(edit doubts: Doubts) -> Memory fails Fault {
   claim if succeeds { result.is_between_runs() }
 
-  Memory { bus: bus.reset() }
+  var memory = Memory { bus: bus.reset() }
+  for slot in 0..slot_count {
+    some(bitmap) = doubts[slot] else continue
+    memory.load_slot(slot, bitmap)
+    _ = memory.read_slot(slot, bitmap, edit doubts)
+  }
+
+  memory
+}
+
+// Whether a readback would show that each doubt is over. Other dots can't, since they may be just
+// the ones that a row is stuck at.
+pub fn Memory.can_settle(self, doubts: Doubts) -> Bool {
+  for slot, doubt in doubts {
+    if doubt is not none and doubt != @slots[slot] { return false }
+  }
+
+  true
 }
 
 pub fn Memory.update(edit self, picture: Picture) fails Fault {
@@ -68,7 +91,7 @@ pub fn Memory.update(edit self, picture: Picture) fails Fault {
 
 // Mends any setting or byte that has changed, and returns how many cells and slots were wrong. It
 // fails unless the controller then holds all that the record says.
-pub fn Memory.read_back(edit self) -> Int fails Fault {
+pub fn Memory.read_back(edit self, edit doubts: Doubts) -> Int fails Fault {
   proved require @is_between_runs()
 
   // Only a mend writes, and only after a reading that found something wrong.
@@ -82,7 +105,7 @@ pub fn Memory.read_back(edit self) -> Int fails Fault {
   claim if succeeds { last Memory.find_damage returned found and found.is_empty() }
 
   claim if succeeds {
-    after Memory.find_damage(_) returned found {
+    after Memory.find_damage(_, _) returned found {
       found.is_empty() or Memory.mend(_, found) returned _
     }
   }
@@ -111,7 +134,7 @@ pub fn Memory.read_back(edit self) -> Int fails Fault {
       every row, is_wrong in rows { is_wrong == was_row_mended(slot, row) }
     }
 
-    damage = @find_damage()
+    damage = @find_damage(edit doubts)
     if damage.is_empty() {
       prove mended.cells == range_list(0, cell_count).map(cell => was_cell_mended(cell))
       prove every slot in 0..slot_count { mended.slots[slot].has(true) == was_slot_mended(slot) }
@@ -132,7 +155,7 @@ pub fn Memory.read_back(edit self) -> Int fails Fault {
 }
 
 // Compares every cell and loaded slot with the record.
-fn Memory.find_damage(edit self) -> Damage {
+fn Memory.find_damage(edit self, edit doubts: Doubts) -> Damage {
   proved require @is_between_runs()
   claim if succeeds { @is_between_runs() }
   claim @cells == old @cells and @slots == old @slots
@@ -149,12 +172,33 @@ fn Memory.find_damage(edit self) -> Damage {
   var damage = Damage {}
   for slot in 0..slot_count {
     some(loaded) = @slots[slot] else continue
-    @bus.read_back(row_address(slot, 0), loaded.rows, edit damage.slots[slot])
+    damage.slots[slot] = @read_slot(slot, loaded, edit doubts)
   }
 
   @bus.read_back(:text(0), @cells, edit damage.cells)
   @bus.rest()
   damage
+}
+
+// Returns which rows differ from the bitmap. The slot is left in doubt unless none does.
+fn Memory.read_slot(
+  edit self,
+  slot: Slot,
+  bitmap: Bitmap,
+  edit doubts: Doubts,
+) -> [Bool; rows_per_slot] {
+  proved require @is_between_runs()
+
+  // The doubt comes first, since a slip may end the reading just after a wrong row.
+  was_in_doubt = replace(edit doubts[slot], bitmap) is not none
+  var is_wrong = [false; rows_per_slot]
+  @bus.read_back(row_address(slot, 0), bitmap.rows, edit is_wrong)
+  if is_wrong.has(true) { return is_wrong }
+
+  // A lost half-byte or a stuck pin can make a wrong row look right.
+  if was_in_doubt { @bus.rest() }
+  doubts[slot] = none
+  is_wrong
 }
 
 // Rewrites the wrong bytes. A slot is taken off the screen for that, as it is for any other load.

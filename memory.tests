@@ -6,10 +6,10 @@ import ./simulator { DecidingHalf, Simulator }
 type Rig { lcd: Simulator, memory: Memory }
 
 fn Rig.new(deciding_half: DecidingHalf = :second) -> Rig {
-  var lcd = Simulator(deciding_half)
+  var lcd = Simulator(deciding_half), doubts: Doubts = [none; slot_count]
   memory = with Pins = edit lcd {
     Pins.pause(40_000)
-    reset()
+    reset(edit doubts)
   }
 
   Rig { lcd, memory }

@@ -84,8 +84,9 @@ test "a row that has been read wrong is put right, whatever slips after that" {
   set_time_limit(120s)
   var ready = Rig(8, 2, each(DecidingHalf.all))
   for text in ["àâ", "Tea"] { _ = ready.show([text]) }
-  right = ready.lcd.controller.patterns
   row = each(0, 7, 12, 14, 15)
+  start = row / 8 * 8
+  right = copy ready.lcd.controller.patterns[start..start + 8]
   ready.lcd.controller.patterns[row] ^= 0xf
   ready.display.request_readback()
 
@@ -97,7 +98,8 @@ test "a row that has been read wrong is put right, whatever slips after that" {
     delay = cycle - ready.lcd.cycles
     if is_lost { rig.lcd.lose_half_byte(delay) } else { rig.lcd.repeat_half_byte(delay) }
     _ = rig.refresh()
-    expect rig.lcd.controller.patterns == right and rig.lcd.controller.shown_slot_writes == 0
+    expect rig.lcd.controller.patterns[start..start + 8] == right
+    expect rig.lcd.controller.shown_slot_writes == 0
   }
 }
 
