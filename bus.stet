@@ -103,7 +103,7 @@ pub fn Bus.skip(edit self) fails Fault {
 pub fn Bus.rest(edit self) fails Fault {
   proved require @is_tracking() and @cursor.can_check()
   claim if succeeds {
-    @keeps_memory(old self) and @is_at_rest() and wire.has_seen_both_levels()
+    @keeps_memory(old self) and @cursor == resting_place and wire.has_seen_both_levels()
   }
 
   // The cursor stays where it is if R/W is stuck high, which only shows if it has to go somewhere.
@@ -115,8 +115,6 @@ pub fn Bus.rest(edit self) fails Fault {
   @cursor = resting_place
   @check()
 }
-
-pub fn Bus.is_at_rest(self) -> Bool { @cursor == resting_place and @unchecked == 0 }
 
 // Fails unless the controller is idle, in step, and has its cursor where it should be.
 pub fn Bus.check(self) fails Fault {

@@ -93,7 +93,7 @@ pub type Display {
   has_started: Bool = false,
   refreshes_before_readback: Int = 0,
 } where is_supported(columns, rows)
-  claim if @memory is some(record) { record.is_between_runs() }
+  claim if @memory is some(record) { record.is_between_runs() and memory.are_settled(@doubts) }
   claim 0 <= @refreshes_before_readback < @options.readback_period
   // Each cell's glyph is up to date with the symbols, whichever of the two was given first.
   claim every cell in 0..cell_count { is_glyph_for(@glyphs[cell], @pieces[cell], @symbols) }
@@ -278,6 +278,9 @@ pub fn Display.refresh(edit self) -> Report fails Fault uses Pins {
 
   // It never reports success unless a display has answered, on data pins that aren't stuck.
   claim if succeeds { wire.has_seen_both_levels() }
+
+  // Nor while a slot that was read wrong is still in doubt.
+  claim if succeeds { memory.are_settled(@doubts) }
 
   // It only gives up after using every retry, and it reports those that it used.
   claim terminates

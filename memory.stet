@@ -1,6 +1,8 @@
 // Keeps a record of what the controller holds, and sends the differences from a new picture.
 
-import ./address { Address, Cell, PatternRow, Slot, cell_count, rows_per_slot, slot_count }
+import ./address {
+  Address, Cell, PatternRow, Slot, cell_count, resting_place, rows_per_slot, slot_count,
+}
 import ./bitmap { Bitmap, Row }
 import ./bus { Bus, Fault }
 import ./controller { Controller }
@@ -36,8 +38,17 @@ pub type Memory {
 pub fn reset(edit doubts: Doubts) -> Memory fails Fault {
   claim if succeeds { result.is_between_runs() }
 
+  // A doubt only ends if its slot reads right, with the dots that it should have had.
+  claim every slot, doubt in old doubts { doubts[slot] == doubt or was_read_right(slot, doubt) }
+
   var memory = Memory { bus: bus.reset() }
   for slot in 0..slot_count {
+    invariant memory.is_between_runs() and memory.cells == [blank; cell_count]
+    invariant every other in slot..slot_count { doubts[other] == (old doubts)[other] }
+    invariant every other, doubt in old doubts {
+      doubts[other] == doubt or was_read_right(other, doubt)
+    }
+
     some(bitmap) = doubts[slot] else continue
     memory.load_slot(slot, bitmap)
     _ = memory.read_slot(slot, bitmap, edit doubts)
@@ -49,6 +60,8 @@ pub fn reset(edit doubts: Doubts) -> Memory fails Fault {
 // Whether a readback would show that each doubt is over. Other dots can't, since they may be just
 // the ones that a row is stuck at.
 pub fn Memory.can_settle(self, doubts: Doubts) -> Bool {
+  claim result == every slot, doubt in doubts { doubt is none or doubt == @slots[slot] }
+
   for slot, doubt in doubts {
     if doubt is not none and doubt != @slots[slot] { return false }
   }
@@ -61,6 +74,11 @@ pub fn Memory.update(edit self, picture: Picture) fails Fault {
   claim if succeeds { @holds(picture) and @is_between_runs() }
   claim if succeeds { wire.has_seen_both_levels() }
 
+  // The pins are tested after the last write.
+  claim if succeeds {
+    after Bus.write(_, _, _) returned _ { Bus.rest returned _ }
+  }
+
   // Nothing is written if nothing has changed, and no slot is loaded unless it has to be.
   claim before Bus.write(_, _, _) { not (old self).holds(picture) }
   claim before Memory.load_slot(_, slot, _) { (old self).lacks(slot, picture) }
@@ -72,6 +90,8 @@ pub fn Memory.update(edit self, picture: Picture) fails Fault {
 
   // Noise may have struck since the last update, and then the first write could land anywhere.
   @bus.check()
+  if @bus.cursor == resting_place and not @has_changes(picture) { return }
+
   @load_hidden_slots(picture)
 
   // The loads that remain could change slots that are on the screen, so those cells have to be
@@ -84,15 +104,14 @@ pub fn Memory.update(edit self, picture: Picture) fails Fault {
   }
 
   @write_cells(picture.cells)
-
-  // Any write leaves a run open, so this only spares an update that has sent nothing.
-  if not @bus.is_at_rest() { @bus.rest() }
+  @bus.rest()
 }
 
 // Mends any setting or byte that has changed, and returns how many cells and slots were wrong. It
 // fails unless the controller then holds all that the record says.
 pub fn Memory.read_back(edit self, edit doubts: Doubts) -> Int fails Fault {
-  proved require @is_between_runs()
+  proved require @is_between_runs() and @can_settle(doubts)
+  claim if succeeds { are_settled(doubts) }
 
   // Only a mend writes, and only after a reading that found something wrong.
   claim never uses Pins.set except [Bus.renew_settings, Memory.find_damage, Memory.mend]
@@ -129,6 +148,7 @@ pub fn Memory.read_back(edit self, edit doubts: Doubts) -> Int fails Fault {
   loop {
     decreases mended.right_bytes()
     invariant @is_between_runs() and @cells == old @cells and @slots == old @slots
+    invariant @can_settle(doubts)
     invariant every cell, is_wrong in mended.cells { is_wrong == was_cell_mended(cell) }
     invariant every slot, rows in mended.slots {
       every row, is_wrong in rows { is_wrong == was_row_mended(slot, row) }
@@ -156,7 +176,13 @@ pub fn Memory.read_back(edit self, edit doubts: Doubts) -> Int fails Fault {
 
 // Compares every cell and loaded slot with the record.
 fn Memory.find_damage(edit self, edit doubts: Doubts) -> Damage {
-  proved require @is_between_runs()
+  proved require @is_between_runs() and @can_settle(doubts)
+  claim if succeeds {
+    every slot, rows in result.slots {
+      doubts[slot] == if rows.has(true) { @slots[slot] } else { none }
+    }
+  }
+
   claim if succeeds { @is_between_runs() }
   claim @cells == old @cells and @slots == old @slots
   claim Wire.write never called
@@ -188,6 +214,13 @@ fn Memory.read_slot(
   edit doubts: Doubts,
 ) -> [Bool; rows_per_slot] {
   proved require @is_between_runs()
+  claim if succeeds {
+    @is_between_runs() and was_read_back(row_address(slot, 0), bitmap.rows, result)
+  }
+
+  claim @cells == old @cells and @slots == old @slots
+  claim doubts[slot] == if succeeds and not result.has(true) { none } else { some(bitmap) }
+  claim every other in 0..slot_count { other == slot or doubts[other] == (old doubts)[other] }
 
   // The doubt comes first, since a slip may end the reading just after a wrong row.
   was_in_doubt = replace(edit doubts[slot], bitmap) is not none
@@ -282,6 +315,11 @@ fn without_slots(
 }
 
 fn uses_any(code: Code, slots: [Bool; slot_count]) -> Bool { code < slot_count and slots[code] }
+
+fn Memory.has_changes(self, picture: Picture) -> Bool {
+  @cells != picture.cells
+    or @cells.any(code => code < slot_count and @slots[code] != picture.slots[code])
+}
 
 fn Memory.needs_loading(self, slot: Slot, picture: Picture) -> Bool {
   @slots[slot] != picture.slots[slot] and picture.cells.has(Code(slot))
@@ -572,6 +610,16 @@ spec fn Memory.has_read_slots(self, count: Int, damage: Damage) -> Bool {
     if slot < count and @slots[slot] is some(loaded) {
       was_read_back(row_address(slot, 0), loaded.rows, damage.slots[slot])
     }
+  }
+}
+
+pub spec fn are_settled(doubts: Doubts) -> Bool {
+  every doubt in doubts { doubt is none }
+}
+
+spec fn was_read_right(slot: Int, doubt: Bitmap?) -> Bool {
+  any Memory.read_slot(_, read_slot, bitmap, _) returned rows {
+    read_slot == slot and doubt == bitmap and not rows.has(true)
   }
 }
 

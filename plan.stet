@@ -147,4 +147,4 @@ spec fn can_follow(cursor: Address, origin: Cell, step: Step) -> Bool {
 }
 
 // This loose bound only shows that the sums can't overflow.
-spec fn most_cycles(from: Int) -> Int { 12 * (cell_count + 1 - from) }
+spec fn most_cycles(from: Int) -> Int { 14 * (cell_count + 1 - from) }
