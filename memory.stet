@@ -43,12 +43,6 @@ pub fn reset(edit doubts: Doubts) -> Memory fails Fault {
 
   var memory = Memory { bus: bus.reset() }
   for slot in 0..slot_count {
-    invariant memory.is_between_runs() and memory.cells == [blank; cell_count]
-    invariant every other in slot..slot_count { doubts[other] == (old doubts)[other] }
-    invariant every other, doubt in old doubts {
-      doubts[other] == doubt or was_read_right(other, doubt)
-    }
-
     some(bitmap) = doubts[slot] else continue
     memory.load_slot(slot, bitmap)
     _ = memory.read_slot(slot, bitmap, edit doubts)
@@ -425,6 +419,8 @@ fn Memory.write_rows(edit self, slot: Slot, bitmap: Bitmap, first: Int, end: Int
   if start == last_row and not row_address(slot, last_row).can_check() { start -= 1 }
 
   for row in start..end {
+    // Without these and the steps below, the proof takes a long search, which an install may not
+    // make.
     invariant @bus.is_tracking() and @has_true_cells()
     invariant every done in start..row { was_written(row_address(slot, done)) }
     invariant every index in 0..64 {
