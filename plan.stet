@@ -85,13 +85,12 @@ fn choose(
   claim here <= result.step <= next_stale
 
   end_run = if here > 0 { check_cycles } else { 0 }
-  stop = Choice { step: finished, cycles: end_run + rest_cycles(cursor) }
-  if here == finished { return stop }
+  if here == finished { return stop_at(cursor, end_run) }
 
   checkpoint = if cursor.is_checkpoint() { end_run } else { 0 }
   var best = write_at(here, checkpoint + move_cycles(cursor, :text(cell_at(origin, here))), after)
   if not cursor.can_check() { return best }
-  if next_stale == finished { return cheaper(stop, best) }
+  if next_stale == finished { return cheaper(stop_at(cursor, end_run), best) }
 
   for step in max(here + 1, next_stale - longest_lead)..next_stale + 1 {
     start = Address.text(cell_at(origin, step))
@@ -101,6 +100,10 @@ fn choose(
   }
 
   best
+}
+
+fn stop_at(cursor: Address, end_run: Int) -> Choice {
+  Choice { step: finished, cycles: end_run + rest_cycles(cursor) }
 }
 
 fn write_at(step: Cell, cycles_to_reach: Int, after: [Choice; cell_count]) -> Choice {
