@@ -48,7 +48,12 @@ the slots go to those with the most weight, added up over their cells.
 Only `refresh` uses the pins. Call it on a timer even when nothing has changed: each call checks
 the bus, and one in `Options.readback_period` (16) reads the memory back and mends any wrong
 bytes. After any other fault it resets the controller and redraws, up to `Options.retries` (8)
-times, and then fails.
+times, and then fails. While any one pin is stuck, a refresh fails unless the screen is right.
+
+A display can't be asked for its settings, such as whether it's switched on, so each readback sends
+them again. A readback that succeeds leaves every setting right despite any one unbroken run of lost
+half-bytes, and a start-up does despite any two. More runs can leave one wrong until the next
+readback.
 
 To connect other pins, provide the three operations in pins.stet. R/W has to be wired. On real
 hardware, check that a read after a write moves the cursor on, and that the status goes from 0x3F to
@@ -92,18 +97,26 @@ or the bus has slipped, it resets and redraws, which uses a retry. The mend itse
 A slot is never written while it's shown. So a wrong symbol's cells go blank while its dots are
 rewritten, and so do the next slot's if its last row is wrong. No other cell that was right changes.
 
+A slot that has been read wrong is in doubt until it has read right with the same dots, even across
+resets and off the screen. No refresh succeeds until then, so a stuck dot that has been found fails
+every refresh until it's free.
+
 `Report.mended` counts each wrong cell or slot once, even if it's off the panel. A mend that ends in
 a reset counts nothing. Log it with `Report.recoveries` to find the terminals with bad wiring.
 
 On a 20×4 display with all eight slots loaded, a readback takes 13 ms on the bus. It takes 24 ms if
-it mends a letter or a symbol, and 36 ms if every byte is wrong.
+it mends a letter, 25 ms for a symbol, and 37 ms if every byte is wrong.
 
 ## How it works
 The controller's status holds its cursor address, whose halves come back swapped after a slip. The
 driver reads it after every cursor move and every run of writes, so a slip can only garble the run
 that it happens in. At a few addresses a slip could pass for the right answer (address.stet), and
 the planner, which chooses between moves and rewrites, steers around those (plan.stet). A long run
-could lose enough to pass too, so a run also ends at each of a few checkpoints.
+could lose enough to pass too, so a run of writes or reads also ends at each of a few checkpoints.
+
+A stuck pin can pass those checks. So a refresh that sends anything ends with a move, a read and a
+status that need every pin both high and low (`Bus.rest`). That takes 8 bus cycles, or 12 with a
+detour. A refresh that sends nothing takes 2 in all.
 
 A stray pulse can make a run one byte longer before any check sees it. So before a load writes a
 slot's last row, the next slot is taken off the screen too (memory.stet).
@@ -113,11 +126,11 @@ cell and slot, with no checks, would take 292 cycles.
 
 | Between refreshes | Bus cycles | Time on the bus | Processor time, with the simulator |
 |-|-:|-:|-:|
-| Nothing changes | 14 | 0.5 ms | 0.5 µs |
-| A counter ticks | 22 | 0.7 ms | 1.9 µs |
-| One order changes | 101 | 2.8 ms | 5.2 µs |
-| All 80 cells get new symbols | 380 | 11 ms | 20 µs |
-| Four orders are set again, and their names move | 87 | 2.5 ms | 6.3 µs |
+| Nothing changes | 16 | 0.5 ms | 0.8 µs |
+| A counter ticks | 32 | 0.8 ms | 3.7 µs |
+| One order changes | 112 | 3.0 ms | 8.7 µs |
+| All 80 cells get new symbols | 386 | 11 ms | 29 µs |
+| Four orders are set again, and their names move | 97 | 2.6 ms | 11 µs |
 
 ## What's proved
 The proofs follow each byte that's sent into a model of the controller (controller.stet), and check
@@ -127,7 +140,8 @@ its reset. They leave out two things, which are only tested:
 - **What a fault does to the display.** The model gets each half-byte once, and has no upsets and no
   timing. So the rules on what the controller holds are proved for a display with no faults.
 - **When a refresh resets.** It should only do so at start-up, after a failed check of the bus, or
-  after a mend that didn't take. A driver that reset more often would still meet these rules.
+  after a wrong byte that was rewritten in vain. A driver that reset more often would still meet
+  these rules.
 
 The rules:
 
@@ -156,20 +170,23 @@ The rules:
   symbols keep their slots when the text does change, are only tested.
 - **Readbacks.** At least one completed refresh in each `readback_period` reads back. A readback
   restores the controller's settings. It only passes once every cell, and every slot that's been
-  loaded since the last reset, reads as the driver wrote it. So a slot that was found wrong before
-  a reset may not be read again (bug 1 in REVIEWS.md).
+  loaded since the last reset, reads as the driver wrote it.
+- **Doubts.** Reading a slot leaves it in doubt, unless the reading is finished and every row is
+  right. No refresh succeeds while a slot is in doubt. A reset only ends a doubt by reading that
+  slot right, with the same dots. That nothing else drops a doubt is only tested.
 - **Mends.** A readback writes only after it has read something wrong. It then rewrites every wrong
   byte, and loads no other slot. A cell only gets its right character, or a blank while it waits for
   a slot. The readback itself never clears the screen, and only fails if a check of the bus does, or
   a byte is wrong again after its mend. Telling a slip from wrong bytes is only tested.
 - **Counting mends.** `Report.mended` is the number of cells and slots that the refresh found wrong,
   leaving out any before a reset. A mend doesn't change when the next readback is due.
-- **Failure.** A refresh never succeeds unless something answers on the data pins, and only fails
-  once it has used all of its retries. That it succeeds on a working display is only tested.
+- **Failure.** A refresh never succeeds unless it has read each data pin both high and low, and only
+  fails once it has used all of its retries. That it succeeds on a working display is only tested.
+  So is its noticing a stuck RS, R/W or E, or a pin that sticks partway through.
 - **Checks.** A check of the bus only passes if the status has the cursor's address, and never if
-  either half of it was lost. The checkpoints are close enough that lost writes can't leave the
-  cursor at an address that passes, even with its halves swapped. That the driver checks at each
-  checkpoint, and after every run of writes, is only tested.
+  either half of it was lost. The checkpoints are close enough that lost writes or reads can't leave
+  the cursor at an address that passes, even with its halves swapped. That the driver checks at each
+  checkpoint, and after every run, is only tested.
 - **Ending.** A refresh ends, as long as the pins' operations do. No index or sum in the driver can
   go out of range, apart from a 64-bit count of refreshes. That leaves out the simulator and the
   Unicode library.
@@ -185,14 +202,22 @@ All of this is tested on the simulator, which counts timing errors and writes to
 - Any flipped bit, random upsets, and every byte being wrong are mended and counted, with no reset
   and no write to a shown slot. A second upset at any point of a mend causes no reset either.
 - A loss, a stray pulse or a brown-out before a mend's last bus cycle causes a reset, counts
-  nothing, and changes no shown slot. A cell or a row of dots that's stuck fails the refresh. That
-  doesn't yet hold for a slot that's off the screen (bug 1 in REVIEWS.md).
+  nothing, and changes no shown slot. A cell or a row of dots that's stuck fails the refresh that
+  reads it back, even off the screen.
+- A slot that has been read wrong is put right despite a loss or a stray pulse at any later point.
+  Once a stuck row has been found, no refresh succeeds with a symbol that it spoils.
+- No run of lost half-bytes, of any length and at any point, lets a wrong cell or setting outlast a
+  readback. A start-up's settings are right after random pairs of runs, and after any run that it
+  doesn't notice along with any other of up to three half-bytes.
+- With any of the seven pins stuck high or low, a refresh fails or leaves the screen right. That's
+  tried for each letter in each cell, for runs of every length, and from each point of a start-up, a
+  slot swap and a mend.
 - Losing or repeating any one half-byte while a name goes round leaves the same screens as no fault.
 - Pauses that take 100 µs or 50 ms don't hide a loss, a stray pulse or a brown-out in a small refresh.
 - Nothing more is promised of a fault that leaves the status right: a flipped bit, a stray
   instruction, or a stray pulse together with another slip. It can change a cell or a shown slot,
   and stay on the screen until the next readback, which mends it.
-- A refresh succeeds on a working display, and fails on one that's unplugged or has a stuck pin.
+- A refresh succeeds on a working display, and fails on one that's unplugged.
 - The start-up and every write keep to the datasheet's waits.
 - The slots go to the symbols with the most weight, in still text and then in moving names.
 - Random orders, lines and ticks show what a plain model does. If still text changes too, the ticks
@@ -203,3 +228,6 @@ All of this is tested on the simulator, which counts timing errors and writes to
   apart, so together they may not be the cheapest.
 - The font matches tests/specimen.txt, and the fixed letters are just those of the simulator's
   alphabet. No letter of Latin-1 or Latin Extended-A is shown as `?`.
+
+An install proves the claims again, without proofs/ and with a shorter search than `--thorough`.
+test/prove_as_installed.sh proves them that way, and slow/install.sh tries the install itself.

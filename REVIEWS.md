@@ -1,4 +1,5 @@
 # Reviews
+Bugs 1 to 5 below have since been fixed.
 
 ## 2027-01-09, at 65e7e0b
 Everything here was run on the simulator, through callers that aren't committed. Options are the
