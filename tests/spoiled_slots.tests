@@ -129,3 +129,21 @@ test "once a stuck row has been found, no refresh succeeds with a symbol that it
   _ = rig.refresh()
   expect rig.matches(quiet)
 }
+
+// Losing the low half of the last row gives the 0xF that's expected, and the 0 that's there instead
+// then passes for half of the status.
+test "a stuck row that has been read wrong fails the refresh, whichever half-byte is lost next" {
+  var ready = Rig(8, 2, each(DecidingHalf.all), Options { retries: 1 })
+  ready.display.define("X", Bitmap { rows: [0x1f; 8] }, '?')
+  for text in ["X", "Tea"] { _ = ready.show([text]) }
+  ready.display.request_readback()
+
+  stuck = Stuck { row: 7, dots: 0x10 }
+  var display = copy ready.display, watcher = Watcher { lcd: ready.lcd, stuck }
+  with Pins = edit watcher { expect display.refresh() fails :wrong_memory }
+  for cycle in watcher.read_by[stuck.row]..watcher.lcd.cycles {
+    var rig = copy ready
+    rig.lcd.lose_half_byte(cycle - ready.lcd.cycles)
+    expect not refresh_with(edit rig, stuck)
+  }
+}
