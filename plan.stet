@@ -103,6 +103,8 @@ fn choose(
 }
 
 fn stop_at(cursor: Address, end_run: Int) -> Choice {
+  proved require 0 <= end_run <= check_cycles
+
   Choice { step: finished, cycles: end_run + rest_cycles(cursor) }
 }
 
