@@ -54,13 +54,7 @@ pub fn reset(edit doubts: Doubts) -> Memory fails Fault {
 // Whether a readback would show that each doubt is over. Other dots can't, since they may be just
 // the ones that a row is stuck at.
 pub fn Memory.can_settle(self, doubts: Doubts) -> Bool {
-  claim result == every slot, doubt in doubts { doubt is none or doubt == @slots[slot] }
-
-  for slot, doubt in doubts {
-    if doubt is not none and doubt != @slots[slot] { return false }
-  }
-
-  true
+  every slot, doubt in doubts { doubt is none or doubt == @slots[slot] }
 }
 
 pub fn Memory.update(edit self, picture: Picture) fails Fault {
