@@ -5,6 +5,7 @@ import ./eightletters { Bitmap, Display, Options, Report }
 import ./font
 import ./pins { Pins }
 import ./simulator { DecidingHalf, Simulator }
+import ./tap { Faults, Tap }
 
 pub data Rig { display: Display, lcd: Simulator }
 
@@ -17,8 +18,31 @@ pub fn Rig.new(
   Rig { display: Display(columns, rows, options), lcd: Simulator(deciding_half) }
 }
 
-pub fn Rig.refresh(edit self) -> Report {
-  with Pins = edit @lcd { @display.refresh() }
+// The faults end with the refresh, though what they have done to the display stays.
+pub fn Rig.refresh(edit self, faults: Faults = Faults {}) -> Report {
+  // The longest tests are much quicker without a tap.
+  if faults == Faults {} {
+    return with Pins = edit @lcd { @display.refresh() }
+  }
+
+  var tap = Tap(@lcd, faults)
+  @refresh_through(edit tap)
+}
+
+// A provider has to own what it changes, so the tap has a copy of the simulator to hand back.
+fn Rig.refresh_through(edit self, edit tap: Tap) -> Report {
+  report = with Pins = edit tap { @display.refresh() } catch fault {
+    @lcd = tap.lcd
+    fail fault
+  }
+
+  @lcd = tap.lcd
+  report
+}
+
+pub fn Rig.succeeds_at_refresh(edit self, faults: Faults = Faults {}) -> Bool {
+  _ = @refresh(faults) catch _ { return false }
+  true
 }
 
 pub fn Rig.tick(edit self, ticks: Int = 1) {

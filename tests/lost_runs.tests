@@ -55,7 +55,7 @@ fn expect_no_run_hides(ready: Rig, unharmed: Rig, longest: Int = Int.max_value()
     for count in 1..=longest {
       var rig = copy ready
       lose(edit rig, Run { first, count })
-      if succeeds_at_refresh(edit rig) {
+      if rig.succeeds_at_refresh() {
         expect rig.looks_like(unharmed)
         survived.push(Run { first, count })
       }
@@ -66,11 +66,6 @@ fn expect_no_run_hides(ready: Rig, unharmed: Rig, longest: Int = Int.max_value()
   }
 
   survived
-}
-
-fn succeeds_at_refresh(edit rig: Rig) -> Bool {
-  _ = rig.refresh() catch _ { return false }
-  true
 }
 
 // With no retries, a run that's noticed ends the refresh, so that every run can be tried.
@@ -119,13 +114,13 @@ test "retries keep every setting right through a run, or two at start-up" (
   for _ in 0..10 {
     var starting = copy new
     for _ in 0..2 { lose(edit starting, random_run(edit rng)) }
-    if succeeds_at_refresh(edit starting) { expect starting.looks_like(unharmed) }
+    if starting.succeeds_at_refresh() { expect starting.looks_like(unharmed) }
 
     var upset = copy unharmed
     _ = upset.lcd.controller.execute(u8(rng.below(0x40)))
     upset.display.request_readback()
     lose(edit upset, random_run(edit rng))
-    if succeeds_at_refresh(edit upset) { expect upset.looks_like(unharmed) }
+    if upset.succeeds_at_refresh() { expect upset.looks_like(unharmed) }
   }
 }
 

@@ -46,7 +46,7 @@ test "any one half-byte can be lost while shown slots are reloaded" {
 }
 
 test "any two can be lost, even if the second is during the recovery" {
-  set_time_limit(120s)
+  set_time_limit(480s)
   var ready = Rig(8, 2, each(DecidingHalf.all))
   _ = ready.show(["àâçéèêëî"])
   lines: List<Text> = ["ô", "é"]

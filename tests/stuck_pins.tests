@@ -1,57 +1,10 @@
 // Holds one of the seven pins high or low, for reads and writes alike.
 
 import random
-import ../eightletters { Bitmap, Options, Report, Row }
-import ../pins { Levels, Nibble, Pins }
+import ../eightletters { Bitmap, Options, Row }
 import ../rig { Rig, random_lines }
-import ../simulator { DecidingHalf, Simulator }
-
-type Pin = d4 | d5 | d6 | d7 | register_select | read_write | enable
-
-// The pin sticks once `delay` bus cycles of the refresh have passed.
-data Stuck { pin: Pin, is_high: Bool, delay: Int = 0 }
-
-fn Stuck.on_data(self, nibble: Nibble) -> Nibble {
-  mask = u8((1 << Int(@pin)) % 16)
-  Nibble(if @is_high { nibble | mask } else { nibble & ~mask })
-}
-
-fn Stuck.on_levels(self, levels: Levels) -> Levels {
-  match @pin {
-    :d4 | :d5 | :d6 | :d7 => Levels { ..levels, nibble: @on_data(levels.nibble) }
-    :register_select => Levels { ..levels, is_data: @is_high }
-    :read_write => Levels { ..levels, is_read: @is_high }
-    :enable => Levels { ..levels, is_enabled: @is_high }
-  }
-}
-
-type BadCable { lcd: Simulator, stuck: Stuck, start: Int }
-
-fn BadCable.has_stuck(self) -> Bool { @lcd.cycles >= @start + @stuck.delay }
-
-BadCable is Pins {
-  fn set(edit self, levels: Levels) {
-    seen = if @has_stuck() { @stuck.on_levels(levels) } else { levels }
-    with Pins = edit @lcd { Pins.set(seen) }
-  }
-
-  fn sample(edit self) -> Nibble {
-    nibble = with Pins = edit @lcd { Pins.sample() }
-    if @has_stuck() { @stuck.on_data(nibble) } else { nibble }
-  }
-
-  fn pause(edit self, micros: u16) {
-    with Pins = edit @lcd { Pins.pause(micros) }
-  }
-}
-
-// Returns none if the refresh fails. The pin is free again afterward.
-fn refresh_with(edit rig: Rig, stuck: Stuck) -> Report? {
-  var cable = BadCable { lcd: rig.lcd, stuck, start: rig.lcd.cycles }
-  report: Report? = with Pins = edit cable { rig.display.refresh() } catch _ { none }
-  rig.lcd = cable.lcd
-  report
-}
+import ../simulator { DecidingHalf }
+import ../tap { Faults, Pin, StuckPin }
 
 test "a stuck pin fails a change of table, which is shown once the pin is free" {
   (first, second, after, pin) = each(
@@ -63,7 +16,7 @@ test "a stuck pin fails a change of table, which is shown once the pin is free" 
   var rig = Rig()
   for line in [first, second] { _ = rig.show([line]) }
   rig.display.set_line(0, after)
-  expect refresh_with(edit rig, Stuck { pin, is_high: false }) is none
+  expect rig.refresh(Faults { stuck_pin: StuckPin { pin, is_high: false } }) fails _
   _ = rig.refresh()
   expect rig.screen()[0] == after
 }
@@ -71,7 +24,7 @@ test "a stuck pin fails a change of table, which is shown once the pin is free" 
 test "with any pin stuck, a letter after the last one is shown or the refresh fails" {
   var blank = Rig()
   _ = blank.refresh()
-  stuck = Stuck { pin: each(Pin.all), is_high: each(false, true) }
+  stuck_pin = StuckPin { pin: each(Pin.all), is_high: each(false, true) }
   for row in 0..4 {
     for column in 0..19 {
       var rig = copy blank
@@ -79,15 +32,15 @@ test "with any pin stuck, a letter after the last one is shown or the refresh fa
       _ = rig.refresh()
       text = " ".repeat(column) + "1H"
       rig.display.set_line(row, text)
-      expect refresh_with(edit rig, stuck) is none or rig.screen()[row] == text
+      expect not rig.succeeds_at_refresh(Faults { stuck_pin }) or rig.screen()[row] == text
     }
   }
 }
 
 // A pin that sticks in the last bus cycles may leave the bus out of step, with the screen right.
-fn expect_right_or_failure(ready: Rig, stuck: Stuck, unharmed: Rig) {
+fn expect_right_or_failure(ready: Rig, stuck_pin: StuckPin, unharmed: Rig) {
   var rig = copy ready
-  expect refresh_with(edit rig, stuck) is none or rig.looks_like(unharmed)
+  expect not rig.succeeds_at_refresh(Faults { stuck_pin }) or rig.looks_like(unharmed)
 }
 
 // Tries each pin at each level, from the start of the refresh.
@@ -96,7 +49,7 @@ fn expect_no_pin_hides(ready: Rig) {
   _ = unharmed.refresh()
   for pin in Pin.all {
     for is_high in [false, true] {
-      expect_right_or_failure(ready, Stuck { pin, is_high }, unharmed)
+      expect_right_or_failure(ready, StuckPin { pin, is_high }, unharmed)
     }
   }
 }
@@ -107,7 +60,7 @@ fn expect_no_pin_hides_at_any_point(ready: Rig) {
   _ = unharmed.refresh()
   (pin, is_high) = (each(Pin.all), each(false, true))
   for delay in 0..unharmed.lcd.cycles - ready.lcd.cycles {
-    expect_right_or_failure(ready, Stuck { pin, is_high, delay }, unharmed)
+    expect_right_or_failure(ready, StuckPin { pin, is_high, delay }, unharmed)
   }
 }
 
@@ -178,7 +131,7 @@ test "a pin that stays stuck never lets a wrong screen pass" (seed: u64, pin: Pi
     for row, text in lines { rig.display.set_line(row, text) }
     _ = quiet.show(lines)
     delay = if turn == 0 { rng.below(2) * rng.below(30) } else { 0 }
-    if refresh_with(edit rig, Stuck { pin, is_high, delay }) is not none {
+    if rig.succeeds_at_refresh(Faults { stuck_pin: StuckPin { pin, is_high, delay } }) {
       expect rig.looks_like(quiet)
     }
   }

@@ -3,7 +3,8 @@
 import ../eightletters { Bitmap, Options, Report, Row }
 import ../pins { Levels, Nibble, Pins }
 import ../rig { Rig, dinner }
-import ../simulator { DecidingHalf, Simulator }
+import ../simulator { DecidingHalf }
+import ../tap { Faults, Harm, Mishap }
 
 const menu: List<Text> = ["Pâté à l'ail 7€", "Crème brûlée", "Bœuf niçois", "Thé"]
 
@@ -120,7 +121,7 @@ test "a reset is followed by a readback, even if none is due" {
   rig.lcd.stray_pulse()
   rig.display.set_line(0, "soup")
   with Pins = edit rig.lcd {
-    with Pins = StuckPin {} { expect rig.display.refresh() fails :wrong_memory }
+    with Pins = GarbledWrites {} { expect rig.display.refresh() fails :wrong_memory }
   }
 }
 
@@ -144,10 +145,10 @@ test "any half-byte can be lost from a readback" {
   }
 }
 
-// Passes everything on, except that D4 is stuck high whenever text or dots are written.
-type StuckPin {}
+// Passes everything on, except that it sets D4 in all the text and dots that are written.
+type GarbledWrites {}
 
-StuckPin is Pins {
+GarbledWrites is Pins {
   fn set(self, levels: Levels) {
     Pins.set(Levels { ..levels, nibble: Nibble(levels.nibble | u8(levels.is_data)) })
   }
@@ -159,35 +160,7 @@ test "a fault that garbles every redraw fails the refresh" {
   var rig = Rig()
   rig.display.set_line(0, "soup")
   with Pins = edit rig.lcd {
-    with Pins = StuckPin {} { expect rig.display.refresh() fails :wrong_memory }
-  }
-}
-
-// Passes everything on, except that it does some harm before one of the bus cycles. Its pauses may
-// be longer than the driver asks for, as the port allows.
-type Saboteur { lcd: Simulator, cycle: Int, harm: Harm, least_pause: u16 = 0 }
-type Harm = brown_out | unplug | loss | stray
-
-Saboteur is Pins {
-  fn set(edit self, levels: Levels) {
-    if @lcd.cycles == @cycle and levels.is_enabled {
-      match @harm {
-        :brown_out => @lcd.brown_out()
-        :unplug => @lcd.is_plugged_in = false
-        :loss => @lcd.lose_half_byte(0)
-        :stray => @lcd.stray_pulse()
-      }
-    }
-
-    with Pins = edit @lcd { Pins.set(levels) }
-  }
-
-  fn sample(edit self) -> Nibble {
-    with Pins = edit @lcd { Pins.sample() }
-  }
-
-  fn pause(edit self, micros: u16) {
-    with Pins = edit @lcd { Pins.pause(max(micros, @least_pause)) }
+    with Pins = GarbledWrites {} { expect rig.display.refresh() fails :wrong_memory }
   }
 }
 
@@ -199,19 +172,15 @@ test "a refresh overcomes a brown-out at any point, and fails if it's unplugged 
   _ = unharmed.refresh()
 
   harm = each(Harm.brown_out, Harm.unplug)
-  for cycle in ready.lcd.cycles..unharmed.lcd.cycles {
-    var display = copy ready.display, saboteur = Saboteur { lcd: ready.lcd, cycle, harm }
-    with Pins = edit saboteur {
-      match harm {
-        :brown_out => expect display.refresh().recoveries > 0
-        else => expect display.refresh() fails :no_answer
-      }
-    }
-
-    var rig = Rig { display, lcd: saboteur.lcd }
+  for delay in 0..unharmed.lcd.cycles - ready.lcd.cycles {
+    var rig = copy ready
+    faults = Faults { mishap: Mishap { harm, delay } }
     if harm == :unplug {
+      expect rig.refresh(faults) fails :no_answer
       rig.lcd.is_plugged_in = true
       _ = rig.refresh()
+    } else {
+      expect rig.refresh(faults).recoveries > 0
     }
 
     expect rig.matches(unharmed) and rig.lcd.controller.shown_slot_writes == 0
@@ -231,12 +200,9 @@ test "slow pins don't hide a fault at any point of a refresh" {
   _ = unharmed.refresh()
 
   (harm, least_pause) = (each(Harm.brown_out, Harm.loss, Harm.stray), each(u16(100), 50_000))
-  for cycle in ready.lcd.cycles..unharmed.lcd.cycles {
-    var display = copy ready.display
-    var saboteur = Saboteur { lcd: ready.lcd, cycle, harm, least_pause }
-    with Pins = edit saboteur { _ = display.refresh() }
-
-    rig = Rig { display, lcd: saboteur.lcd }
+  for delay in 0..unharmed.lcd.cycles - ready.lcd.cycles {
+    var rig = copy ready
+    _ = rig.refresh(Faults { mishap: Mishap { harm, delay }, least_pause })
     expect rig.matches(unharmed) and rig.lcd.controller.shown_slot_writes == 0
   }
 }
@@ -254,20 +220,16 @@ test "a fault at any point of a mend is overcome, and changes no shown slot" {
   expect unharmed.refresh() is Report { mended: 4, recoveries: 0, .. }
 
   (harm, least_pause) = (each(Harm.all), each(u16(0), 100, 50_000))
-  for cycle in ready.lcd.cycles..unharmed.lcd.cycles - 1 {
-    var display = copy ready.display
-    var saboteur = Saboteur { lcd: ready.lcd, cycle, harm, least_pause }
-    with Pins = edit saboteur {
-      if harm == :unplug {
-        expect display.refresh() fails :no_answer
-        continue
-      }
-
-      report = display.refresh()
-      expect report.mended == 0 and report.recoveries > 0
+  for delay in 0..unharmed.lcd.cycles - ready.lcd.cycles - 1 {
+    var rig = copy ready
+    faults = Faults { mishap: Mishap { harm, delay }, least_pause }
+    if harm == :unplug {
+      expect rig.refresh(faults) fails :no_answer
+      continue
     }
 
-    rig = Rig { display, lcd: saboteur.lcd }
+    report = rig.refresh(faults)
+    expect report.mended == 0 and report.recoveries > 0
     expect rig.matches(unharmed) and rig.lcd.controller.shown_slot_writes == 0
   }
 }
@@ -288,16 +250,8 @@ test "half of a row of dots can't pass for half of the status" {
   _ = unharmed.refresh()
 
   for lost in [6, 7, 8, 9, 10] { ready.lcd.lose_half_byte(lost) }
-  var display = copy ready.display
-  var saboteur = Saboteur {
-    lcd: ready.lcd,
-    cycle: ready.lcd.cycles + 24,
-    harm: :loss,
-    least_pause: 100,
-  }
-
-  with Pins = edit saboteur { _ = display.refresh() }
-  expect Rig { display, lcd: saboteur.lcd }.matches(unharmed)
+  _ = ready.refresh(Faults { mishap: Mishap { harm: :loss, delay: 24 }, least_pause: 100 })
+  expect ready.matches(unharmed)
 }
 
 // The controller is back on eight bits, and takes the 0 of "return home" for "show the cursor". A
@@ -308,16 +262,8 @@ test "a brown-out just before the cursor is sent home doesn't leave it blinking"
   ready.display.request_readback()
 
   // It's sent home just after the opening check.
-  var display = copy ready.display
-  var saboteur = Saboteur {
-    lcd: ready.lcd,
-    cycle: ready.lcd.cycles + 2,
-    harm: :brown_out,
-    least_pause: 50_000,
-  }
-
-  with Pins = edit saboteur { _ = display.refresh() }
-  expect not saboteur.lcd.controller.shows_cursor
+  _ = ready.refresh(Faults { mishap: Mishap { harm: :brown_out, delay: 2 }, least_pause: 50_000 })
+  expect not ready.lcd.controller.shows_cursor
 }
 
 // These cancel out, so a byte can be wrong with the bus in step. That's an upset like any other.
