@@ -5,7 +5,7 @@ import ./eightletters { Bitmap, Display, Options, Report }
 import ./font
 import ./pins { Pins }
 import ./simulator { DecidingHalf, Simulator }
-import ./tap { Faults, Tap }
+import ./tap { Faults, Tap, Trace }
 
 pub data Rig { display: Display, lcd: Simulator }
 
@@ -27,6 +27,13 @@ pub fn Rig.refresh(edit self, faults: Faults = Faults {}) -> Report {
 
   var tap = Tap(@lcd, faults)
   @refresh_through(edit tap)
+}
+
+// Refreshes, and returns all that happened, whether or not it failed.
+pub fn Rig.watch_refresh(edit self, faults: Faults = Faults {}) -> Trace {
+  var tap = Tap(@lcd, faults, is_watching: true)
+  report = @refresh_through(edit tap) catch fault { return Trace { ..tap.trace, fault } }
+  Trace { ..tap.trace, report }
 }
 
 // A provider has to own what it changes, so the tap has a copy of the simulator to hand back.

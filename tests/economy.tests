@@ -3,40 +3,10 @@
 import random
 import ../address { Address, Cell }
 import ../eightletters { Bitmap, Options, Row }
-import ../pins { Levels, Nibble, Pins }
 import ../prices { fewest_cycles, price }
 import ../rig { Rig, beef }
-import ../simulator { Controller, Simulator }
-
-// A byte that was read or written, and the cells as they were just after it.
-data Visit { at: Address, is_read: Bool, cells: List<u8> }
-
-type Watcher { lcd: Simulator, visits: List<Visit> = [] }
-
-Watcher is Pins {
-  fn set(edit self, levels: Levels) {
-    (at, was_in_step) = (cursor_of(@lcd.controller), @lcd.is_in_step())
-    with Pins = edit @lcd { Pins.set(levels) }
-    if levels.is_data and @lcd.is_in_step() and not was_in_step {
-      @visits.push(Visit { at, is_read: levels.is_read, cells: cells_of(@lcd.controller) })
-    }
-  }
-
-  fn sample(edit self) -> Nibble {
-    with Pins = edit @lcd { Pins.sample() }
-  }
-
-  fn pause(edit self, micros: u16) {
-    with Pins = edit @lcd { Pins.pause(micros) }
-  }
-}
-
-fn cursor_of(chip: Controller) -> Address {
-  if chip.is_in_patterns { return :pattern(chip.counter) }
-  :text(chip.counter / 0x40 * 40 + chip.counter % 0x40)
-}
-
-fn cells_of(chip: Controller) -> List<u8> { copy chip.text[..0x28] + copy chip.text[0x40..0x68] }
+import ../simulator { Controller }
+import ../tap { Transfer, cells_of, cursor_of }
 
 // A slot's rows from the first that changes to the last, and the slots that writing them puts at
 // risk.
@@ -64,8 +34,9 @@ fn needed_loads(before: Controller, after: Controller) -> List<Load> {
   loads
 }
 
-// The visits that haven't been accounted for yet, and the state that the others have led to.
-type Audit { visits: List<Visit>, cursor: Address, cells: List<u8> }
+// The reads and writes that haven't been accounted for yet, and the state that the others have led
+// to.
+type Audit { visits: List<Transfer>, cursor: Address, cells: List<u8> }
 
 fn Audit.take_visits(edit self, count: Int) -> List<Address> {
   taken = copy @visits[..count]
@@ -100,28 +71,29 @@ fn Audit.expect_pass(edit self, wanted: [u8]) {
 // Refreshes the display, accounts for every bus cycle, and returns how many there were.
 fn audited_refresh(edit rig: Rig, lines: [Text]) -> Int {
   for row, text in lines { rig.display.set_line(row, text) }
-  var watcher = Watcher { lcd: rig.lcd }
-  with Pins = edit watcher { _ = rig.display.refresh() }
+  before = copy rig.lcd
+  trace = rig.watch_refresh()
+  expect trace.fault is none
 
-  (before, after) = (copy rig.lcd.controller, copy watcher.lcd.controller)
-  cycles = watcher.lcd.cycles - rig.lcd.cycles
+  var visits = trace.transfers.filter(transfer => transfer.kind is :read | :write)
+  (cursor, cycles) = (cursor_of(before.controller), rig.lcd.cycles - before.cycles)
 
   // A refresh that sends anything ends with a rest, which reads one cell.
-  if watcher.visits.pop() is some(last) {
-    expect last.at == :text(29) and last.is_read and not watcher.visits.is_empty()
+  if visits.pop() is some(last) {
+    expect last.at == :text(29) and last.kind == :read and not visits.is_empty()
 
     // There's a check at the start, and an extra one after each row that's skipped.
-    checks = 1 + watcher.visits.count(visit => visit.is_read)
-    expect cycles == 2 * checks + price(cursor_of(before), watcher.visits.map(visit => visit.at))
+    checks = 1 + visits.count(visit => visit.kind == :read)
+    expect cycles == 2 * checks + price(cursor, visits.map(visit => visit.at))
   } else {
     expect cycles == 2
   }
 
   // A load that puts nothing on the screen at risk comes first.
-  (shown, wanted) = (cells_of(before), cells_of(after))
-  loads = needed_loads(before, after)
+  (shown, wanted) = (cells_of(before.controller), cells_of(rig.lcd.controller))
+  loads = needed_loads(before.controller, rig.lcd.controller)
   late = loads.filter(load => load.risks.any(slot => shown.has(slot)))
-  var audit = Audit { visits: watcher.visits, cursor: cursor_of(before), cells: shown }
+  var audit = Audit { visits, cursor, cells: shown }
   audit.expect_loads(loads.filter(load => not late.has(load)))
 
   // A cell only goes blank if it can show neither its old code nor its new one.
@@ -136,7 +108,6 @@ fn audited_refresh(edit rig: Rig, lines: [Text]) -> Int {
 
   audit.expect_pass(wanted)
   expect audit.visits.is_empty()
-  rig.lcd = watcher.lcd
   cycles
 }
 

@@ -2,9 +2,9 @@
 
 import random
 import ../eightletters { Options, Report }
-import ../pins { Levels, Nibble, Pins }
 import ../rig { Rig, beef, random_lines }
-import ../simulator { DecidingHalf, Simulator }
+import ../simulator { DecidingHalf }
+import ../tap { Change, Faults, Mishap }
 
 const orders: List<Text> = ["T12 Crème brûlée", "T7 Soup", "", ""]
 
@@ -14,46 +14,6 @@ fn two_orders(options: Options = Options {}, half: DecidingHalf = :second) -> Ri
   rig
 }
 
-// The cell at this address of the controller got this code.
-data Change { address: Int, code: u8 }
-
-// Passes everything on, and notes each change to a cell. It can also hold a cell or a row of dots
-// stuck, or upset both as a bus cycle begins.
-type Watcher {
-  lcd: Simulator,
-  stuck: Change? = none,
-  stuck_row: Int? = none,
-  upset_cycle: Int? = none,
-  changes: List<Change> = [],
-}
-
-Watcher is Pins {
-  fn set(edit self, levels: Levels) {
-    if @upset_cycle == @lcd.cycles and levels.is_enabled {
-      @lcd.controller.text[0x41] = '#'
-      @lcd.controller.patterns[1] = 0x1f
-    }
-
-    before = @lcd.controller.text
-    with Pins = edit @lcd { Pins.set(levels) }
-    if @stuck is some(cell) { @lcd.controller.text[cell.address] = cell.code }
-    if @stuck_row is some(row) { @lcd.controller.patterns[row] = 0xff }
-    if @lcd.controller.text == before { return }
-
-    for address, code in @lcd.controller.text {
-      if code != before[address] { @changes.push(Change { address, code }) }
-    }
-  }
-
-  fn sample(edit self) -> Nibble {
-    with Pins = edit @lcd { Pins.sample() }
-  }
-
-  fn pause(edit self, micros: u16) {
-    with Pins = edit @lcd { Pins.pause(micros) }
-  }
-}
-
 fn read_back(edit rig: Rig) -> Report {
   rig.display.request_readback()
   rig.refresh()
@@ -61,14 +21,17 @@ fn read_back(edit rig: Rig) -> Report {
 
 // Reads back, expects a mend with no reset, and returns every change to a cell.
 fn expect_mend(edit rig: Rig, mended: Int) -> List<Change> {
-  var watcher = Watcher { lcd: rig.lcd }
   rig.display.request_readback()
-  report = with Pins = edit watcher { rig.display.refresh() }
-  rig.lcd = watcher.lcd
-  expect report.mended == mended and report.recoveries == 0
+  trace = rig.watch_refresh()
+  expect trace.report is some(report) and report.mended == mended and report.recoveries == 0
   expect rig.lcd.controller.shown_slot_writes == 0
   expect rig.lcd.timing_errors == 0 and rig.lcd.ignored_bytes == 0
-  watcher.changes
+  trace.changes
+}
+
+// Upsets a cell of the second line and a row of the first slot, partway through a refresh.
+fn upset_after(delay: Int) -> Faults {
+  Faults { mishap: Mishap { harm: :upset([:cell(0x41, '#'), :row(1, 0x1f)]), delay } }
 }
 
 test "a wrong letter is mended, and no other cell changes at any moment" {
@@ -146,25 +109,23 @@ test "a mend doesn't move a name" {
 test "a stuck cell fails the refresh after every retry, and the next works once it's free" {
   options = each(Options {}, Options { retries: 0 })
   var rig = two_orders(options)
-  var watcher = Watcher { lcd: rig.lcd, stuck: Change { address: 2, code: 'X' } }
   rig.display.request_readback()
-  with Pins = edit watcher { expect rig.display.refresh() fails :wrong_memory }
+  trace = rig.watch_refresh(Faults { stuck_bytes: [:cell(2, 'X')] })
+  expect trace.fault == :wrong_memory
 
   // Each reset clears the first cell.
-  expect watcher.changes.count(change => change == Change { address: 0, code: ' ' })
+  expect trace.changes.count(change => change == Change { address: 0, code: ' ' })
     == options.retries
 
-  rig.lcd = watcher.lcd
   expect rig.refresh() is Report { mended: 0, recoveries: 0, .. }
   expect rig.screen() == orders
 }
 
 test "a stuck row of dots fails the refresh" {
   var rig = two_orders()
-  var watcher = Watcher { lcd: rig.lcd, stuck_row: each(0..24) }
   rig.display.request_readback()
-  with Pins = edit watcher { expect rig.display.refresh() fails :wrong_memory }
-  expect watcher.lcd.controller.shown_slot_writes == 0
+  expect rig.refresh(Faults { stuck_bytes: [:row(each(0..24), 0xff)] }) fails :wrong_memory
+  expect rig.lcd.controller.shown_slot_writes == 0
 }
 
 test "a second upset at any point of a mend causes no reset, and a slot still counts once" {
@@ -173,11 +134,10 @@ test "a second upset at any point of a mend causes no reset, and a slot still co
   ready.lcd.controller.patterns[5] ^= 1
   var once = copy ready
   expect read_back(edit once).mended == 2
-  for cycle in ready.lcd.cycles..once.lcd.cycles {
-    var rig = copy ready, watcher = Watcher { lcd: ready.lcd, upset_cycle: cycle }
+  for delay in 0..once.lcd.cycles - ready.lcd.cycles {
+    var rig = copy ready
     rig.display.request_readback()
-    report = with Pins = edit watcher { rig.display.refresh() }
-    rig.lcd = watcher.lcd
+    report = rig.refresh(upset_after(delay))
 
     // A byte that goes wrong after its last reading is left for the next readback.
     expect report.mended == if rig.screen()[1] == "T7 Soup" { 3 } else { 2 }
@@ -212,9 +172,7 @@ test "the readback after a start-up or a recovery mends too" {
   _ = unharmed.refresh()
 
   // This is after the slots have been read, and before the second line is.
-  var watcher = Watcher { lcd: rig.lcd, upset_cycle: unharmed.lcd.cycles - 150 }
-  report = with Pins = edit watcher { rig.display.refresh() }
-  rig.lcd = watcher.lcd
+  report = rig.refresh(upset_after(unharmed.lcd.cycles - rig.lcd.cycles - 150))
   expect report == Report { substitutes: 0, recoveries, mended: 2 }
   expect rig.matches(unharmed)
 }

@@ -2,50 +2,20 @@
 
 import random
 import ../eightletters { Bitmap, Options, Report, Row }
-import ../pins { Levels, Nibble, Pins }
 import ../rig { Rig }
-import ../simulator { DecidingHalf, Simulator }
+import ../simulator { DecidingHalf }
+import ../tap { Byte, Change, Faults, Trace }
 
-// This row of the slots holds these dots, whatever is written there.
-data Stuck { row: Int, dots: u8 }
-
-// Passes everything on, and can hold a row stuck.
-type Watcher {
-  lcd: Simulator,
-  stuck: Stuck? = none,
-  // How many times the first cell has gone blank.
-  clears: Int = 0,
-  // How many bus cycles had passed when each row of the slots was first read.
-  read_by: Map<Int, Int> = Map(),
-}
-
-Watcher is Pins {
-  fn set(edit self, levels: Levels) {
-    (before, row) = (@lcd.controller.text[0], @lcd.controller.counter)
-    with Pins = edit @lcd { Pins.set(levels) }
-    if @stuck is some(stuck) { @lcd.controller.patterns[stuck.row] = stuck.dots }
-    if before != ' ' and @lcd.controller.text[0] == ' ' { @clears += 1 }
-    if levels.is_read and @lcd.controller.is_in_patterns and @lcd.controller.counter != row {
-      _ = @read_by.get_or_insert(row, @lcd.cycles)
-    }
-  }
-
-  fn sample(edit self) -> Nibble {
-    with Pins = edit @lcd { Pins.sample() }
-  }
-
-  fn pause(edit self, micros: u16) {
-    with Pins = edit @lcd { Pins.pause(micros) }
-  }
-}
-
-// Returns whether the refresh succeeds.
-fn refresh_with(edit rig: Rig, stuck: Stuck) -> Bool {
-  var watcher = Watcher { lcd: rig.lcd, stuck }
-  report: Report? = with Pins = edit watcher { rig.display.refresh() } catch _ { none }
-  rig.lcd = watcher.lcd
+// Returns whether a refresh succeeds with this row stuck. Either way, it changes no shown slot.
+fn succeeds_over(edit rig: Rig, stuck: Byte) -> Bool {
+  has_succeeded = rig.succeeds_at_refresh(Faults { stuck_bytes: [stuck] })
   expect rig.lcd.controller.shown_slot_writes == 0
-  report is not none
+  has_succeeded
+}
+
+// Returns the delay of the bus cycle that follows the first reading of this row.
+fn after_reading(row: Int, trace: Trace) -> Int {
+  trace.first(transfer => transfer.kind == :read and transfer.at == :pattern(row)).delay + 2
 }
 
 // é has been in slot 0, and the next refresh reads back.
@@ -58,15 +28,16 @@ fn after_cafe(half: DecidingHalf = :second) -> Rig {
 
 test "a stuck row that's off the screen fails the refresh after every retry, until it's free" {
   var rig = after_cafe()
-  stuck = Stuck { row: 2, dots: 0x1f }
-  var watcher = Watcher { lcd: rig.lcd, stuck }
-  with Pins = edit watcher { expect rig.display.refresh() fails :wrong_memory }
-  expect watcher.clears == 8
-  rig.lcd = watcher.lcd
+  stuck = Byte.row(2, 0x1f)
+  trace = rig.watch_refresh(Faults { stuck_bytes: [stuck] })
+  expect trace.fault == :wrong_memory
+
+  // Each reset clears the first cell.
+  expect trace.changes.count(change => change == Change { address: 0, code: ' ' }) == 8
   expect rig.screen()[0] == "Tea"
 
   rig.display.set_line(0, "Café")
-  for _ in 0..16 { expect not refresh_with(edit rig, stuck) }
+  for _ in 0..16 { expect not succeeds_over(edit rig, stuck) }
   expect rig.refresh() is Report { recoveries: 0, mended: 0, .. }
   expect rig.screen()[0] == "Café"
 }
@@ -90,12 +61,12 @@ test "a row that has been read wrong is put right, whatever slips after that" {
   ready.lcd.controller.patterns[row] ^= 0xf
   ready.display.request_readback()
 
-  var display = copy ready.display, watcher = Watcher { lcd: ready.lcd }
-  with Pins = edit watcher { _ = display.refresh() }
+  var unharmed = copy ready
+  trace = unharmed.watch_refresh()
+  expect trace.fault is none
   is_lost = each(false, true)
-  for cycle in watcher.read_by[row]..watcher.lcd.cycles {
+  for delay in after_reading(row, trace)..unharmed.lcd.cycles - ready.lcd.cycles {
     var rig = copy ready
-    delay = cycle - ready.lcd.cycles
     if is_lost { rig.lcd.lose_half_byte(delay) } else { rig.lcd.repeat_half_byte(delay) }
     _ = rig.refresh()
     expect rig.lcd.controller.patterns[start..start + 8] == right
@@ -117,13 +88,13 @@ test "once a stuck row has been found, no refresh succeeds with a symbol that it
 
   _ = rig.show(["ABCDEFGH"])
   var quiet = copy rig, is_found = false
-  stuck = Stuck { row: rng.below(64), dots: 0x1f }
+  stuck = Byte.row(rng.below(64), 0x1f)
   for _ in 0..12 {
     text = List.filled_by(rng.below(9), _ => "{names[rng.below(names.size)]}").join("")
     rig.display.set_line(0, text)
     _ = quiet.show([text])
     if not is_found { rig.display.request_readback() }
-    if refresh_with(edit rig, stuck) { expect rig.matches(quiet) } else { is_found = true }
+    if succeeds_over(edit rig, stuck) { expect rig.matches(quiet) } else { is_found = true }
   }
 
   _ = rig.refresh()
@@ -138,12 +109,13 @@ test "a stuck row that has been read wrong fails the refresh, whichever half-byt
   for text in ["X", "Tea"] { _ = ready.show([text]) }
   ready.display.request_readback()
 
-  stuck = Stuck { row: 7, dots: 0x10 }
-  var display = copy ready.display, watcher = Watcher { lcd: ready.lcd, stuck }
-  with Pins = edit watcher { expect display.refresh() fails :wrong_memory }
-  for cycle in watcher.read_by[stuck.row]..watcher.lcd.cycles {
+  stuck = Byte.row(7, 0x10)
+  var no_loss = copy ready
+  trace = no_loss.watch_refresh(Faults { stuck_bytes: [stuck] })
+  expect trace.fault == :wrong_memory
+  for delay in after_reading(7, trace)..no_loss.lcd.cycles - ready.lcd.cycles {
     var rig = copy ready
-    rig.lcd.lose_half_byte(cycle - ready.lcd.cycles)
-    expect not refresh_with(edit rig, stuck)
+    rig.lcd.lose_half_byte(delay)
+    expect not succeeds_over(edit rig, stuck)
   }
 }

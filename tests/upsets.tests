@@ -219,7 +219,8 @@ test "a fault at any point of a mend is overcome, and changes no shown slot" {
   var unharmed = copy ready
   expect unharmed.refresh() is Report { mended: 4, recoveries: 0, .. }
 
-  (harm, least_pause) = (each(Harm.all), each(u16(0), 100, 50_000))
+  harm = each(Harm.brown_out, Harm.unplug, Harm.loss, Harm.stray)
+  least_pause = each(u16(0), 100, 50_000)
   for delay in 0..unharmed.lcd.cycles - ready.lcd.cycles - 1 {
     var rig = copy ready
     faults = Faults { mishap: Mishap { harm, delay }, least_pause }
