@@ -1,7 +1,7 @@
 import ./pins { Levels, Nibble }
 import ./rig { Rig, accented }
+import ./samples { chili }
 
-const chili = Bitmap { rows: [1, 2, 6, 14, 14, 12, 24, 0] }
 const leaf = Bitmap { rows: [3, 15, 31, 31, 30, 8, 16, 0] }
 
 test "accented names are shown as they're written" {

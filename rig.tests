@@ -1,6 +1,5 @@
 // A display wired to a simulator, for tests that use the package as a caller would.
 
-import random
 import ./eightletters { Bitmap, Display, Options, Report }
 import ./font
 import ./pins { Pins }
@@ -67,27 +66,6 @@ pub fn Rig.show(edit self, lines: [Text]) -> Report {
 
 // The built-in symbols that tests use. No two look the same.
 pub const accented = "àâçéèêëîïôûœÉ€"
-
-// These need all eight slots, and few of the same symbols, so shown slots have to be reloaded.
-pub const lunch: List<Text> = ["Pâté à l'ail 7€", "Crème brûlée", "Bœuf niçois", "Thé"]
-
-pub const dinner: List<Text> = [
-  "Côte rôtie", "Crêpe de Noël", "Île, maïs, huîtres", "Éclair 3€ à part",
-]
-
-pub const beef = "Bœuf à la bourguignonne"
-
-pub fn random_lines(edit rng: random.Rng) -> List<Text> {
-  characters = (accented + "abc      ").char_list()
-  var lines = List<Text>()
-  for _ in 0..4 {
-    var text = ""
-    for _ in 0..rng.below(21) { text.push_char(characters[rng.below(characters.size)]) }
-    lines.push(text)
-  }
-
-  lines
-}
 
 // Returns what a person would read, going by the dots in the simulator's slots. A * is a symbol
 // that isn't in `accented`.

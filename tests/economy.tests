@@ -4,7 +4,8 @@ import random
 import ../address { Address, Cell }
 import ../eightletters { Bitmap, Options, Row }
 import ../prices { fewest_cycles, price }
-import ../rig { Rig, beef }
+import ../rig { Rig }
+import ../samples { beef, showing }
 import ../simulator { Controller }
 import ../tap { Transfer, cells_of, cursor_of }
 
@@ -112,14 +113,10 @@ fn audited_refresh(edit rig: Rig, lines: [Text]) -> Int {
 }
 
 // Returns a display that has loaded every slot, and won't read back.
-fn showing(lines: [Text]) -> Rig {
-  var rig = Rig(options: Options { readback_period: 1000 })
-  _ = rig.show(lines)
-  rig
-}
+fn settled_on(lines: [Text]) -> Rig { showing(lines, Options { readback_period: 1000 }) }
 
 test "a cell that waits for a slot keeps its letter until the slot is ready" {
-  var rig = showing(["-àâçéèêëî", "-à la carte"])
+  var rig = settled_on(["-àâçéèêëî", "-à la carte"])
 
   // ô takes slot 0 from à. One à goes blank, the other becomes an a, and the c is left alone.
   // The moves into the slots and out again both take a detour.
@@ -128,7 +125,7 @@ test "a cell that waits for a slot keeps its letter until the slot is ready" {
 }
 
 test "the next slot's cells are blanked only if a load writes its own slot's last row" {
-  var rig = showing(["", "-àâçéèêëî"])
+  var rig = settled_on(["", "-àâçéèêëî"])
   (letter, blanked, rows) = each(("ô", 1, 7), ("ø", 2, 8))
   pass = 4 + 2 * blanked + 2
   expect audited_refresh(edit rig, ["", "-{letter}âçéèêëî"])
@@ -136,7 +133,7 @@ test "the next slot's cells are blanked only if a load writes its own slot's las
 }
 
 test "every cycle of a refresh is accounted for, whichever slots it reloads" (seed: u64) {
-  var rng = random.new(seed), rig = showing(["àâçéèêëî"])
+  var rng = random.new(seed), rig = settled_on(["àâçéèêëî"])
 
   // These differ in only a few rows, so that loads begin and end everywhere.
   names = "ABCDEFGHIJKL".char_list()
@@ -158,7 +155,7 @@ test "every cycle of a refresh is accounted for, whichever slots it reloads" (se
 }
 
 test "every cycle of a refresh is accounted for while names move" {
-  var rig = showing(["àâçéèêëî"])
+  var rig = settled_on(["àâçéèêëî"])
   rig.display.set_order(0, "T12", beef, "4:59")
   rig.display.set_order(1, "", "Île, maïs, huîtres, pâté, côte rôtie", "7€")
   rig.display.set_order(2, "T3", "Crème brûlée et crêpe de Noël", "")

@@ -3,9 +3,8 @@
 import random
 import ../eightletters { Options }
 import ../rig { Rig }
+import ../samples { orders, showing }
 import ../simulator { DecidingHalf }
-
-const orders: List<Text> = ["T12 Crème brûlée", "T7 Soup", "", ""]
 
 data Run { first: Int, count: Int }
 
@@ -21,8 +20,7 @@ fn cycles_of(ready: Rig) -> Int {
 }
 
 test "a readback that loses two half-bytes in a row still undoes an upset setting" {
-  var ready = Rig(deciding_half: each(DecidingHalf.all))
-  _ = ready.show(orders)
+  var ready = showing(orders, half: each(DecidingHalf.all))
   unharmed = copy ready
 
   // These switch the display off, show a blinking cursor, and scroll on each write.

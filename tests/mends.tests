@@ -2,17 +2,10 @@
 
 import random
 import ../eightletters { Options, Report }
-import ../rig { Rig, beef, random_lines }
+import ../rig { Rig }
+import ../samples { orders, random_lines, showing, with_beef }
 import ../simulator { DecidingHalf }
 import ../tap { Change, Faults, Mishap }
-
-const orders: List<Text> = ["T12 Crème brûlée", "T7 Soup", "", ""]
-
-fn two_orders(options: Options = Options {}, half: DecidingHalf = :second) -> Rig {
-  var rig = Rig(deciding_half: half, options: options)
-  _ = rig.show(orders)
-  rig
-}
 
 fn read_back(edit rig: Rig) -> Report {
   rig.display.request_readback()
@@ -35,7 +28,7 @@ fn upset_after(delay: Int) -> Faults {
 }
 
 test "a wrong letter is mended, and no other cell changes at any moment" {
-  var rig = two_orders()
+  var rig = showing(orders)
   rig.lcd.controller.text[2] = '3'
   expect expect_mend(edit rig, 1) == [Change { address: 2, code: '2' }]
   expect rig.screen() == orders
@@ -43,7 +36,7 @@ test "a wrong letter is mended, and no other cell changes at any moment" {
 }
 
 test "several cells are mended, with no retries" {
-  var rig = two_orders(Options { retries: 0 })
+  var rig = showing(orders, Options { retries: 0 })
   for address in [0x00, 0x43, 0x67] { rig.lcd.controller.text[address] = 'X' }
   expect expect_mend(edit rig, 3).size == 3
   expect rig.screen() == orders
@@ -80,7 +73,7 @@ test "a shown slot's cells are blank while it's mended, as are the next slot's f
 }
 
 test "a cell that has come to show a wrong slot is mended before the slot is" {
-  var rig = two_orders()
+  var rig = showing(orders)
   rig.lcd.controller.text[0x50] = each(u8(0), 1, 8, 9)
   rig.lcd.controller.patterns[7] ^= 1
   _ = expect_mend(edit rig, 2)
@@ -95,8 +88,7 @@ test "a cell that's off the panel is mended" {
 }
 
 test "a mend doesn't move a name" {
-  var rig = Rig()
-  rig.display.set_order(0, "T12", beef, "4:59")
+  var rig = with_beef()
   rig.tick(6)
   expect rig.row() == "|T12 f à la bour 4:59|"
   rig.lcd.controller.text[8] = 'X'
@@ -108,7 +100,7 @@ test "a mend doesn't move a name" {
 
 test "a stuck cell fails the refresh after every retry, and the next works once it's free" {
   options = each(Options {}, Options { retries: 0 })
-  var rig = two_orders(options)
+  var rig = showing(orders, options)
   rig.display.request_readback()
   trace = rig.watch_refresh(Faults { stuck_bytes: [:cell(2, 'X')] })
   expect trace.fault == :wrong_memory
@@ -122,14 +114,14 @@ test "a stuck cell fails the refresh after every retry, and the next works once 
 }
 
 test "a stuck row of dots fails the refresh" {
-  var rig = two_orders()
+  var rig = showing(orders)
   rig.display.request_readback()
   expect rig.refresh(Faults { stuck_bytes: [:row(each(0..24), 0xff)] }) fails :wrong_memory
   expect rig.lcd.controller.shown_slot_writes == 0
 }
 
 test "a second upset at any point of a mend causes no reset, and a slot still counts once" {
-  var ready = two_orders(Options { retries: 0 })
+  var ready = showing(orders, Options { retries: 0 })
   ready.lcd.controller.text[2] = '3'
   ready.lcd.controller.patterns[5] ^= 1
   var once = copy ready
@@ -147,7 +139,7 @@ test "a second upset at any point of a mend causes no reset, and a slot still co
 }
 
 test "a mend doesn't change when the next readback is due" {
-  var rig = two_orders(Options { readback_period: 4 }), unharmed = copy rig
+  var rig = showing(orders, Options { readback_period: 4 }), unharmed = copy rig
   rig.lcd.controller.text[2] = '3'
   _ = expect_mend(edit rig, 1)
   _ = expect_mend(edit unharmed, 0)
@@ -220,7 +212,7 @@ test "random upsets are counted and mended, and disturb only what they must" (se
 }
 
 test "any one half-byte can be lost from a mend, which then counts nothing" {
-  var ready = two_orders(half: each(DecidingHalf.all))
+  var ready = showing(orders, half: each(DecidingHalf.all))
   ready.lcd.controller.text[2] = '3'
   var unharmed = copy ready
   _ = read_back(edit unharmed)

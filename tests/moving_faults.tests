@@ -1,14 +1,9 @@
 // Harms the bus while names move, and compares the result with a display that came to no harm.
 
 import ../eightletters { Options, Report }
-import ../rig { Rig, beef }
+import ../rig { Rig }
+import ../samples { with_beef }
 import ../simulator { DecidingHalf }
-
-fn with_beef(half: DecidingHalf = :second) -> Rig {
-  var rig = Rig(deciding_half: half)
-  rig.display.set_order(0, "T12", beef, "4:59")
-  rig
-}
 
 // Each tick reloads a slot that's on the screen.
 fn with_ten_accents(half: DecidingHalf) -> Rig {
@@ -33,7 +28,7 @@ test "any one half-byte can be lost or repeated while a name goes round" {
   set_time_limit(120s)
   half = each(DecidingHalf.all)
   (ready, ticks) = if each(false, true) {
-    (with_beef(half), 23)
+    (with_beef(half: half), 23)
   } else {
     (with_ten_accents(half), 3)
   }

@@ -1,9 +1,8 @@
 // Order rows, as a caller sees them.
 
-import ../eightletters { Bitmap, Options }
-import ../rig { Rig, beef }
-
-const chili = Bitmap { rows: [1, 2, 6, 14, 14, 12, 24, 0] }
+import ../eightletters { Options }
+import ../rig { Rig }
+import ../samples { beef, chili, with_beef }
 
 fn laid_out(label: Str, name: Str, tail: Str) -> Text {
   var rig = Rig(16, 2)
@@ -55,15 +54,9 @@ test "the gaps stay blank if the space is redrawn" {
   expect rig.row() == "|T1 a*b     9|"
 }
 
-fn with_beef(tail: Str, rest: Int = 3) -> Rig {
-  var rig = Rig(options: Options { rest })
-  rig.display.set_order(0, "T12", beef, tail)
-  rig
-}
-
 // Returns the row, which is the same whether or not there's a refresh after each tick.
 fn beef_after(ticks: Int) -> Text {
-  var watched = with_beef("4:59"), unwatched = with_beef("4:59")
+  var watched = with_beef(), unwatched = with_beef()
   for _ in 0..ticks {
     watched.tick()
     _ = watched.refresh()
@@ -85,7 +78,7 @@ test beef_after {
 
 test "a rest is three ticks by default, and can be any number" {
   expect Options {}.rest == 3
-  var rig = with_beef("4:59", rest: Int.max_value())
+  var rig = with_beef(rest: Int.max_value())
   rig.tick(100)
   expect rig.row() == "|T12 Bœuf à la b 4:59|"
 }
@@ -104,7 +97,7 @@ test "a name that fits never moves, and ticks send nothing for it" {
 }
 
 test "each name moves by itself" {
-  var rig = with_beef("4:59")
+  var rig = with_beef()
   rig.tick(2)
   rig.display.set_order(3, "T1", "Crêpe de Noël", "12:00")
   rig.tick(5)
@@ -114,7 +107,7 @@ test "each name moves by itself" {
 }
 
 test "a name is left moving by a call that's refused, but not by a plain line" {
-  var rig = with_beef("4:59")
+  var rig = with_beef()
   rig.tick(4)
   expect rig.display.set_line(0, beef) fails :too_long(23)
   expect rig.display.set_order(0, beef, "Pâté", "") fails :no_room_for_name

@@ -3,7 +3,8 @@
 
 import random
 import ../eightletters { Options }
-import ../rig { Rig, dinner, lunch, random_lines }
+import ../rig { Rig }
+import ../samples { dinner, lunch, random_lines, showing }
 import ../simulator { DecidingHalf }
 
 // Returns how a refresh of `ready` ends with no faults, and how many bus cycles it takes.
@@ -39,8 +40,7 @@ test "any one half-byte can be lost from the first refresh" {
 }
 
 test "any one half-byte can be lost while shown slots are reloaded" {
-  var ready = Rig(deciding_half: each(DecidingHalf.all))
-  _ = ready.show(lunch)
+  ready = showing(lunch, half: each(DecidingHalf.all))
   (unharmed, cycles) = without_faults(ready, dinner)
   for lost in 0..cycles { expect_recovery(ready, dinner, [lost], unharmed) }
 }
@@ -95,8 +95,7 @@ test "a long shift on a noisy bus shows what a quiet one would" (seed: u64, half
 }
 
 test "a stray pulse or a brown-out between refreshes is mended by the next" {
-  var rig = Rig(deciding_half: each(DecidingHalf.all))
-  _ = rig.show(lunch)
+  var rig = showing(lunch, half: each(DecidingHalf.all))
   lines = each(lunch, dinner)
   (unharmed, _) = without_faults(rig, lines)
   if each(false, true) { rig.lcd.stray_pulse() } else { rig.lcd.brown_out() }
@@ -105,8 +104,7 @@ test "a stray pulse or a brown-out between refreshes is mended by the next" {
 }
 
 test "a refresh fails while the display is unplugged, and works once it's back" {
-  var rig = Rig()
-  _ = rig.show(lunch)
+  var rig = showing(lunch)
   (unharmed, _) = without_faults(rig, dinner)
   rig.lcd.is_plugged_in = false
   expect rig.show(dinner) fails :no_answer
@@ -144,8 +142,7 @@ test "a refresh overcomes as many faults as it has retries, and no more" {
 }
 
 test "with no retries a slip fails the refresh, and the next one recovers" {
-  var rig = Rig(options: Options { retries: 0 })
-  _ = rig.show(dinner)
+  var rig = showing(dinner, Options { retries: 0 })
   rig.lcd.lose_half_byte(9)
   expect rig.show(lunch) fails :out_of_step
   expect rig.refresh().recoveries == 0

@@ -2,8 +2,9 @@
 // none.
 
 import random
-import ../eightletters { Bitmap, Options, Row }
-import ../rig { Rig, dinner, lunch, random_lines }
+import ../eightletters { Bitmap, Options }
+import ../rig { Rig }
+import ../samples { define_a_to_h, dinner, lunch, random_lines }
 import ../simulator { DecidingHalf }
 
 fn expect_stray_is_overcome(ready: Rig, lines: [Text], stray: Int, unharmed: Rig) {
@@ -43,10 +44,7 @@ test "a stray pulse in a slot's last row doesn't reach the slot after it" {
 // turns the move to 0x30 into a step to 0x03, which looks like 0x30 with its halves swapped.
 test "a stray pulse between two loads doesn't send the second to a shown slot" {
   var ready = Rig(16, 2, each(DecidingHalf.all))
-  for at, name in ["A", "B", "C", "D", "E", "F", "G", "H"] {
-    ready.display.define(name, Bitmap { rows: [Row(at); 8] }, '?')
-  }
-
+  define_a_to_h(edit ready)
   ready.display.define("X", Bitmap { rows: [31, 31, 0, 0, 0, 0, 0, 0] }, '?')
   ready.display.define("Y", Bitmap { rows: [9, 9, 9, 9, 9, 9, 9, 6] }, '?')
   _ = ready.show(["ABCDEFGH"])

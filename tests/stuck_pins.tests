@@ -1,8 +1,9 @@
 // Holds one of the seven pins high or low, for reads and writes alike.
 
 import random
-import ../eightletters { Bitmap, Options, Row }
-import ../rig { Rig, random_lines }
+import ../eightletters { Bitmap, Options }
+import ../rig { Rig }
+import ../samples { define_a_to_h, random_lines }
 import ../simulator { DecidingHalf }
 import ../tap { Faults, Pin, StuckPin }
 
@@ -143,10 +144,7 @@ test "a pin that stays stuck never lets a wrong screen pass" (seed: u64, pin: Pi
 // If RS sticks high after X's load, the checks read old dots: a row of A, and then three of B.
 test "rows of dots can't pass for the status" {
   var ready = blank_display()
-  for at, name in ["A", "B", "C", "D", "E", "F", "G", "H"] {
-    ready.display.define(name, Bitmap { rows: [Row(at + 1); 8] }, '?')
-  }
-
+  define_a_to_h(edit ready, dots_of_a: 1)
   ready.display.define("B", Bitmap { rows: [0, 0, 0x02, 0x1d, 0x1e, 0, 0, 0] }, '?')
   ready.display.define("X", Bitmap { rows: [9; 8] }, '?')
   _ = ready.show(["", "ABCDEFGH"])

@@ -1,25 +1,18 @@
 // Changes the controller's state behind the driver's back, as an electrical upset would.
 
-import ../eightletters { Bitmap, Options, Report, Row }
+import ../eightletters { Bitmap, Options, Report }
 import ../pins { Levels, Nibble, Pins }
-import ../rig { Rig, dinner }
+import ../rig { Rig }
+import ../samples { define_a_to_h, dinner, lunch, showing }
 import ../simulator { DecidingHalf }
 import ../tap { Faults, Harm, Mishap }
-
-const menu: List<Text> = ["Pâté à l'ail 7€", "Crème brûlée", "Bœuf niçois", "Thé"]
 
 // The opening check, the settings, eight slots, the text with five checkpoints, a detour, and a
 // rest.
 const readback_cycles = 2 + 32 + 8 * (4 + 16 + 2) + (4 + 160 + 5 * 2 + 2) + 4 + 8
 
-fn showing_menu(options: Options = Options {}, half: DecidingHalf = :second) -> Rig {
-  var rig = Rig(deciding_half: half, options: options)
-  _ = rig.show(menu)
-  rig
-}
-
 test "a readback mends any flipped bit of any cell or slot" {
-  ready = showing_menu(Options { readback_period: 1 })
+  ready = showing(lunch, Options { readback_period: 1 })
   mask = u8(1) << each(0..8)
   for at in 0..80 + 64 {
     var rig = copy ready
@@ -36,7 +29,7 @@ test "a readback mends any flipped bit of any cell or slot" {
 }
 
 test "a readback undoes any instruction that the driver didn't send" {
-  ready = showing_menu(Options { readback_period: 1 })
+  ready = showing(lunch, Options { readback_period: 1 })
   for instruction in 0..256 {
     var rig = copy ready, unharmed = copy ready
     _ = rig.lcd.controller.execute(u8(instruction))
@@ -47,7 +40,7 @@ test "a readback undoes any instruction that the driver didn't send" {
 }
 
 test "an upset that sends a run of text to the slots is mended" {
-  var rig = showing_menu()
+  var rig = showing(lunch)
   _ = rig.show(["", "", "Table 12:"])
 
   // The status doesn't say which memory the cursor is in, and the next run needs no move.
@@ -60,7 +53,7 @@ test "an upset that sends a run of text to the slots is mended" {
 
 // The first line's addresses are all in the slots too, so there the status doesn't give this away.
 test "a run of text that goes to a slot unnoticed is mended in both places" {
-  var rig = showing_menu()
+  var rig = showing(lunch)
   _ = rig.show(["", "", "T12 : Thé"])
   rig.lcd.controller.is_in_patterns = true
   rig.display.request_readback()
@@ -72,7 +65,7 @@ test "a run of text that goes to a slot unnoticed is mended in both places" {
 
 test "one refresh in each period reads back" {
   period = each(1, 2, 16)
-  var rig = showing_menu(Options { readback_period: period })
+  var rig = showing(lunch, Options { readback_period: period })
   for _ in 0..3 {
     rig.lcd.controller.text[0] = '#'
     for _ in 1..period {
@@ -80,12 +73,12 @@ test "one refresh in each period reads back" {
     }
 
     expect rig.refresh() is Report { mended: 1, recoveries: 0, .. }
-    expect rig.screen() == menu
+    expect rig.screen() == lunch
   }
 }
 
 test "by default, one refresh in sixteen reads back" {
-  var rig = showing_menu()
+  var rig = showing(lunch)
   for turn in 1..=48 {
     before = rig.lcd.cycles
     _ = rig.refresh()
@@ -94,7 +87,7 @@ test "by default, one refresh in sixteen reads back" {
 }
 
 test "a readback can be asked for, and writes nothing if all is well" {
-  var rig = showing_menu()
+  var rig = showing(lunch)
   before = copy rig
   rig.display.request_readback()
   expect rig.refresh().recoveries == 0
@@ -103,7 +96,7 @@ test "a readback can be asked for, and writes nothing if all is well" {
 }
 
 test "a mend of one letter adds a short run and a second reading, and takes under 24 ms" {
-  var rig = showing_menu()
+  var rig = showing(lunch)
   rig.lcd.controller.text[2] = '#'
   before = copy rig.lcd
   rig.display.request_readback()
@@ -117,7 +110,7 @@ test "a mend of one letter adds a short run and a second reading, and takes unde
 }
 
 test "a reset is followed by a readback, even if none is due" {
-  var rig = showing_menu()
+  var rig = showing(lunch)
   rig.lcd.stray_pulse()
   rig.display.set_line(0, "soup")
   with Pins = edit rig.lcd {
@@ -126,17 +119,17 @@ test "a reset is followed by a readback, even if none is due" {
 }
 
 test "a symbol that's kept off the screen is read back too" {
-  var rig = showing_menu()
+  var rig = showing(lunch)
   _ = rig.show([])
   rig.lcd.controller.patterns[0] ^= 1
   rig.display.request_readback()
   expect rig.refresh() is Report { mended: 1, recoveries: 0, .. }
-  _ = rig.show(menu)
-  expect rig.screen() == menu
+  _ = rig.show(lunch)
+  expect rig.screen() == lunch
 }
 
 test "any half-byte can be lost from a readback" {
-  ready = showing_menu(Options { readback_period: 1 }, each(DecidingHalf.all))
+  ready = showing(lunch, Options { readback_period: 1 }, each(DecidingHalf.all))
   for lost in 0..readback_cycles {
     var rig = copy ready
     rig.lcd.lose_half_byte(lost)
@@ -166,7 +159,7 @@ test "a fault that garbles every redraw fails the refresh" {
 
 test "a refresh overcomes a brown-out at any point, and fails if it's unplugged at any" {
   set_time_limit(120s)
-  var ready = showing_menu(Options { readback_period: 1 }, each(DecidingHalf.all))
+  var ready = showing(lunch, Options { readback_period: 1 }, each(DecidingHalf.all))
   for row, text in dinner { ready.display.set_line(row, text) }
   var unharmed = copy ready
   _ = unharmed.refresh()
@@ -239,10 +232,7 @@ test "a fault at any point of a mend is overcome, and changes no shown slot" {
 // of slot 1's old dots and the 0 of 0x0E for 0x10. A sixth stops the move to cell 0x0E.
 test "half of a row of dots can't pass for half of the status" {
   var ready = Rig(16, 2, :first)
-  for at, name in ["A", "B", "C", "D", "E", "F", "G", "H"] {
-    ready.display.define(name, Bitmap { rows: [Row(at); 8] }, '?')
-  }
-
+  define_a_to_h(edit ready)
   ready.display.define("X", Bitmap { rows: [9, 9, 9, 9, 9, 9, 9, 1] }, '?')
   _ = ready.show(["ABCDEFGH"])
   _ = ready.show(["A CDEFGH"])
@@ -269,7 +259,7 @@ test "a brown-out just before the cursor is sent home doesn't leave it blinking"
 
 // These cancel out, so a byte can be wrong with the bus in step. That's an upset like any other.
 test "a readback mends a stray pulse and a lost half-byte that come together" {
-  ready = showing_menu(half: each(DecidingHalf.all))
+  ready = showing(lunch, half: each(DecidingHalf.all))
   lines: List<Text> = ["Côte à l'ail 7€", "Crème brûlée", "Bœuf niçois", "Thé"]
   var unharmed = copy ready
   _ = unharmed.show(lines)
