@@ -51,16 +51,41 @@ pub fn Rig.succeeds_at_refresh(edit self, faults: Faults = Faults {}) -> Bool {
   true
 }
 
+// How the next refresh goes if nothing harms it, and the rig as that leaves it.
+pub data Unharmed { rig: Rig, report: Report, cycles: Int }
+
+// Refreshes a copy, so that a test can then try a fault at each cycle and compare the results.
+pub fn Rig.rehearse(self) -> Unharmed {
+  var rig = self
+  report = rig.refresh()
+  expect report.recoveries == 0
+  Unharmed { cycles: rig.lcd.cycles - @lcd.cycles, rig, report }
+}
+
+// Watches a copy's refresh, so that a test can find the moment that it aims at.
+pub fn Rig.preview(self, faults: Faults = Faults {}) -> Trace {
+  var rig = self
+  rig.watch_refresh(faults)
+}
+
 pub fn Rig.tick(edit self, ticks: Int = 1) {
   for _ in 0..ticks { @display.tick() }
 }
 
-// Sets the first rows to these lines, blanks the others, and refreshes.
-pub fn Rig.show(edit self, lines: [Text]) -> Report {
+// Sets the first rows to these lines, and blanks the others.
+pub fn Rig.set_lines(edit self, lines: [Text]) {
   for row in 0..@display.rows {
     @display.set_line(row, if row < lines.size { lines[row] } else { "" })
   }
+}
 
+pub fn Rig.show(edit self, lines: [Text]) -> Report {
+  @set_lines(lines)
+  @refresh()
+}
+
+pub fn Rig.read_back(edit self) -> Report {
+  @display.request_readback()
   @refresh()
 }
 

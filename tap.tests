@@ -67,6 +67,8 @@ pub type Kind = instruction | status | write | read
 // The cell at this address of the controller got this code.
 pub data Change { address: Int, code: u8 }
 
+pub fn Trace.cycles(self) -> Int { 2 * @transfers.size }
+
 // Returns the first transfer that matches. A test that aims at one fails if there's none.
 pub fn Trace.first(self, matches: fn(Transfer) -> Bool) -> Transfer {
   @transfers.first_where(matches) else panic("the refresh has no such transfer")

@@ -12,13 +12,6 @@ fn lose(edit rig: Rig, run: Run) {
   for lost in run.first..run.first + run.count { rig.lcd.lose_half_byte(lost) }
 }
 
-// Returns how many bus cycles the next refresh takes if nothing is lost.
-fn cycles_of(ready: Rig) -> Int {
-  var rig = ready
-  _ = rig.refresh()
-  rig.lcd.cycles - ready.lcd.cycles
-}
-
 test "a readback that loses two half-bytes in a row still undoes an upset setting" {
   var ready = showing(orders, half: each(DecidingHalf.all))
   unharmed = copy ready
@@ -26,7 +19,7 @@ test "a readback that loses two half-bytes in a row still undoes an upset settin
   // These switch the display off, show a blinking cursor, and scroll on each write.
   _ = ready.lcd.controller.execute(each(u8(0x08), 0x0f, 0x07))
   ready.display.request_readback()
-  for first in 0..cycles_of(ready) - 1 {
+  for first in 0..ready.rehearse().cycles - 1 {
     var rig = copy ready
     lose(edit rig, Run { first, count: 2 })
     _ = rig.refresh()
@@ -37,7 +30,7 @@ test "a readback that loses two half-bytes in a row still undoes an upset settin
 test "a start-up that loses half-bytes 18 and 19, and any later two, switches the display on" {
   var ready = Rig()
   ready.display.set_line(0, "T12 Soup")
-  for second in 20..cycles_of(ready) {
+  for second in 20..ready.rehearse().cycles {
     var rig = copy ready
     for first in [18, second] { lose(edit rig, Run { first, count: 2 }) }
     _ = rig.refresh()
@@ -49,7 +42,7 @@ test "a start-up that loses half-bytes 18 and 19, and any later two, switches th
 // the runs that it succeeded with.
 fn expect_no_run_hides(ready: Rig, unharmed: Rig, longest: Int = Int.max_value()) -> List<Run> {
   var survived = List<Run>()
-  for first in 0..cycles_of(ready) {
+  for first in 0..ready.rehearse().cycles {
     for count in 1..=longest {
       var rig = copy ready
       lose(edit rig, Run { first, count })
@@ -84,8 +77,7 @@ test "no run that a start-up survives lets a short one leave a setting wrong" {
   set_time_limit(120s)
   var ready = without_retries()
   ready.display.set_line(0, "T12")
-  var unharmed = copy ready
-  _ = unharmed.refresh()
+  unharmed = ready.rehearse().rig
   for run in expect_no_run_hides(ready, unharmed) {
     var harmed = copy ready
     lose(edit harmed, run)
@@ -105,10 +97,9 @@ test "retries keep every setting right through a run, or two at start-up" (
   seed: u64,
   half: DecidingHalf,
 ) {
-  var rng = random.new(seed), unharmed = Rig(deciding_half: half)
-  for row, text in orders { unharmed.display.set_line(row, text) }
-  new = copy unharmed
-  _ = unharmed.refresh()
+  var rng = random.new(seed), new = Rig(deciding_half: half)
+  new.set_lines(orders)
+  unharmed = new.rehearse().rig
   for _ in 0..10 {
     var starting = copy new
     for _ in 0..2 { lose(edit starting, random_run(edit rng)) }
@@ -129,7 +120,7 @@ test "a readback of a test pattern can't lose all of its reads and pass" {
   unharmed = copy ready
   ready.lcd.controller.text[2] = 'X'
   ready.display.request_readback()
-  for first in 0..cycles_of(ready) {
+  for first in 0..ready.rehearse().cycles {
     var rig = copy ready
     lose(edit rig, Run { first, count: 160 })
     _ = rig.refresh()

@@ -7,11 +7,6 @@ import ../samples { orders, random_lines, showing, with_beef }
 import ../simulator { DecidingHalf }
 import ../tap { Change, Faults, Mishap }
 
-fn read_back(edit rig: Rig) -> Report {
-  rig.display.request_readback()
-  rig.refresh()
-}
-
 // Reads back, expects a mend with no reset, and returns every change to a cell.
 fn expect_mend(edit rig: Rig, mended: Int) -> List<Change> {
   rig.display.request_readback()
@@ -124,17 +119,17 @@ test "a second upset at any point of a mend causes no reset, and a slot still co
   var ready = showing(orders, Options { retries: 0 })
   ready.lcd.controller.text[2] = '3'
   ready.lcd.controller.patterns[5] ^= 1
-  var once = copy ready
-  expect read_back(edit once).mended == 2
-  for delay in 0..once.lcd.cycles - ready.lcd.cycles {
+  ready.display.request_readback()
+  once = ready.rehearse()
+  expect once.report.mended == 2
+  for delay in 0..once.cycles {
     var rig = copy ready
-    rig.display.request_readback()
     report = rig.refresh(upset_after(delay))
 
     // A byte that goes wrong after its last reading is left for the next readback.
     expect report.mended == if rig.screen()[1] == "T7 Soup" { 3 } else { 2 }
-    _ = read_back(edit rig)
-    expect rig.matches(once) and rig.lcd.controller.shown_slot_writes == 0
+    _ = rig.read_back()
+    expect rig.matches(once.rig) and rig.lcd.controller.shown_slot_writes == 0
   }
 }
 
@@ -159,7 +154,7 @@ test "the readback after a start-up or a recovery mends too" {
     rig.lcd.stray_pulse()
   }
 
-  for row, text in orders { rig.display.set_line(row, text) }
+  rig.set_lines(orders)
   var unharmed = copy rig
   _ = unharmed.refresh()
 
@@ -214,13 +209,13 @@ test "random upsets are counted and mended, and disturb only what they must" (se
 test "any one half-byte can be lost from a mend, which then counts nothing" {
   var ready = showing(orders, half: each(DecidingHalf.all))
   ready.lcd.controller.text[2] = '3'
-  var unharmed = copy ready
-  _ = read_back(edit unharmed)
-  for lost in 0..unharmed.lcd.cycles - ready.lcd.cycles {
+  ready.display.request_readback()
+  unharmed = ready.rehearse()
+  for lost in 0..unharmed.cycles {
     var rig = copy ready
     rig.lcd.lose_half_byte(lost)
-    expect read_back(edit rig) is Report { mended: 0, recoveries: 1, .. }
+    expect rig.refresh() is Report { mended: 0, recoveries: 1, .. }
     expect rig.screen() == orders
-    expect rig.matches(unharmed) and rig.lcd.controller.shown_slot_writes == 0
+    expect rig.matches(unharmed.rig) and rig.lcd.controller.shown_slot_writes == 0
   }
 }

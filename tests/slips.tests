@@ -3,60 +3,54 @@
 
 import random
 import ../eightletters { Options }
-import ../rig { Rig }
+import ../rig { Rig, Unharmed }
 import ../samples { dinner, lunch, random_lines, showing }
 import ../simulator { DecidingHalf }
 
-// Returns how a refresh of `ready` ends with no faults, and how many bus cycles it takes.
-fn without_faults(ready: Rig, lines: [Text]) -> (Rig, Int) {
-  var rig = ready
-  expect rig.show(lines).recoveries == 0
-  cycles = rig.lcd.cycles - ready.lcd.cycles
-  (rig, cycles)
-}
-
-fn expect_recovery(ready: Rig, lines: [Text], losses: [Int], unharmed: Rig) {
+fn expect_recovery(ready: Rig, losses: [Int], unharmed: Unharmed) {
   var rig = copy ready
   for lost in losses { rig.lcd.lose_half_byte(lost) }
-  expect rig.show(lines).recoveries > 0
-  expect rig.matches(unharmed)
+  expect rig.refresh().recoveries > 0
+  expect rig.matches(unharmed.rig)
   expect rig.lcd.controller.shown_slot_writes == 0 and rig.lcd.timing_errors == 0
 }
 
 test "any one half-byte can be lost from the first refresh" {
-  ready = Rig(deciding_half: each(DecidingHalf.all))
-  (unharmed, cycles) = without_faults(ready, lunch)
-  expect unharmed.screen() == lunch
+  var ready = Rig(deciding_half: each(DecidingHalf.all))
+  ready.set_lines(lunch)
+  unharmed = ready.rehearse()
+  expect unharmed.rig.screen() == lunch
 
   // The first three half-bytes only repeat themselves, so losing one of them can do no harm.
   for lost in 0..3 {
     var rig = copy ready
     rig.lcd.lose_half_byte(lost)
-    _ = rig.show(lunch)
-    expect rig.matches(unharmed)
+    _ = rig.refresh()
+    expect rig.matches(unharmed.rig)
   }
 
-  for lost in 3..cycles { expect_recovery(ready, lunch, [lost], unharmed) }
+  for lost in 3..unharmed.cycles { expect_recovery(ready, [lost], unharmed) }
 }
 
 test "any one half-byte can be lost while shown slots are reloaded" {
-  ready = showing(lunch, half: each(DecidingHalf.all))
-  (unharmed, cycles) = without_faults(ready, dinner)
-  for lost in 0..cycles { expect_recovery(ready, dinner, [lost], unharmed) }
+  var ready = showing(lunch, half: each(DecidingHalf.all))
+  ready.set_lines(dinner)
+  unharmed = ready.rehearse()
+  for lost in 0..unharmed.cycles { expect_recovery(ready, [lost], unharmed) }
 }
 
 test "any two can be lost, even if the second is during the recovery" {
   set_time_limit(480s)
   var ready = Rig(8, 2, each(DecidingHalf.all))
   _ = ready.show(["àâçéèêëî"])
-  lines: List<Text> = ["ô", "é"]
-  (unharmed, cycles) = without_faults(ready, lines)
-  for first in 0..cycles {
+  ready.set_lines(["ô", "é"])
+  unharmed = ready.rehearse()
+  for first in 0..unharmed.cycles {
     var once = copy ready
     once.lcd.lose_half_byte(first)
-    _ = once.show(lines)
+    _ = once.refresh()
     for second in first + 1..once.lcd.cycles - ready.lcd.cycles {
-      expect_recovery(ready, lines, [first, second], unharmed)
+      expect_recovery(ready, [first, second], unharmed)
     }
   }
 }
@@ -65,8 +59,9 @@ fn expect_burst_is_overcome(before: [Text], after: [Text], first: Int, count: In
   // A long burst goes on to spoil one retry for each ten cycles.
   var ready = Rig(40, 2, options: Options { retries: 20 })
   _ = ready.show(before)
-  (unharmed, _) = without_faults(ready, after)
-  expect_recovery(ready, after, List.filled_by(count, at => first + at), unharmed)
+  ready.set_lines(after)
+  unharmed = ready.rehearse()
+  expect_recovery(ready, List.filled_by(count, at => first + at), unharmed)
 }
 
 // The cursor stays at 0x24, which reads as the 0x42 that it should have reached.
@@ -96,23 +91,24 @@ test "a long shift on a noisy bus shows what a quiet one would" (seed: u64, half
 
 test "a stray pulse or a brown-out between refreshes is mended by the next" {
   var rig = showing(lunch, half: each(DecidingHalf.all))
-  lines = each(lunch, dinner)
-  (unharmed, _) = without_faults(rig, lines)
+  rig.set_lines(each(lunch, dinner))
+  unharmed = rig.rehearse()
   if each(false, true) { rig.lcd.stray_pulse() } else { rig.lcd.brown_out() }
-  expect rig.show(lines).recoveries > 0
-  expect rig.matches(unharmed) and rig.lcd.controller.shown_slot_writes == 0
+  expect rig.refresh().recoveries > 0
+  expect rig.matches(unharmed.rig) and rig.lcd.controller.shown_slot_writes == 0
 }
 
 test "a refresh fails while the display is unplugged, and works once it's back" {
   var rig = showing(lunch)
-  (unharmed, _) = without_faults(rig, dinner)
+  rig.set_lines(dinner)
+  unharmed = rig.rehearse()
   rig.lcd.is_plugged_in = false
-  expect rig.show(dinner) fails :no_answer
+  expect rig.refresh() fails :no_answer
 
   rig.lcd.is_plugged_in = true
   if each(false, true) { rig.lcd.brown_out() }
   _ = rig.refresh()
-  expect rig.matches(unharmed) and rig.lcd.controller.shown_slot_writes == 0
+  expect rig.matches(unharmed.rig) and rig.lcd.controller.shown_slot_writes == 0
 }
 
 // Unplugs the display for this many attempts at a refresh. With no display, an attempt ends at its

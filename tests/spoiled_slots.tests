@@ -61,11 +61,10 @@ test "a row that has been read wrong is put right, whatever slips after that" {
   ready.lcd.controller.patterns[row] ^= 0xf
   ready.display.request_readback()
 
-  var unharmed = copy ready
-  trace = unharmed.watch_refresh()
+  trace = ready.preview()
   expect trace.fault is none
   is_lost = each(false, true)
-  for delay in after_reading(row, trace)..unharmed.lcd.cycles - ready.lcd.cycles {
+  for delay in after_reading(row, trace)..trace.cycles() {
     var rig = copy ready
     if is_lost { rig.lcd.lose_half_byte(delay) } else { rig.lcd.repeat_half_byte(delay) }
     _ = rig.refresh()
@@ -110,10 +109,9 @@ test "a stuck row that has been read wrong fails the refresh, whichever half-byt
   ready.display.request_readback()
 
   stuck = Byte.row(7, 0x10)
-  var no_loss = copy ready
-  trace = no_loss.watch_refresh(Faults { stuck_bytes: [stuck] })
+  trace = ready.preview(Faults { stuck_bytes: [stuck] })
   expect trace.fault == :wrong_memory
-  for delay in after_reading(7, trace)..no_loss.lcd.cycles - ready.lcd.cycles {
+  for delay in after_reading(7, trace)..trace.cycles() {
     var rig = copy ready
     rig.lcd.lose_half_byte(delay)
     expect not succeeds_over(edit rig, stuck)

@@ -3,31 +3,29 @@
 
 import random
 import ../eightletters { Bitmap, Options }
-import ../rig { Rig }
+import ../rig { Rig, Unharmed }
 import ../samples { define_a_to_h, dinner, lunch, random_lines }
 import ../simulator { DecidingHalf }
 
-fn expect_stray_is_overcome(ready: Rig, lines: [Text], stray: Int, unharmed: Rig) {
+fn expect_stray_is_overcome(ready: Rig, stray: Int, unharmed: Unharmed) {
   var rig = copy ready
   rig.lcd.repeat_half_byte(stray)
-  _ = rig.show(lines)
+  _ = rig.refresh()
 
   // A stray after the last half-byte harms nothing, and is found by the next refresh.
-  if ready.lcd.cycles + stray == unharmed.lcd.cycles - 1 {
-    expect rig.lcd.controller == unharmed.lcd.controller
+  if stray == unharmed.cycles - 1 {
+    expect rig.lcd.controller == unharmed.rig.lcd.controller
     expect rig.refresh().recoveries == 1
   }
 
   expect rig.lcd.controller.shown_slot_writes == 0
-  expect rig.matches(unharmed)
+  expect rig.matches(unharmed.rig)
 }
 
-fn expect_each_stray_is_overcome(ready: Rig, lines: [Text]) {
-  var unharmed = copy ready
-  _ = unharmed.show(lines)
-  for stray in 0..unharmed.lcd.cycles - ready.lcd.cycles {
-    expect_stray_is_overcome(ready, lines, stray, unharmed)
-  }
+fn expect_each_stray_is_overcome(take ready: Rig, lines: [Text]) {
+  ready.set_lines(lines)
+  unharmed = ready.rehearse()
+  for stray in 0..unharmed.cycles { expect_stray_is_overcome(ready, stray, unharmed) }
 }
 
 test "a stray pulse in a slot's last row doesn't reach the slot after it" {
@@ -61,11 +59,10 @@ test "a stray pulse can come at any point of a start-up, a slot swap or a readba
 test "a stray pulse is overcome between any two screens" (seed: u64, half: DecidingHalf) {
   var rng = random.new(seed), rig = Rig(deciding_half: half)
   for _ in 0..20 {
-    lines = random_lines(edit rng)
-    var unharmed = copy rig
-    _ = unharmed.show(lines)
-    expect_stray_is_overcome(rig, lines, rng.below(unharmed.lcd.cycles - rig.lcd.cycles), unharmed)
-    rig = unharmed
+    rig.set_lines(random_lines(edit rng))
+    unharmed = rig.rehearse()
+    expect_stray_is_overcome(rig, rng.below(unharmed.cycles), unharmed)
+    rig = unharmed.rig
   }
 }
 

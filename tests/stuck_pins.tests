@@ -2,7 +2,7 @@
 
 import random
 import ../eightletters { Bitmap, Options }
-import ../rig { Rig }
+import ../rig { Rig, Unharmed }
 import ../samples { define_a_to_h, random_lines }
 import ../simulator { DecidingHalf }
 import ../tap { Faults, Pin, StuckPin }
@@ -39,15 +39,14 @@ test "with any pin stuck, a letter after the last one is shown or the refresh fa
 }
 
 // A pin that sticks in the last bus cycles may leave the bus out of step, with the screen right.
-fn expect_right_or_failure(ready: Rig, stuck_pin: StuckPin, unharmed: Rig) {
+fn expect_right_or_failure(ready: Rig, stuck_pin: StuckPin, unharmed: Unharmed) {
   var rig = copy ready
-  expect not rig.succeeds_at_refresh(Faults { stuck_pin }) or rig.looks_like(unharmed)
+  expect not rig.succeeds_at_refresh(Faults { stuck_pin }) or rig.looks_like(unharmed.rig)
 }
 
 // Tries each pin at each level, from the start of the refresh.
 fn expect_no_pin_hides(ready: Rig) {
-  var unharmed = copy ready
-  _ = unharmed.refresh()
+  unharmed = ready.rehearse()
   for pin in Pin.all {
     for is_high in [false, true] {
       expect_right_or_failure(ready, StuckPin { pin, is_high }, unharmed)
@@ -57,10 +56,9 @@ fn expect_no_pin_hides(ready: Rig) {
 
 // Tries each pin at each level, from each bus cycle of the refresh.
 fn expect_no_pin_hides_at_any_point(ready: Rig) {
-  var unharmed = copy ready
-  _ = unharmed.refresh()
+  unharmed = ready.rehearse()
   (pin, is_high) = (each(Pin.all), each(false, true))
-  for delay in 0..unharmed.lcd.cycles - ready.lcd.cycles {
+  for delay in 0..unharmed.cycles {
     expect_right_or_failure(ready, StuckPin { pin, is_high, delay }, unharmed)
   }
 }
@@ -129,7 +127,7 @@ test "a pin that stays stuck never lets a wrong screen pass" (seed: u64, pin: Pi
   _ = quiet.show(lines)
   for turn in 0..20 {
     if rng.below(2) == 0 { lines[rng.below(4)] = "T{rng.below(40)} Soup" }
-    for row, text in lines { rig.display.set_line(row, text) }
+    rig.set_lines(lines)
     _ = quiet.show(lines)
     delay = if turn == 0 { rng.below(2) * rng.below(30) } else { 0 }
     if rig.succeeds_at_refresh(Faults { stuck_pin: StuckPin { pin, is_high, delay } }) {

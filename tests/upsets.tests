@@ -89,8 +89,7 @@ test "by default, one refresh in sixteen reads back" {
 test "a readback can be asked for, and writes nothing if all is well" {
   var rig = showing(lunch)
   before = copy rig
-  rig.display.request_readback()
-  expect rig.refresh().recoveries == 0
+  expect rig.read_back().recoveries == 0
   expect rig.lcd.cycles - before.lcd.cycles == readback_cycles and rig.lcd.ignored_bytes == 0
   expect rig.matches(before)
 }
@@ -99,8 +98,7 @@ test "a mend of one letter adds a short run and a second reading, and takes unde
   var rig = showing(lunch)
   rig.lcd.controller.text[2] = '#'
   before = copy rig.lcd
-  rig.display.request_readback()
-  expect rig.refresh().mended == 1
+  expect rig.read_back().mended == 1
 
   // The wrong byte adds a move to the beacon. The second reading has a detour, but no opening check
   // or settings.
@@ -122,8 +120,7 @@ test "a symbol that's kept off the screen is read back too" {
   var rig = showing(lunch)
   _ = rig.show([])
   rig.lcd.controller.patterns[0] ^= 1
-  rig.display.request_readback()
-  expect rig.refresh() is Report { mended: 1, recoveries: 0, .. }
+  expect rig.read_back() is Report { mended: 1, recoveries: 0, .. }
   _ = rig.show(lunch)
   expect rig.screen() == lunch
 }
@@ -160,12 +157,11 @@ test "a fault that garbles every redraw fails the refresh" {
 test "a refresh overcomes a brown-out at any point, and fails if it's unplugged at any" {
   set_time_limit(120s)
   var ready = showing(lunch, Options { readback_period: 1 }, each(DecidingHalf.all))
-  for row, text in dinner { ready.display.set_line(row, text) }
-  var unharmed = copy ready
-  _ = unharmed.refresh()
+  ready.set_lines(dinner)
+  unharmed = ready.rehearse()
 
   harm = each(Harm.brown_out, Harm.unplug)
-  for delay in 0..unharmed.lcd.cycles - ready.lcd.cycles {
+  for delay in 0..unharmed.cycles {
     var rig = copy ready
     faults = Faults { mishap: Mishap { harm, delay } }
     if harm == :unplug {
@@ -176,7 +172,7 @@ test "a refresh overcomes a brown-out at any point, and fails if it's unplugged 
       expect rig.refresh(faults).recoveries > 0
     }
 
-    expect rig.matches(unharmed) and rig.lcd.controller.shown_slot_writes == 0
+    expect rig.matches(unharmed.rig) and rig.lcd.controller.shown_slot_writes == 0
   }
 }
 
@@ -189,14 +185,13 @@ test "slow pins don't hide a fault at any point of a refresh" {
   _ = ready.show([before])
   ready.display.set_line(0, after)
   ready.display.request_readback()
-  var unharmed = copy ready
-  _ = unharmed.refresh()
+  unharmed = ready.rehearse()
 
   (harm, least_pause) = (each(Harm.brown_out, Harm.loss, Harm.stray), each(u16(100), 50_000))
-  for delay in 0..unharmed.lcd.cycles - ready.lcd.cycles {
+  for delay in 0..unharmed.cycles {
     var rig = copy ready
     _ = rig.refresh(Faults { mishap: Mishap { harm, delay }, least_pause })
-    expect rig.matches(unharmed) and rig.lcd.controller.shown_slot_writes == 0
+    expect rig.matches(unharmed.rig) and rig.lcd.controller.shown_slot_writes == 0
   }
 }
 
@@ -209,12 +204,12 @@ test "a fault at any point of a mend is overcome, and changes no shown slot" {
   ready.lcd.controller.text[0] = '#'
   ready.lcd.controller.text[0x41] = 9
   ready.display.request_readback()
-  var unharmed = copy ready
-  expect unharmed.refresh() is Report { mended: 4, recoveries: 0, .. }
+  unharmed = ready.rehearse()
+  expect unharmed.report.mended == 4
 
   harm = each(Harm.brown_out, Harm.unplug, Harm.loss, Harm.stray)
   least_pause = each(u16(0), 100, 50_000)
-  for delay in 0..unharmed.lcd.cycles - ready.lcd.cycles - 1 {
+  for delay in 0..unharmed.cycles - 1 {
     var rig = copy ready
     faults = Faults { mishap: Mishap { harm, delay }, least_pause }
     if harm == :unplug {
@@ -224,7 +219,7 @@ test "a fault at any point of a mend is overcome, and changes no shown slot" {
 
     report = rig.refresh(faults)
     expect report.mended == 0 and report.recoveries > 0
-    expect rig.matches(unharmed) and rig.lcd.controller.shown_slot_writes == 0
+    expect rig.matches(unharmed.rig) and rig.lcd.controller.shown_slot_writes == 0
   }
 }
 
@@ -237,12 +232,11 @@ test "half of a row of dots can't pass for half of the status" {
   _ = ready.show(["ABCDEFGH"])
   _ = ready.show(["A CDEFGH"])
   ready.display.set_line(0, "A CDEFGH      X")
-  var unharmed = copy ready
-  _ = unharmed.refresh()
+  unharmed = ready.rehearse()
 
   for lost in [6, 7, 8, 9, 10] { ready.lcd.lose_half_byte(lost) }
   _ = ready.refresh(Faults { mishap: Mishap { harm: :loss, delay: 24 }, least_pause: 100 })
-  expect ready.matches(unharmed)
+  expect ready.matches(unharmed.rig)
 }
 
 // The controller is back on eight bits, and takes the 0 of "return home" for "show the cursor". A
@@ -259,20 +253,17 @@ test "a brown-out just before the cursor is sent home doesn't leave it blinking"
 
 // These cancel out, so a byte can be wrong with the bus in step. That's an upset like any other.
 test "a readback mends a stray pulse and a lost half-byte that come together" {
-  ready = showing(lunch, half: each(DecidingHalf.all))
-  lines: List<Text> = ["Côte à l'ail 7€", "Crème brûlée", "Bœuf niçois", "Thé"]
-  var unharmed = copy ready
-  _ = unharmed.show(lines)
-  cycles = unharmed.lcd.cycles - ready.lcd.cycles
-  for stray in 0..cycles {
-    for lost in max(stray - 3, 0)..min(stray + 4, cycles) {
+  var ready = showing(lunch, half: each(DecidingHalf.all))
+  ready.set_lines(["Côte à l'ail 7€", "Crème brûlée", "Bœuf niçois", "Thé"])
+  unharmed = ready.rehearse()
+  for stray in 0..unharmed.cycles {
+    for lost in max(stray - 3, 0)..min(stray + 4, unharmed.cycles) {
       var rig = copy ready
       rig.lcd.repeat_half_byte(stray)
       rig.lcd.lose_half_byte(lost)
-      _ = rig.show(lines)
-      rig.display.request_readback()
       _ = rig.refresh()
-      expect rig.matches(unharmed)
+      _ = rig.read_back()
+      expect rig.matches(unharmed.rig)
     }
   }
 }
