@@ -1,6 +1,10 @@
-// A plain version of the planner, with its own prices in bus cycles.
+// The tests' own prices in bus cycles, and a plain version of the planner that uses them.
 
 import ./address { Address, Cell }
+
+// A readback of a full display is the opening check, the settings, eight slots, the text with five
+// checkpoints, a detour, and a rest.
+pub const readback_cycles = 2 + 32 + 8 * (4 + 16 + 2) + (4 + 160 + 5 * 2 + 2) + 4 + 8
 
 fn move_price(from: Address, to: Address) -> Int {
   if to == from { 0 } else if address.needs_detour(from, to) { 8 } else { 4 }

@@ -68,6 +68,13 @@ pub fn Rig.preview(self, faults: Faults = Faults {}) -> Trace {
   rig.watch_refresh(faults)
 }
 
+// Expects the refresh to notice a fault, and to end as if there had been none.
+pub fn Rig.expect_recovery(edit self, unharmed: Unharmed) {
+  expect @refresh().recoveries > 0
+  expect @matches(unharmed.rig)
+  expect @lcd.controller.shown_slot_writes == 0 and @lcd.timing_errors == 0
+}
+
 pub fn Rig.tick(edit self, ticks: Int = 1) {
   for _ in 0..ticks { @display.tick() }
 }

@@ -1,9 +1,10 @@
-// Loses unbroken runs of half-bytes. An even number of them leaves the bus in step.
+// Loses half-bytes in bursts, most of which are unbroken runs. An even number of them leaves the
+// bus in step.
 
 import random
 import ../eightletters { Options }
 import ../rig { Rig }
-import ../samples { orders, showing }
+import ../samples { orders, random_lines, showing }
 import ../simulator { DecidingHalf }
 
 data Run { first: Int, count: Int }
@@ -137,4 +138,39 @@ test "no run of losses lets a wrong cell outlast a readback" {
   ready.lcd.controller.text[each(0x02, 0x67)] = 'X'
   ready.display.request_readback()
   _ = expect_no_run_hides(ready, unharmed)
+}
+
+fn expect_burst_is_overcome(before: [Text], after: [Text], run: Run) {
+  // A long burst goes on to spoil one retry for each ten cycles.
+  var rig = Rig(40, 2, options: Options { retries: 20 })
+  _ = rig.show(before)
+  rig.set_lines(after)
+  unharmed = rig.rehearse()
+  lose(edit rig, run)
+  rig.expect_recovery(unharmed)
+}
+
+// The cursor stays at 0x24, which reads as the 0x42 that it should have reached.
+test "a burst of losses can't hide behind the swapped halves of the status" {
+  expect_burst_is_overcome([], ["{" ".repeat(36)}Tabl", "e7"], Run { first: 6, count: 11 })
+}
+
+test "a burst of losses can't hide in a run that ends where it began" {
+  (before, after) = ("àâçéèêëî".repeat(5), "ïôûœÉ€ab".repeat(5))
+  expect_burst_is_overcome([before, before], [after, after], Run { first: 2, count: 160 })
+}
+
+test "a long shift on a noisy bus shows what a quiet one would" (seed: u64, half: DecidingHalf) {
+  var rng = random.new(seed), noisy = Rig(deciding_half: half), quiet = Rig()
+  for _ in 0..20 {
+    // Losses come in bursts, and may fall in this refresh or a later one.
+    start = rng.below(400)
+    for _ in 0..rng.below(5) { noisy.lcd.lose_half_byte(start + rng.below(12)) }
+
+    lines = random_lines(edit rng)
+    expect noisy.show(lines).substitutes == quiet.show(lines).substitutes
+    expect noisy.matches(quiet)
+  }
+
+  expect noisy.lcd.controller.shown_slot_writes == 0
 }

@@ -2,10 +2,11 @@
 
 import random
 import ../eightletters { Options, Report }
+import ../prices { readback_cycles }
 import ../rig { Rig }
-import ../samples { orders, random_lines, showing, with_beef }
+import ../samples { lunch, orders, random_lines, showing, with_beef }
 import ../simulator { DecidingHalf }
-import ../tap { Change, Faults, Mishap }
+import ../tap { Change, Faults, Harm, Mishap }
 
 // Reads back, expects a mend with no reset, and returns every change to a cell.
 fn expect_mend(edit rig: Rig, mended: Int) -> List<Change> {
@@ -37,6 +38,23 @@ test "several cells are mended, with no retries" {
   expect rig.screen() == orders
 }
 
+test "a readback mends any flipped bit of any cell or slot" {
+  ready = showing(lunch, Options { readback_period: 1 })
+  mask = u8(1) << each(0..8)
+  for at in 0..80 + 64 {
+    var rig = copy ready
+    edit chip = rig.lcd.controller
+    if at < 80 {
+      chip.text[at / 40 * 0x40 + at % 40] ^= mask
+    } else {
+      chip.patterns[at - 80] ^= mask
+    }
+
+    expect rig.refresh() is Report { mended: 1, recoveries: 0, .. }
+    expect rig.matches(ready) and rig.lcd.controller.shown_slot_writes == 0
+  }
+}
+
 test "a slot that's off the screen is mended, and needs no load when its symbol comes back" {
   var rig = Rig(16, 2)
   _ = rig.show(["Café"])
@@ -50,6 +68,15 @@ test "a slot that's off the screen is mended, and needs no load when its symbol 
   before = rig.lcd.cycles
   _ = rig.show(["Café"])
   expect rig.screen()[0] == "Café" and rig.lcd.cycles - before == 2 + 4 + 4 * 2 + 2 + 8
+}
+
+test "a symbol that's kept off the screen is read back too" {
+  var rig = showing(lunch)
+  _ = rig.show([])
+  rig.lcd.controller.patterns[0] ^= 1
+  expect rig.read_back() is Report { mended: 1, recoveries: 0, .. }
+  _ = rig.show(lunch)
+  expect rig.screen() == lunch
 }
 
 test "a shown slot's cells are blank while it's mended, as are the next slot's for a last row" {
@@ -82,6 +109,30 @@ test "a cell that's off the panel is mended" {
   expect expect_mend(edit rig, 1) == [Change { address: 20, code: ' ' }]
 }
 
+test "an upset that sends a run of text to the slots is mended" {
+  var rig = showing(lunch)
+  _ = rig.show(["", "", "Table 12:"])
+
+  // The status doesn't say which memory the cursor is in, and the next run needs no move.
+  rig.lcd.controller.is_in_patterns = true
+  lines: List<Text> = ["", "", "Table 12: Thé glacés", ""]
+  rig.display.request_readback()
+  expect rig.show(lines).recoveries == 1
+  expect rig.screen() == lines
+}
+
+// The first line's addresses are all in the slots too, so there the status doesn't give this away.
+test "a run of text that goes to a slot unnoticed is mended in both places" {
+  var rig = showing(lunch)
+  _ = rig.show(["", "", "T12 : Thé"])
+  rig.lcd.controller.is_in_patterns = true
+  rig.display.request_readback()
+
+  // The four letters go to the end of one slot and the start of the next.
+  expect rig.show(["", "", "T12 : Thé vert"]) is Report { mended: 6, recoveries: 0, .. }
+  expect rig.screen()[2] == "T12 : Thé vert"
+}
+
 test "a mend doesn't move a name" {
   var rig = with_beef()
   rig.tick(6)
@@ -91,6 +142,21 @@ test "a mend doesn't move a name" {
   expect rig.screen()[0] == "T12 f à la bour 4:59"
   rig.tick()
   expect rig.row() == "|T12  à la bourg 4:59|"
+}
+
+test "a readback mends an upset in a window, and doesn't move the name" {
+  var rig = with_beef()
+  rig.tick(4)
+  _ = rig.refresh()
+  if each(false, true) {
+    rig.lcd.controller.text[6] = '#'
+  } else {
+    rig.lcd.controller.patterns[0] ^= 1
+  }
+
+  rig.display.request_readback()
+  expect rig.refresh() is Report { mended: 1, recoveries: 0, .. }
+  expect rig.screen()[0] == "T12 œuf à la bo 4:59"
 }
 
 test "a stuck cell fails the refresh after every retry, and the next works once it's free" {
@@ -131,6 +197,19 @@ test "a second upset at any point of a mend causes no reset, and a slot still co
     _ = rig.read_back()
     expect rig.matches(once.rig) and rig.lcd.controller.shown_slot_writes == 0
   }
+}
+
+test "a mend of one letter adds a short run and a second reading, and takes under 24 ms" {
+  var rig = showing(lunch)
+  rig.lcd.controller.text[2] = '#'
+  before = copy rig.lcd
+  expect rig.read_back().mended == 1
+
+  // The wrong byte adds a move to the beacon. The second reading has a detour, but no opening check
+  // or settings.
+  expect rig.lcd.cycles - before.cycles
+    == readback_cycles + 4 + (4 + 2 + 2) + (4 + readback_cycles - 2 - 32)
+  expect rig.lcd.micros - before.micros < 24_000
 }
 
 test "a mend doesn't change when the next readback is due" {
@@ -217,5 +296,50 @@ test "any one half-byte can be lost from a mend, which then counts nothing" {
     expect rig.refresh() is Report { mended: 0, recoveries: 1, .. }
     expect rig.screen() == orders
     expect rig.matches(unharmed.rig) and rig.lcd.controller.shown_slot_writes == 0
+  }
+}
+
+// The slots' runs begin early, skip a row, and could spill into a shown slot.
+test "a fault at any point of a mend is overcome, and changes no shown slot" {
+  set_time_limit(120s)
+  var ready = Rig(8, 2, each(DecidingHalf.all))
+  _ = ready.show(["àâçéè", "soup"])
+  for row in [15, 30] { ready.lcd.controller.patterns[row] ^= 1 }
+  ready.lcd.controller.text[0] = '#'
+  ready.lcd.controller.text[0x41] = 9
+  ready.display.request_readback()
+  unharmed = ready.rehearse()
+  expect unharmed.report.mended == 4
+
+  harm = each(Harm.brown_out, Harm.unplug, Harm.loss, Harm.stray)
+  least_pause = each(u16(0), 100, 50_000)
+  for delay in 0..unharmed.cycles - 1 {
+    var rig = copy ready
+    faults = Faults { mishap: Mishap { harm, delay }, least_pause }
+    if harm == :unplug {
+      expect rig.refresh(faults) fails :no_answer
+      continue
+    }
+
+    report = rig.refresh(faults)
+    expect report.mended == 0 and report.recoveries > 0
+    expect rig.matches(unharmed.rig) and rig.lcd.controller.shown_slot_writes == 0
+  }
+}
+
+// These cancel out, so a byte can be wrong with the bus in step. That's an upset like any other.
+test "a readback mends a stray pulse and a lost half-byte that come together" {
+  var ready = showing(lunch, half: each(DecidingHalf.all))
+  ready.set_lines(["Côte à l'ail 7€", "Crème brûlée", "Bœuf niçois", "Thé"])
+  unharmed = ready.rehearse()
+  for stray in 0..unharmed.cycles {
+    for lost in max(stray - 3, 0)..min(stray + 4, unharmed.cycles) {
+      var rig = copy ready
+      rig.lcd.repeat_half_byte(stray)
+      rig.lcd.lose_half_byte(lost)
+      _ = rig.refresh()
+      _ = rig.read_back()
+      expect rig.matches(unharmed.rig)
+    }
   }
 }

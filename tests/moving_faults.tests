@@ -1,6 +1,6 @@
 // Harms the bus while names move, and compares the result with a display that came to no harm.
 
-import ../eightletters { Options, Report }
+import ../eightletters { Options }
 import ../rig { Rig }
 import ../samples { with_beef }
 import ../simulator { DecidingHalf }
@@ -63,19 +63,4 @@ test "a refresh that fails doesn't move a name, and ticks go on without a displa
   rig.tick(2)
   rig.lcd.is_plugged_in = true
   expect rig.row() == "|T12 f à la bour 4:59|"
-}
-
-test "a readback mends an upset in a window, and doesn't move the name" {
-  var rig = with_beef()
-  rig.tick(4)
-  _ = rig.refresh()
-  if each(false, true) {
-    rig.lcd.controller.text[6] = '#'
-  } else {
-    rig.lcd.controller.patterns[0] ^= 1
-  }
-
-  rig.display.request_readback()
-  expect rig.refresh() is Report { mended: 1, recoveries: 0, .. }
-  expect rig.screen()[0] == "T12 œuf à la bo 4:59"
 }

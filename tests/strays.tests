@@ -4,7 +4,7 @@
 import random
 import ../eightletters { Bitmap, Options }
 import ../rig { Rig, Unharmed }
-import ../samples { define_a_to_h, dinner, lunch, random_lines }
+import ../samples { define_a_to_h, dinner, lunch, random_lines, showing }
 import ../simulator { DecidingHalf }
 
 fn expect_stray_is_overcome(ready: Rig, stray: Int, unharmed: Unharmed) {
@@ -70,4 +70,12 @@ test "a stray pulse in the last slot's first load doesn't reach the first slot" 
   var ready = Rig(16, 2, each(DecidingHalf.all))
   _ = ready.show(["àâçéèêë"])
   expect_each_stray_is_overcome(ready, ["àâçéèêëî"])
+}
+
+test "a stray pulse between refreshes is overcome by the next" {
+  var rig = showing(lunch, half: each(DecidingHalf.all))
+  rig.set_lines(each(lunch, dinner))
+  unharmed = rig.rehearse()
+  rig.lcd.stray_pulse()
+  rig.expect_recovery(unharmed)
 }
