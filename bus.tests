@@ -63,10 +63,11 @@ test "a reset works whatever half-byte was pending, and whatever instruction cam
 }
 
 test "a reset that loses a half-byte either works or says that it didn't" {
-  var lcd = Simulator(each(DecidingHalf.all))
+  var unharmed = Simulator(), lcd = Simulator(each(DecidingHalf.all))
+  _ = started(edit unharmed)
   if each(false, true) { _ = started(edit lcd) }
   if each(false, true) { lcd.stray_pulse() }
-  lcd.lose_half_byte(each(0..38))
+  lcd.lose_half_byte(each(0..unharmed.cycles))
   _ = started(edit lcd) catch _ { return }
   expect is_ready(lcd)
 }

@@ -69,6 +69,11 @@ pub data Change { address: Int, code: u8 }
 
 pub fn Trace.cycles(self) -> Int { 2 * @transfers.size }
 
+// Returns when this address is first read or written.
+pub fn Trace.delay_of(self, kind: Kind, at: Address) -> Int {
+  @first(transfer => transfer.kind == kind and transfer.at == at).delay
+}
+
 // Returns the first transfer that matches. A test that aims at one fails if there's none.
 pub fn Trace.first(self, matches: fn(Transfer) -> Bool) -> Transfer {
   @transfers.first_where(matches) else panic("the refresh has no such transfer")

@@ -2,6 +2,7 @@
 // bus in step.
 
 import random
+import ../address { Cell }
 import ../eightletters { Options }
 import ../rig { Rig }
 import ../samples { orders, random_lines, showing }
@@ -28,12 +29,14 @@ test "a readback that loses two half-bytes in a row still undoes an upset settin
   }
 }
 
-test "a start-up that loses half-bytes 18 and 19, and any later two, switches the display on" {
+test "a start-up that loses a `display on`, and any later two half-bytes, switches the display on" {
   var ready = Rig()
   ready.display.set_line(0, "T12 Soup")
-  for second in 20..ready.rehearse().cycles {
+  preview = ready.preview()
+  display_on = preview.first(transfer => transfer.kind == :instruction and transfer.byte == 0x0c)
+  for second in display_on.delay + 2..preview.cycles() {
     var rig = copy ready
-    for first in [18, second] { lose(edit rig, Run { first, count: 2 }) }
+    for first in [display_on.delay, second] { lose(edit rig, Run { first, count: 2 }) }
     _ = rig.refresh()
     expect rig.lcd.controller.is_on and rig.screen()[0] == "T12 Soup"
   }
@@ -140,24 +143,26 @@ test "no run of losses lets a wrong cell outlast a readback" {
   _ = expect_no_run_hides(ready, unharmed)
 }
 
-fn expect_burst_is_overcome(before: [Text], after: [Text], run: Run) {
+// The burst begins with the write to this cell.
+fn expect_burst_is_overcome(before: [Text], after: [Text], cell: Cell, count: Int) {
   // A long burst goes on to spoil one retry for each ten cycles.
   var rig = Rig(40, 2, options: Options { retries: 20 })
   _ = rig.show(before)
   rig.set_lines(after)
   unharmed = rig.rehearse()
-  lose(edit rig, run)
+  lose(edit rig, Run { first: rig.preview().delay_of(:write, :text(cell)), count })
   rig.expect_recovery(unharmed)
 }
 
 // The cursor stays at 0x24, which reads as the 0x42 that it should have reached.
 test "a burst of losses can't hide behind the swapped halves of the status" {
-  expect_burst_is_overcome([], ["{" ".repeat(36)}Tabl", "e7"], Run { first: 6, count: 11 })
+  expect_burst_is_overcome([], ["{" ".repeat(36)}Tabl", "e7"], cell: 36, count: 11)
 }
 
+// The cursor is left on cell 30, so the pass over all 80 cells begins and ends there.
 test "a burst of losses can't hide in a run that ends where it began" {
   (before, after) = ("àâçéèêëî".repeat(5), "ïôûœÉ€ab".repeat(5))
-  expect_burst_is_overcome([before, before], [after, after], Run { first: 2, count: 160 })
+  expect_burst_is_overcome([before, before], [after, after], cell: 30, count: 160)
 }
 
 test "a long shift on a noisy bus shows what a quiet one would" (seed: u64, half: DecidingHalf) {

@@ -235,10 +235,12 @@ test "the readback after a start-up or a recovery mends too" {
 
   rig.set_lines(orders)
   var unharmed = copy rig
-  _ = unharmed.refresh()
+  preview = unharmed.watch_refresh()
 
-  // This is after the slots have been read, and before the second line is.
-  report = rig.refresh(upset_after(unharmed.lcd.cycles - rig.lcd.cycles - 150))
+  // The upset comes after its row of dots has been read, and before its cell is.
+  upset = preview.delay_of(:read, :text(14))
+  expect preview.delay_of(:read, :pattern(1)) < upset < preview.delay_of(:read, :text(41))
+  report = rig.refresh(upset_after(upset))
   expect report == Report { substitutes: 0, recoveries, mended: 2 }
   expect rig.matches(unharmed)
 }

@@ -56,8 +56,9 @@ test "a brown-out just before the cursor is sent home doesn't leave it blinking"
   _ = ready.refresh()
   ready.display.request_readback()
 
-  // It's sent home just after the opening check.
-  _ = ready.refresh(Faults { mishap: Mishap { harm: :brown_out, delay: 2 }, least_pause: 50_000 })
+  home = ready.preview().first(transfer => transfer.kind == :instruction and transfer.byte is 2 | 3)
+  mishap = Mishap { harm: :brown_out, delay: home.delay }
+  _ = ready.refresh(Faults { mishap, least_pause: 50_000 })
   expect not ready.lcd.controller.shows_cursor
 }
 

@@ -25,8 +25,9 @@ test "slow pins don't hide a fault at any point of a refresh" {
   }
 }
 
-// X's load ends by reading a row. Five losses leave that read half done, so the check takes the 1
-// of slot 1's old dots and the 0 of 0x0E for 0x10. A sixth stops the move to cell 0x0E.
+// X's load ends by reading a row to skip it. Five losses leave that read half done, so the next
+// check takes the 1 of slot 1's old dots and the 0 of 0x0E for 0x10. One more slip puts the bus
+// back in step. If that's a stray pulse then a move would pass, so only a second check can save X.
 test "half of a row of dots can't pass for half of the status" {
   var ready = Rig(16, 2, :first)
   define_a_to_h(edit ready)
@@ -36,7 +37,15 @@ test "half of a row of dots can't pass for half of the status" {
   ready.display.set_line(0, "A CDEFGH      X")
   unharmed = ready.rehearse()
 
-  for lost in [6, 7, 8, 9, 10] { ready.lcd.lose_half_byte(lost) }
-  _ = ready.refresh(Faults { mishap: Mishap { harm: :loss, delay: 24 }, least_pause: 100 })
-  expect ready.matches(unharmed.rig)
+  preview = ready.preview()
+  load = preview.delay_of(:write, :pattern(8))
+  check = preview.delay_of(:read, :pattern(15)) + 2
+  for lost in load..load + 5 { ready.lcd.lose_half_byte(lost) }
+  mishap = Mishap { harm: each(Harm.loss, Harm.stray), delay: check + 2 }
+  trace = ready.watch_refresh(Faults { mishap, least_pause: 100 })
+
+  // The first check really is fooled.
+  fooled = trace.first(transfer => transfer.delay == check)
+  expect fooled.kind == :status and fooled.byte == 0x10 and fooled.at != :pattern(0x10)
+  expect trace.fault is none and ready.matches(unharmed.rig)
 }

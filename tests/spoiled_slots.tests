@@ -14,9 +14,7 @@ fn succeeds_over(edit rig: Rig, stuck: Byte) -> Bool {
 }
 
 // Returns the delay of the bus cycle that follows the first reading of this row.
-fn after_reading(row: Int, trace: Trace) -> Int {
-  trace.first(transfer => transfer.kind == :read and transfer.at == :pattern(row)).delay + 2
-}
+fn after_reading(row: Int, trace: Trace) -> Int { trace.delay_of(:read, :pattern(row)) + 2 }
 
 // é has been in slot 0, and the next refresh reads back.
 fn after_cafe(half: DecidingHalf = :second) -> Rig {
@@ -46,7 +44,12 @@ test "a slip after a slot has been read wrong doesn't leave it wrong" {
   var rig = after_cafe(each(DecidingHalf.all))
   right = rig.lcd.controller.patterns
   for row in [2, 3] { rig.lcd.controller.patterns[row] ^= 4 }
-  rig.lcd.lose_half_byte(100)
+
+  // The slip comes as the text is read, which is after the wrong rows are and before their mend.
+  preview = rig.preview()
+  slip = preview.delay_of(:read, :text(17))
+  expect after_reading(3, preview) <= slip < preview.delay_of(:write, :pattern(2))
+  rig.lcd.lose_half_byte(slip)
   expect rig.refresh() is Report { recoveries: 1, mended: 0, .. }
   expect rig.lcd.controller.patterns == right
 }
