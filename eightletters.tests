@@ -38,6 +38,18 @@ test "by default, a symbol weighs the same as a built-in letter" {
   expect rig.screen()[1] == both
 }
 
+test "a symbol that's redrawn counts as new, and so loses a tie" {
+  var rig = Rig(16, 2)
+  rig.display.define("🌶", chili, substitute: '!', weight: 1)
+  _ = rig.show(["àâçéèêë🌶"])
+  expect rig.show(["îàâçéèêë🌶"]).substitutes == 1
+  expect rig.screen()[0] == "iàâçéèêë*"
+
+  rig.display.define("🌶", leaf, substitute: '!', weight: 1)
+  expect rig.refresh().substitutes == 1
+  expect rig.screen()[0] == "îàâçéèêë!"
+}
+
 test "a character has a substitute until it's drawn, and can be redrawn while it's shown" {
   var rig = Rig(8, 1)
   expect rig.show(["phở☘\t"]).substitutes == 3
@@ -99,6 +111,23 @@ test "a call that's refused changes nothing" {
   expect rig.display.define("é", leaf, 'è') fails :not_in_alphabet('è')
   _ = rig.refresh()
   expect rig.screen() == ["café", ""]
+}
+
+test "each refusal says what's wrong" {
+  var display = Display(4, 2)
+  expect display.set_line(2, "crème") fails why
+    and "{why}" == "the line takes 5 cells, which is more than a row has"
+  expect display.set_line_clipped(2, "crème") fails why and "{why}" == "the display has no row 2"
+  expect display.set_order(2, "crème", "", "crème") fails why
+    and "{why}" == "the display has no row 2"
+  expect display.set_order(1, "crème", "", "") fails why
+    and "{why}" == "the label and the tail leave no cell for the name"
+  expect display.define("ab", leaf, 'è') fails why
+    and "{why}" == "a symbol has to be named by exactly one character"
+  expect display.define("a", leaf, 'è') fails why
+    and "{why}" == "the substitute è isn't in the fixed alphabet"
+  expect Display(21, 3) fails why
+    and "{why}" == "a display has 1 or 2 rows of up to 40 columns, or 3 or 4 of up to 20"
 }
 
 test "a clipped line keeps the accent on its last letter" {

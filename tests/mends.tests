@@ -38,6 +38,14 @@ test "several cells are mended, with no retries" {
   expect rig.screen() == orders
 }
 
+test "a wrong cell that new text replaces isn't counted" {
+  var rig = showing(["T12 Soup"])
+  for address in [2, 4] { rig.lcd.controller.text[address] = 'X' }
+  rig.display.set_line(0, "T13 Soup")
+  expect rig.read_back() is Report { mended: 1, recoveries: 0, .. }
+  expect rig.screen()[0] == "T13 Soup"
+}
+
 test "a readback mends any flipped bit of any cell or slot" {
   ready = showing(lunch, Options { readback_period: 1 })
   mask = u8(1) << each(0..8)

@@ -14,6 +14,20 @@ test "a brown-out between refreshes is overcome by the next" {
   rig.expect_recovery(unharmed)
 }
 
+test "a brown-out takes three retries, and with two it's left for the next refresh" {
+  retries = each(2, 3)
+  var rig = showing(["T12 Soup"], Options { retries })
+  rig.lcd.brown_out()
+  if retries == 3 {
+    expect rig.refresh().recoveries == 3
+  } else {
+    expect rig.refresh() fails fault and "{fault}" == "the display's bus is out of step"
+    expect rig.refresh().recoveries == 0
+  }
+
+  expect rig.screen()[0] == "T12 Soup"
+}
+
 test "a refresh fails while the display is unplugged, and works once it's back" {
   var rig = showing(lunch)
   rig.set_lines(dinner)

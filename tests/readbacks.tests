@@ -4,7 +4,7 @@ import ../eightletters { Options, Report }
 import ../pins { Levels, Nibble, Pins }
 import ../prices { readback_cycles }
 import ../rig { Rig }
-import ../samples { lunch, showing }
+import ../samples { lunch, orders, showing }
 
 test "a readback undoes any instruction that the driver didn't send" {
   ready = showing(lunch, Options { readback_period: 1 })
@@ -46,6 +46,22 @@ test "a readback can be asked for, and writes nothing if all is well" {
   expect rig.read_back().recoveries == 0
   expect rig.lcd.cycles - before.lcd.cycles == readback_cycles and rig.lcd.ignored_bytes == 0
   expect rig.matches(before)
+}
+
+fn cycles_to_refresh(edit rig: Rig) -> Int {
+  trace = rig.watch_refresh()
+  expect trace.fault is none
+  trace.cycles()
+}
+
+test "a start-up reads back, a small change doesn't, and two requests make one readback" {
+  var rig = Rig()
+  rig.set_lines(orders)
+  expect cycles_to_refresh(edit rig) == 458
+  rig.display.set_line(1, "T8 Soup")
+  for cycles in [18, 2] { expect cycles_to_refresh(edit rig) == cycles }
+  for _ in 0..2 { rig.display.request_readback() }
+  for cycles in [288, 2] { expect cycles_to_refresh(edit rig) == cycles }
 }
 
 // Passes everything on, except that it sets D4 in all the text and dots that are written.

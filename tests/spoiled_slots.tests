@@ -40,6 +40,21 @@ test "a stuck row that's off the screen fails the refresh after every retry, unt
   expect rig.screen()[0] == "Café"
 }
 
+test "with rows stuck in two slots, refreshes fail until both are free" {
+  var rig = Rig(16, 2)
+  for text in ["àâ", "Tea"] { _ = rig.show([text]) }
+  rig.display.request_readback()
+  (first, second) = (Byte.row(2, 0x1f), Byte.row(8 + 2, 0x1f))
+  for stuck_bytes in [[first, second].list(), [second].list()] {
+    expect rig.refresh(Faults { stuck_bytes }) fails fault
+      and "{fault}" == "the display's memory doesn't hold what was written"
+    expect rig.screen()[0] == "Tea"
+  }
+
+  expect rig.show(["çéèêëîïô"]) == Report { substitutes: 0, recoveries: 0, mended: 0 }
+  expect rig.screen()[0] == "çéèêëîïô" and rig.lcd.controller.shown_slot_writes == 0
+}
+
 test "a slip after a slot has been read wrong doesn't leave it wrong" {
   var rig = after_cafe(each(DecidingHalf.all))
   right = rig.lcd.controller.patterns

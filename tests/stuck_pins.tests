@@ -3,7 +3,7 @@
 import random
 import ../eightletters { Bitmap, Options }
 import ../rig { Rig, Unharmed }
-import ../samples { define_a_to_h, random_lines }
+import ../samples { define_a_to_h, random_lines, showing }
 import ../simulator { DecidingHalf }
 import ../tap { Faults, Pin, StuckPin }
 
@@ -20,6 +20,21 @@ test "a stuck pin fails a change of table, which is shown once the pin is free" 
   expect rig.refresh(Faults { stuck_pin: StuckPin { pin, is_high: false } }) fails _
   _ = rig.refresh()
   expect rig.screen()[0] == after
+}
+
+test "a control pin that's stuck low is reported as no answer, or as a bus out of step" {
+  (pin, message) = each(
+    (Pin.enable, "the display doesn't answer"),
+    (Pin.read_write, "the display doesn't answer"),
+    (Pin.register_select, "the display's bus is out of step"),
+  )
+
+  var rig = showing(["T12 Soup"])
+  rig.display.set_line(0, "T13 Soup")
+  stuck_pin = StuckPin { pin, is_high: false }
+  expect rig.refresh(Faults { stuck_pin }) fails fault and "{fault}" == message
+  expect rig.refresh().recoveries == 0
+  expect rig.screen()[0] == "T13 Soup"
 }
 
 test "with any pin stuck, a letter after the last one is shown or the refresh fails" {
