@@ -18,11 +18,11 @@ pub type Address = text(Cell) | pattern(PatternRow)
 // busy, so a controller that reports this address is in step, whatever came before.
 pub const beacon: Address = :text(48)
 
-// The cursor is left here between refreshes. The status is 0x1E, which has the beacon's virtue, and
-// takes every data pin both high and low. No cell has that code, so nor can one be read in its
+// The cursor is parked here between refreshes. The status is 0x1E, which has the beacon's virtue,
+// and takes every data pin both high and low. No cell has that code, so nor can one be read in its
 // place while RS is stuck high.
-pub const resting_place: Address = :text(30)
-pub const before_rest: Address = :text(29)
+pub const parking_place: Address = :text(30)
+pub const before_parking: Address = :text(29)
 
 // Returns the status of an idle controller whose cursor is here.
 pub fn Address.status(self) -> u8 {

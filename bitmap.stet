@@ -27,7 +27,7 @@ pub fn Bitmap.parse(drawing: Str) -> Bitmap fails BadDrawing {
   Bitmap { rows }
 }
 
-pub fn parse_row(dots: Str) -> Row? {
+fn parse_row(dots: Str) -> Row? {
   if dots.size != 5 { return none }
 
   var row: u8 = 0

@@ -1,10 +1,13 @@
 // Sends bytes over the four-bit bus, and finds out when a half has been lost.
 //
-// Writes are timed, and not polled, and the status is read only after a move and at the end of a
-// run of writes. So a slip can garble the run that it happens in, but nothing is ever written until
-// the cursor is known to be in the right place. A run also ends at each checkpoint that it reaches.
+// Writes are timed, and not polled. The status is read as an update begins, after each move and
+// each setting, and at the end of each run of writes or reads. So a slip can garble the run that it
+// happens in, but nothing is ever written until the cursor is known to be in the right place. A run
+// also ends at each checkpoint that it reaches.
 
-import ./address { Address, beacon, before_rest, can_reach, needs_detour, resting_place, waypoint }
+import ./address {
+  Address, beacon, before_parking, can_reach, needs_detour, parking_place, waypoint,
+}
 import ./controller { Controller }
 import ./pins { Pins }
 import ./wire { Wire }
@@ -13,6 +16,11 @@ import ./wire { Wire }
 pub const write_cycles = 2
 pub const check_cycles = 2
 const read_cycles = 2
+
+// A jump is an instruction and a check. A move is one jump, or two if it takes a detour.
+const jump_cycles = write_cycles + check_cycles
+pub const most_move_cycles = 2 * jump_cycles
+pub const most_pin_test_cycles = most_move_cycles + read_cycles + check_cycles
 
 // The datasheet's wait, with room for the slowest oscillator that it allows.
 const clear_micros: u16 = 2200
@@ -59,6 +67,8 @@ pub fn reset(unknown: ProofOnly<Controller> = wire.some_state()) -> Bus fails Fa
     every code in result.wire.chip.text { code == ' ' }
   }
 
+  // The cursor could be anywhere, until `send_settings` moves it to the beacon. That move is always
+  // sent, and needs no detour from any address, so it's safe to pretend that it begins there too.
   var bus = Bus { wire: wire.wake(unknown), cursor: beacon }
   bus.wire.execute(four_bits_two_lines)
   bus.send_settings()
@@ -67,7 +77,8 @@ pub fn reset(unknown: ProofOnly<Controller> = wire.some_state()) -> Bus fails Fa
 }
 
 // Writes one byte. Writes to consecutive addresses make a run, which isn't known to have arrived
-// until the next move, checkpoint or `rest`. It must begin and end where the status can be checked.
+// until the next move, checkpoint or test of the pins. It must begin and end where the status can
+// be checked.
 pub fn Bus.write(edit self, at: Address, byte: u8) fails Fault {
   proved require @is_tracking() and can_reach(@cursor, at)
   proved require if at is :pattern(row) {
@@ -99,20 +110,20 @@ pub fn Bus.skip(edit self) fails Fault {
 }
 
 // Confirms all that was written, and that no pin is stuck, since a stuck pin can pass other checks.
-// It leaves the cursor where `check` will notice any slip.
-pub fn Bus.rest(edit self) fails Fault {
+// It parks the cursor where `check` will notice any slip.
+pub fn Bus.test_pins(edit self) fails Fault {
   proved require @is_tracking() and @cursor.can_check()
   claim if succeeds {
-    @keeps_memory(old self) and @cursor == resting_place and wire.has_seen_both_levels()
+    @keeps_memory(old self) and @cursor == parking_place and wire.has_seen_both_levels()
   }
 
   // The cursor stays where it is if R/W is stuck high, which only shows if it has to go somewhere.
-  if @cursor == before_rest { @move_to(beacon) }
-  @move_to(before_rest)
+  if @cursor == before_parking { @move_to(beacon) }
+  @move_to(before_parking)
 
   // If RS is stuck low, this reads the status instead, and doesn't move the cursor on.
   _ = @wire.read()
-  @cursor = resting_place
+  @cursor = parking_place
   @check()
 }
 
@@ -120,7 +131,6 @@ pub fn Bus.rest(edit self) fails Fault {
 pub fn Bus.check(self) fails Fault {
   proved require @cursor.can_check()
   claim succeeds == (any wire.read_status() returned status { status == @cursor.status() })
-  claim if succeeds { wire.has_answered() }
 
   // A read that's lost gives 0xF, and never passes for the right answer.
   claim if succeeds {
@@ -180,15 +190,15 @@ pub fn Bus.renew_settings(edit self) fails Fault {
 // Returns the bus cycles that it takes to begin a run at `to`.
 pub fn move_cycles(from: Address, to: Address) -> Int {
   jumps = if to == from { 0 } else if needs_detour(from, to) { 2 } else { 1 }
-  jumps * (write_cycles + check_cycles)
+  jumps * jump_cycles
 }
 
-// Returns the bus cycles that `rest` takes once the run has been checked.
-pub fn rest_cycles(at: Address) -> Int {
-  moves = if at == before_rest {
+// Returns the bus cycles that `test_pins` takes once the run has been checked.
+pub fn pin_test_cycles(at: Address) -> Int {
+  moves = if at == before_parking {
     move_cycles(at, beacon) + move_cycles(beacon, at)
   } else {
-    move_cycles(at, before_rest)
+    move_cycles(at, before_parking)
   }
 
   moves + read_cycles + check_cycles

@@ -32,14 +32,14 @@ test "a run costs one move, its bytes and one check, and keeps to the datasheet'
   before = lcd.cycles
   with Pins = edit lcd {
     for i, byte in "soup".bytes { bus.write(:text(38 + i), byte) }
-    bus.rest()
+    bus.test_pins()
   }
 
   expect lcd.controller.text[0x26..0x28] == "so".bytes
   expect lcd.controller.text[0x40..0x42] == "up".bytes
   expect lcd.timing_errors == 0 and lcd.ignored_bytes == 0
 
-  // The second line begins at a checkpoint. The rest is a move, a read and a check.
+  // The second line begins at a checkpoint. Testing the pins is a move, a read and a check.
   expect lcd.cycles - before == 4 + (4 + 2) + (4 + 2) + (4 + 2 + 2)
 }
 
@@ -166,7 +166,7 @@ AlwaysData is Pins {
   forward sample, pause
 }
 
-// In the text, it's the status at rest that gives this pin away.
+// In the text, it's the status where the cursor parks that gives this pin away.
 test "a move out of the slots fails if RS is stuck high, whatever dots they hold" {
   var ready = Simulator()
   var ready_bus = started(edit ready)
@@ -279,12 +279,12 @@ test "a readback never blames the memory for a burst of losses" {
   }
 }
 
-test "wherever the cursor rests, a check notices a stray pulse or a brown-out" {
+test "wherever the cursor is parked from, a check notices a stray pulse or a brown-out" {
   var lcd = Simulator(each(DecidingHalf.all))
   var bus = started(edit lcd)
   with Pins = edit lcd {
     bus.move_to(each(checkable_addresses()))
-    bus.rest()
+    bus.test_pins()
   }
 
   if each(false, true) { lcd.stray_pulse() } else { lcd.brown_out() }

@@ -1,7 +1,7 @@
 // Keeps a record of what the controller holds, and sends the differences from a new picture.
 
 import ./address {
-  Address, Cell, PatternRow, Slot, cell_count, resting_place, rows_per_slot, slot_count,
+  Address, Cell, PatternRow, Slot, cell_count, parking_place, rows_per_slot, slot_count,
 }
 import ./bitmap { Bitmap, Row }
 import ./bus { Bus, Fault }
@@ -64,7 +64,7 @@ pub fn Memory.update(edit self, picture: Picture) fails Fault {
 
   // The pins are tested after the last write.
   claim if succeeds {
-    after Bus.write(_, _, _) returned _ { Bus.rest returned _ }
+    after Bus.write(_, _, _) returned _ { Bus.test_pins returned _ }
   }
 
   // Nothing is written if nothing has changed, and no slot is loaded unless it has to be.
@@ -78,7 +78,7 @@ pub fn Memory.update(edit self, picture: Picture) fails Fault {
 
   // Noise may have struck since the last update, and then the first write could land anywhere.
   @bus.check()
-  if @bus.cursor == resting_place and not @has_changes(picture) { return }
+  if @bus.cursor == parking_place and not @has_changes(picture) { return }
 
   @load_hidden_slots(picture)
 
@@ -92,7 +92,7 @@ pub fn Memory.update(edit self, picture: Picture) fails Fault {
   }
 
   @write_cells(picture.cells)
-  @bus.rest()
+  @bus.test_pins()
 }
 
 // Mends any setting or byte that has changed, and returns how many cells and slots were wrong. It
@@ -190,7 +190,7 @@ fn Memory.find_damage(edit self, edit doubts: Doubts) -> Damage {
   }
 
   @bus.read_back(:text(0), @cells, edit damage.cells)
-  @bus.rest()
+  @bus.test_pins()
   damage
 }
 
@@ -217,7 +217,7 @@ fn Memory.read_slot(
   if is_wrong.has(true) { return is_wrong }
 
   // A lost half-byte or a stuck pin can make a wrong row look right.
-  if was_in_doubt { @bus.rest() }
+  if was_in_doubt { @bus.test_pins() }
   doubts[slot] = none
   is_wrong
 }

@@ -59,7 +59,7 @@ fn varied(picture: Picture, edit rng: random.Rng) -> Picture {
   next
 }
 
-test "an unchanged picture costs one check, and a changed cell adds a short run and a rest" {
+test "an unchanged picture costs one check, and a changed cell adds a short run and a pin test" {
   var wired = WiredMemory()
   _ = wired.show(picture_of("caf0 noir", solid(1)))
   expect wired.show(picture_of("caf0 noir", solid(1))) == 2

@@ -5,7 +5,9 @@
 // cost double. So the plan is found by dynamic programming, in one pass back over the cells.
 
 import ./address { Address, Cell, can_reach, cell_count }
-import ./bus { check_cycles, move_cycles, rest_cycles, write_cycles }
+import ./bus {
+  check_cycles, most_move_cycles, most_pin_test_cycles, move_cycles, pin_test_cycles, write_cycles,
+}
 
 // A plan goes once around the ring of cells, and a step is a distance from where it starts.
 type Step = Int where 0 <= it <= cell_count
@@ -15,12 +17,19 @@ const finished: Step = cell_count
 // Beginning a run any earlier than this would cost more than the move that it could save.
 const longest_lead = 2
 
+// Reaching a cell may take a check that closes the last run, and then a move.
+const most_cycles_to_reach = check_cycles + most_move_cycles
+
+// A step either writes a cell, or closes the last run and tests the pins.
+const most_step_cycles =
+  max(most_cycles_to_reach + write_cycles, check_cycles + most_pin_test_cycles)
+
 // The cells to write, in order.
 pub type Plan { order: [Cell; cell_count] = [0; cell_count], size: Step = 0 }
 
 pub fn Plan.cells(self) -> [Cell] { @order[..@size] }
 
-// Which step to write next, and the bus cycles from now until the cursor is at rest.
+// Which step to write next, and the bus cycles from now until the pins have been tested.
 data Choice { step: Step, cycles: Int }
 
 // Returns the plan with the fewest bus cycles that writes every stale cell, out of those that go
@@ -84,32 +93,34 @@ fn choose(
   claim can_follow(cursor, origin, result.step) and 0 <= result.cycles <= most_cycles(here)
   claim here <= result.step <= next_stale
 
-  end_run = if here > 0 { check_cycles } else { 0 }
-  if here == finished { return stop_at(cursor, end_run) }
+  // Once anything has been written, a run is open, and it takes a check to close it.
+  closing_cycles = if here > 0 { check_cycles } else { 0 }
+  if here == finished { return stop_at(cursor, closing_cycles) }
 
-  checkpoint = if cursor.is_checkpoint() { end_run } else { 0 }
+  checkpoint = if cursor.is_checkpoint() { closing_cycles } else { 0 }
   var best = write_at(here, checkpoint + move_cycles(cursor, :text(cell_at(origin, here))), after)
   if not cursor.can_check() { return best }
-  if next_stale == finished { return cheaper(stop_at(cursor, end_run), best) }
+  if next_stale == finished { return cheaper(stop_at(cursor, closing_cycles), best) }
 
   for step in max(here + 1, next_stale - longest_lead)..next_stale + 1 {
     start = Address.text(cell_at(origin, step))
     if start.can_check() {
-      best = cheaper(write_at(step, end_run + move_cycles(cursor, start), after), best)
+      best = cheaper(write_at(step, closing_cycles + move_cycles(cursor, start), after), best)
     }
   }
 
   best
 }
 
-fn stop_at(cursor: Address, end_run: Int) -> Choice {
-  proved require 0 <= end_run <= check_cycles
+fn stop_at(cursor: Address, closing_cycles: Int) -> Choice {
+  proved require 0 <= closing_cycles <= check_cycles
 
-  Choice { step: finished, cycles: end_run + rest_cycles(cursor) }
+  Choice { step: finished, cycles: closing_cycles + pin_test_cycles(cursor) }
 }
 
 fn write_at(step: Cell, cycles_to_reach: Int, after: [Choice; cell_count]) -> Choice {
-  proved require 0 <= cycles_to_reach <= 10 and 0 <= after[step].cycles <= most_cycles(step + 1)
+  proved require 0 <= cycles_to_reach <= most_cycles_to_reach
+  proved require 0 <= after[step].cycles <= most_cycles(step + 1)
 
   Choice { step, cycles: cycles_to_reach + write_cycles + after[step].cycles }
 }
@@ -152,4 +163,4 @@ spec fn can_follow(cursor: Address, origin: Cell, step: Step) -> Bool {
 }
 
 // This loose bound only shows that the sums can't overflow.
-spec fn most_cycles(from: Int) -> Int { 14 * (cell_count + 1 - from) }
+spec fn most_cycles(from: Int) -> Int { most_step_cycles * (cell_count + 1 - from) }

@@ -25,7 +25,7 @@ test planned {
   // A run can't begin or end at 0x0F.
   30, [15]       => [14, 15]
   30, [14]       => [14, 15]
-  // A rest takes a detour from 0x1D, and one more cell is cheaper than that.
+  // Testing the pins takes a detour from 0x1D, and one more cell is cheaper than that.
   30, [28]       => [28, 29]
   // From 0x12 to 0x21 would take a detour.
   18, [33, 34]   => [32, 33, 34]
@@ -52,7 +52,7 @@ fn measured_cycles(cursor: Address, stale: [Cell]) -> Int {
   before = lcd.cycles + if carries_on and not cursor.is_checkpoint() { 0 } else { check_cycles }
   with Pins = edit lcd {
     for cell in plan.cells() { link.write(:text(cell), 'x') }
-    link.rest()
+    link.test_pins()
   }
 
   lcd.cycles - before

@@ -3,7 +3,7 @@
 import ./address { Address, Cell }
 
 // A readback of a full display is the opening check, the settings, eight slots, the text with five
-// checkpoints, a detour, and a rest.
+// checkpoints, a detour, and a test of the pins.
 pub const readback_cycles = 2 + 32 + 8 * (4 + 16 + 2) + (4 + 160 + 5 * 2 + 2) + 4 + 8
 
 fn move_price(from: Address, to: Address) -> Int {
@@ -11,7 +11,7 @@ fn move_price(from: Address, to: Address) -> Int {
 }
 
 // A move to cell 29, by way of another if it's there already, and then a read and a check.
-pub fn rest_price(at: Address) -> Int {
+pub fn pin_test_price(at: Address) -> Int {
   4 + if at == :text(29) { 8 } else { move_price(at, :text(29)) }
 }
 
@@ -25,7 +25,7 @@ pub fn fewest_cycles(cursor: Address, stale: [Cell]) -> Int {
   var from_end = [0; 81]
   for end in reverse 0..81 {
     at = if end == 0 { cursor } else { ring[end] }
-    var best = if is_stale[end..].has(true) { 1_000_000 } else { rest_price(at) }
+    var best = if is_stale[end..].has(true) { 1_000_000 } else { pin_test_price(at) }
     for start in end..80 {
       move = move_price(at, ring[start])
       for stop in start + 1..81 {
@@ -45,7 +45,7 @@ pub fn fewest_cycles(cursor: Address, stale: [Cell]) -> Int {
   from_end[0]
 }
 
-// Returns what it takes to read or write these addresses in order, and then rest.
+// Returns what it takes to read or write these addresses in order, and then test the pins.
 pub fn price(cursor: Address, visits: [Address]) -> Int {
   var at = cursor, cycles = 0
   for index, visit in visits {
@@ -54,5 +54,5 @@ pub fn price(cursor: Address, visits: [Address]) -> Int {
     at = visit.next()
   }
 
-  cycles + rest_price(at)
+  cycles + pin_test_price(at)
 }

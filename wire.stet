@@ -140,11 +140,6 @@ spec fn was_sampled(byte: u8) -> Bool {
     and Pins.sample.calls[1].result == Nibble(byte % 16)
 }
 
-// Something pulled a data pin low.
-pub spec fn has_answered() -> Bool {
-  any Pins.sample() returned nibble { nibble != 0xf }
-}
-
 // No data pin was stuck throughout, since each has been read both high and low.
 pub spec fn has_seen_both_levels() -> Bool {
   every mask in [u8(1), 2, 4, 8] {

@@ -79,7 +79,7 @@ fn audited_refresh(edit rig: Rig, lines: [Text]) -> Int {
   var visits = trace.transfers.filter(transfer => transfer.kind is :read | :write)
   (cursor, cycles) = (cursor_of(before.controller), rig.lcd.cycles - before.cycles)
 
-  // A refresh that sends anything ends with a rest, which reads one cell.
+  // A refresh that sends anything ends with a test of the pins, which reads one cell.
   if visits.pop() is some(last) {
     expect last.at == :text(29) and last.kind == :read and not visits.is_empty()
 
@@ -120,8 +120,9 @@ test "a cell that waits for a slot keeps its letter until the slot is ready" {
 
   // ô takes slot 0 from à. One à goes blank, the other becomes an a, and the c is left alone.
   // The moves into the slots and out again both take a detour.
-  (clear, load, fill, rest) = (8 + 8, 8 + 2 * 7 + 2, 12 + 8, 8)
-  expect audited_refresh(edit rig, ["-ôâçéèêëî", "-a la ôarte"]) == 2 + clear + load + fill + rest
+  (clear, load, fill, pin_test) = (8 + 8, 8 + 2 * 7 + 2, 12 + 8, 8)
+  expect audited_refresh(edit rig, ["-ôâçéèêëî", "-a la ôarte"])
+    == 2 + clear + load + fill + pin_test
 }
 
 test "the next slot's cells are blanked only if a load writes its own slot's last row" {

@@ -72,7 +72,7 @@ test "a slot that's off the screen is mended, and needs no load when its symbol 
   expect expect_mend(edit rig, 1).is_empty()
   expect rig.lcd.controller.patterns == unharmed.lcd.controller.patterns
 
-  // There's only the opening check, a move, four cells, a check and a rest.
+  // There's only the opening check, a move, four cells, a check and a test of the pins.
   before = rig.lcd.cycles
   _ = rig.show(["Café"])
   expect rig.screen()[0] == "Café" and rig.lcd.cycles - before == 2 + 4 + 4 * 2 + 2 + 8
