@@ -24,6 +24,12 @@ pub const beacon: Address = :text(48)
 pub const parking_place: Address = :text(30)
 pub const before_parking: Address = :text(29)
 
+pub fn row_address(slot: Slot, row: Int) -> Address {
+  require 0 <= row < rows_per_slot
+
+  :pattern(slot * rows_per_slot + row)
+}
+
 // Returns the status of an idle controller whose cursor is here.
 pub fn Address.status(self) -> u8 {
   match self {

@@ -59,6 +59,9 @@ pub type Bus {
   claim every lost in 1..=@unchecked { not @cursor.before(lost).can_pass_for(@cursor) }
   claim @unchecked <= @cursor.longest_run()
 
+// Returns a stand-in until the first `reset`. It isn't tracking the controller, so it can't write.
+pub fn Bus.new() -> Bus { Bus { wire: Wire(), cursor: beacon } }
+
 // Brings the controller into step from any state, and blanks every cell. That state is a parameter
 // only so that the proof has to cover them all.
 pub fn reset(unknown: ProofOnly<Controller> = wire.some_state()) -> Bus fails Fault {
@@ -284,6 +287,12 @@ pub spec fn is_written(before: Controller, after: Controller, at: Address, byte:
       after.patterns[index]
         == if at is :pattern(row) and index == row { byte } else { before.patterns[index] }
     }
+}
+
+pub spec fn was_read_back(start: Address, bytes: [u8], is_wrong: [Bool]) -> Bool {
+  any Bus.read_back(_, from, expected, found) returned _ {
+    from == start and expected == bytes and found == is_wrong
+  }
 }
 
 spec fn has_compared(expected: [u8], is_wrong: [Bool]) -> Bool {

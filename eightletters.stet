@@ -5,14 +5,14 @@ pub module
 
 must only panic explicitly
 
-import ./address { Cell, cell_count, slot_count }
+import ./address { Cell, cell_count }
 import ./alphabet
 import ./bitmap
 import ./bus
 import ./font
 import ./glyph { Glyph, Symbol }
 import ./line { Piece }
-import ./memory { Doubts, Memory, Picture }
+import ./memory { Memory, Picture }
 import ./order { MovingName, Name, Order, Window }
 import ./pins { Pins }
 import ./slots { Scene, Slots }
@@ -87,13 +87,13 @@ pub type Display {
   // Each refresh draws these over the still text.
   moving_names: [MovingName?; max_rows] = [none; max_rows],
   slots: Slots = Slots(),
-  // This is none while the controller's state is unknown.
-  memory: Memory? = none,
-  doubts: Doubts = [none; slot_count],
+  memory: Memory = Memory(),
+  // This is true while the controller's state is unknown.
+  needs_reset: Bool = true,
   has_started: Bool = false,
   refreshes_before_readback: Int = 0,
 } where is_supported(columns, rows)
-  claim if @memory is some(record) { record.is_between_runs() and memory.are_settled(@doubts) }
+  claim @needs_reset or (@memory.is_between_runs() and @memory.doubts.are_settled())
   claim 0 <= @refreshes_before_readback < @options.readback_period
   // Each cell's glyph is up to date with the symbols, whichever of the two was given first.
   claim every cell in 0..cell_count { is_glyph_for(@glyphs[cell], @pieces[cell], @symbols) }
@@ -241,9 +241,9 @@ pub fn Display.tick(edit self) uses nothing {
 pub fn Display.refresh(edit self) -> Report fails Fault uses Pins {
   // The bytes that were sent leave the chosen text in the controller.
   claim if succeeds {
-    @memory is some(record)
-      and record.holds(@slots.picture(@scene()))
-      and record.has_sent(@slots.picture(@scene()))
+    not @needs_reset
+      and @memory.holds(@slots.picture(@scene()))
+      and @memory.has_sent(@slots.picture(@scene()))
   }
 
   claim slots.is_chosen_for(@slots.picture(@scene()), @scene())
@@ -280,7 +280,7 @@ pub fn Display.refresh(edit self) -> Report fails Fault uses Pins {
   claim if succeeds { wire.has_seen_both_levels() }
 
   // Nor while a slot that was read wrong is still in doubt.
-  claim if succeeds { memory.are_settled(@doubts) }
+  claim if succeeds { @memory.doubts.are_settled() }
 
   // It only gives up after using every retry, and it reports those that it used.
   claim terminates
@@ -306,7 +306,7 @@ pub fn Display.refresh(edit self) -> Report fails Fault uses Pins {
   substitutes = @slots.count_substitutes(scene)
   for recoveries in 0..@options.retries {
     // An attempt that follows a fault reads back, whether or not that was due.
-    invariant @memory is none or @refreshes_before_readback == old @refreshes_before_readback
+    invariant @needs_reset or @refreshes_before_readback == old @refreshes_before_readback
 
     mended = @send(picture) catch _ { continue }
     return Report { substitutes, recoveries, mended }
@@ -325,13 +325,12 @@ pub fn Display.request_readback(edit self) {
 
 // Makes one attempt at a refresh, and returns how many cells and slots it mended.
 fn Display.send(edit self, picture: Picture) -> Int fails Fault {
-  claim if succeeds { @memory is some(record) and record.holds(picture) } else { @memory is none }
+  claim if succeeds { not @needs_reset and @memory.holds(picture) } else { @needs_reset }
   claim before Memory.update(_, sent) { sent == picture }
   claim if succeeds { wire.has_seen_both_levels() }
   claim if succeeds {
     Memory.read_back returned _
-      or (old @memory is not none
-        and @refreshes_before_readback == old @refreshes_before_readback - 1)
+      or (not old @needs_reset and @refreshes_before_readback == old @refreshes_before_readback - 1)
   }
 
   // Whatever a readback mends, the next one is due a whole period later.
@@ -346,20 +345,21 @@ fn Display.send(edit self, picture: Picture) -> Int fails Fault {
   }
 
   // Whatever made a reset necessary may not be over, so a redraw is always read back.
-  is_readback_due = @memory is none or @refreshes_before_readback <= 0
+  is_readback_due = @needs_reset or @refreshes_before_readback <= 0
 
-  // The record is put back only on success, so a fault leaves the controller's state unknown.
-  var record = @memory.take() else memory.reset(edit @doubts), mended = 0
-  record.update(picture)
+  // The flag is cleared only on success, so a fault leaves the controller's state unknown.
+  if replace(edit @needs_reset, true) { @memory.reset() }
+  @memory.update(picture)
+
+  // The readback comes after the update, so that a display with a stuck dot can still be read.
+  var mended = 0
   if is_readback_due {
-    // This comes after the update, so that a display with a stuck dot can still be read.
-    if not record.can_settle(@doubts) { fail :wrong_memory }
-    mended = record.read_back(edit @doubts)
+    mended = @memory.read_back()
     @refreshes_before_readback = @options.readback_period
   }
 
   @refreshes_before_readback -= 1
-  @memory = record
+  @needs_reset = false
   mended
 }
 

@@ -1,12 +1,14 @@
 // Keeps a record of what the controller holds, and sends the differences from a new picture.
 
 import ./address {
-  Address, Cell, PatternRow, Slot, cell_count, parking_place, rows_per_slot, slot_count,
+  Address, Cell, PatternRow, Slot, cell_count, parking_place, row_address, rows_per_slot,
+  slot_count,
 }
 import ./bitmap { Bitmap, Row }
-import ./bus { Bus, Fault }
+import ./bus { Bus, Fault, was_read_back }
 import ./controller { Controller }
 import ./damage { Damage }
+import ./doubts { Doubts }
 import ./pins { Pins }
 import ./plan
 import ./wire { Wire }
@@ -21,46 +23,36 @@ const last_row = rows_per_slot - 1
 // A slot's bitmap only matters if some cell has its code.
 pub data Picture { cells: [Code; cell_count], slots: [Bitmap; slot_count] }
 
-// The dots that each slot should have, from when it's read wrong until it has read right. These
-// outlast a reset, which would otherwise forget a slot that's off the screen.
-pub type Doubts = [Bitmap?; slot_count]
-
-// After a fault the record can't be trusted, so get another Memory from `reset`.
+// The record can't be trusted at first, or after a fault, until `reset` has succeeded.
 pub type Memory {
   bus: Bus,
   pub readonly cells: [Code; cell_count] = [blank; cell_count],
   // A slot is none until it's first loaded.
   pub readonly slots: [Bitmap?; slot_count] = [none; slot_count],
+  pub readonly doubts: Doubts = Doubts(),
 }
+
+pub fn Memory.new() -> Memory { Memory { bus: Bus() } }
 
 // Blanks every cell. Each slot that's in doubt is then loaded and read again, before an update can
 // give it other dots.
-pub fn reset(edit doubts: Doubts) -> Memory fails Fault {
-  claim if succeeds { result.is_between_runs() }
+pub fn Memory.reset(edit self) fails Fault {
+  claim if succeeds { @is_between_runs() }
+  claim @doubts.follow_from(old @doubts)
 
-  // A doubt only ends if its slot reads right, with the dots that it should have had.
-  claim every slot, doubt in old doubts { doubts[slot] == doubt or was_read_right(slot, doubt) }
-
-  var memory = Memory { bus: bus.reset() }
+  self = Memory { bus: bus.reset(), doubts: @doubts }
   for slot in 0..slot_count {
-    some(bitmap) = doubts[slot] else continue
-    memory.load_slot(slot, bitmap)
-    _ = memory.read_slot(slot, bitmap, edit doubts)
+    some(bitmap) = @doubts.bitmaps[slot] else continue
+    @load_slot(slot, bitmap)
+    _ = @doubts.read_slot(edit @bus, slot, bitmap)
   }
-
-  memory
-}
-
-// Whether a readback would show that each doubt is over. Other dots can't, since they may be just
-// the ones that a row is stuck at.
-pub fn Memory.can_settle(self, doubts: Doubts) -> Bool {
-  every slot, doubt in doubts { doubt is none or doubt == @slots[slot] }
 }
 
 pub fn Memory.update(edit self, picture: Picture) fails Fault {
   proved require @is_between_runs()
   claim if succeeds { @holds(picture) and @is_between_runs() }
   claim if succeeds { wire.has_seen_both_levels() }
+  claim @doubts == old @doubts
 
   // The pins are tested after the last write.
   claim if succeeds {
@@ -97,9 +89,8 @@ pub fn Memory.update(edit self, picture: Picture) fails Fault {
 
 // Mends any setting or byte that has changed, and returns how many cells and slots were wrong. It
 // fails unless the controller then holds all that the record says.
-pub fn Memory.read_back(edit self, edit doubts: Doubts) -> Int fails Fault {
-  proved require @is_between_runs() and @can_settle(doubts)
-  claim if succeeds { are_settled(doubts) }
+pub fn Memory.read_back(edit self) -> Int fails Fault {
+  proved require @is_between_runs()
 
   // Only a mend writes, and only after a reading that found something wrong.
   claim never uses Pins.set except [Bus.renew_settings, Memory.find_damage, Memory.mend]
@@ -112,13 +103,19 @@ pub fn Memory.read_back(edit self, edit doubts: Doubts) -> Int fails Fault {
   claim if succeeds { last Memory.find_damage returned found and found.is_empty() }
 
   claim if succeeds {
-    after Memory.find_damage(_, _) returned found {
+    after Memory.find_damage(_) returned found {
       found.is_empty() or Memory.mend(_, found) returned _
     }
   }
 
-  // Wrong bytes only make it fail if one of them is wrong again after its mend.
-  claim if fails {
+  // It leaves no slot in doubt, and never ends a doubt by reading other dots.
+  claim if succeeds {
+    @doubts.are_settled() and (old @doubts).can_settle(old @slots)
+  }
+
+  // Apart from such a doubt, wrong bytes only make it fail if one of them is wrong again after its
+  // mend.
+  claim if fails and (old @doubts).can_settle(old @slots) {
     Bus.check failed _ or (last Memory.find_damage returned found and was_mended_before(found))
   }
 
@@ -128,6 +125,8 @@ pub fn Memory.read_back(edit self, edit doubts: Doubts) -> Int fails Fault {
         + range_list(0, slot_count).count(slot => was_slot_mended(slot))
   }
 
+  if not @doubts.can_settle(@slots) { fail :wrong_memory }
+
   @bus.renew_settings()
 
   // Each reading after the first checks a mend. Noise comes in bursts, so it may also find a byte
@@ -136,13 +135,13 @@ pub fn Memory.read_back(edit self, edit doubts: Doubts) -> Int fails Fault {
   loop {
     decreases mended.right_bytes()
     invariant @is_between_runs() and @cells == old @cells and @slots == old @slots
-    invariant @can_settle(doubts)
+    invariant @doubts.can_settle(@slots)
     invariant every cell, is_wrong in mended.cells { is_wrong == was_cell_mended(cell) }
     invariant every slot, rows in mended.slots {
       every row, is_wrong in rows { is_wrong == was_row_mended(slot, row) }
     }
 
-    damage = @find_damage(edit doubts)
+    damage = @find_damage()
     if damage.is_empty() {
       prove mended.cells == range_list(0, cell_count).map(cell => was_cell_mended(cell))
       prove every slot in 0..slot_count { mended.slots[slot].has(true) == was_slot_mended(slot) }
@@ -163,11 +162,11 @@ pub fn Memory.read_back(edit self, edit doubts: Doubts) -> Int fails Fault {
 }
 
 // Compares every cell and loaded slot with the record.
-fn Memory.find_damage(edit self, edit doubts: Doubts) -> Damage {
-  proved require @is_between_runs() and @can_settle(doubts)
+fn Memory.find_damage(edit self) -> Damage {
+  proved require @is_between_runs() and @doubts.can_settle(@slots)
   claim if succeeds {
     every slot, rows in result.slots {
-      doubts[slot] == if rows.has(true) { @slots[slot] } else { none }
+      @doubts.bitmaps[slot] == if rows.has(true) { @slots[slot] } else { none }
     }
   }
 
@@ -186,40 +185,12 @@ fn Memory.find_damage(edit self, edit doubts: Doubts) -> Damage {
   var damage = Damage {}
   for slot in 0..slot_count {
     some(loaded) = @slots[slot] else continue
-    damage.slots[slot] = @read_slot(slot, loaded, edit doubts)
+    damage.slots[slot] = @doubts.read_slot(edit @bus, slot, loaded)
   }
 
   @bus.read_back(:text(0), @cells, edit damage.cells)
   @bus.test_pins()
   damage
-}
-
-// Returns which rows differ from the bitmap. The slot is left in doubt unless none does.
-fn Memory.read_slot(
-  edit self,
-  slot: Slot,
-  bitmap: Bitmap,
-  edit doubts: Doubts,
-) -> [Bool; rows_per_slot] {
-  proved require @is_between_runs()
-  claim if succeeds {
-    @is_between_runs() and was_read_back(row_address(slot, 0), bitmap.rows, result)
-  }
-
-  claim @cells == old @cells and @slots == old @slots
-  claim doubts[slot] == if succeeds and not result.has(true) { none } else { some(bitmap) }
-  claim every other in 0..slot_count { other == slot or doubts[other] == (old doubts)[other] }
-
-  // The doubt comes first, since a slip may end the reading just after a wrong row.
-  was_in_doubt = replace(edit doubts[slot], bitmap) is not none
-  var is_wrong = [false; rows_per_slot]
-  @bus.read_back(row_address(slot, 0), bitmap.rows, edit is_wrong)
-  if is_wrong.has(true) { return is_wrong }
-
-  // A lost half-byte or a stuck pin can make a wrong row look right.
-  if was_in_doubt { @bus.test_pins() }
-  doubts[slot] = none
-  is_wrong
 }
 
 // Rewrites the wrong bytes. A slot is taken off the screen for that, as it is for any other load.
@@ -230,6 +201,7 @@ fn Memory.mend(edit self, damage: Damage) {
   }
 
   claim if fails { Bus.check failed _ }
+  claim @doubts == old @doubts
 
   // Every wrong byte is written again.
   claim if succeeds {
@@ -502,12 +474,6 @@ fn slot_before(slot: Slot) -> Slot {
   if slot == 0 { slot_count - 1 } else { slot - 1 }
 }
 
-fn row_address(slot: Slot, row: Int) -> Address {
-  require 0 <= row < rows_per_slot
-
-  :pattern(slot * rows_per_slot + row)
-}
-
 spec fn Memory.chip(self) -> Controller { @bus.wire.chip }
 
 // Every cell has the picture's code, and every slot that's shown has the picture's bitmap.
@@ -600,22 +566,6 @@ spec fn Memory.has_read_slots(self, count: Int, damage: Damage) -> Bool {
     if slot < count and @slots[slot] is some(loaded) {
       was_read_back(row_address(slot, 0), loaded.rows, damage.slots[slot])
     }
-  }
-}
-
-pub spec fn are_settled(doubts: Doubts) -> Bool {
-  every doubt in doubts { doubt is none }
-}
-
-spec fn was_read_right(slot: Int, doubt: Bitmap?) -> Bool {
-  any Memory.read_slot(_, read_slot, bitmap, _) returned rows {
-    read_slot == slot and doubt == bitmap and not rows.has(true)
-  }
-}
-
-spec fn was_read_back(start: Address, bytes: [u8], is_wrong: [Bool]) -> Bool {
-  any Bus.read_back(_, from, expected, found) returned _ {
-    from == start and expected == bytes and found == is_wrong
   }
 }
 

@@ -7,10 +7,10 @@ import ./simulator { DecidingHalf, Simulator }
 type WiredMemory { lcd: Simulator, memory: Memory }
 
 fn WiredMemory.new(deciding_half: DecidingHalf = :second) -> WiredMemory {
-  var lcd = Simulator(deciding_half), doubts: Doubts = [none; slot_count]
-  memory = with Pins = edit lcd {
+  var lcd = Simulator(deciding_half), memory = Memory()
+  with Pins = edit lcd {
     Pins.pause(40_000)
-    reset(edit doubts)
+    memory.reset()
   }
 
   WiredMemory { lcd, memory }

@@ -13,6 +13,8 @@ const wake_micros: u16 = 4100
 // `chip` is what a controller holds if it gets every half-byte.
 pub type Wire { pub readonly chip: ProofOnly<Controller> }
 
+pub fn Wire.new() -> Wire { Wire { chip: some_state() } }
+
 // Brings the controller into step from any state. `unknown` is whatever it then holds.
 pub fn wake(unknown: ProofOnly<Controller>) -> Wire {
   claim levels_set()
