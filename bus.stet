@@ -128,6 +128,10 @@ pub fn Bus.test_pins(edit self) fails Fault {
   _ = @wire.read()
   @cursor = parking_place
   @check()
+
+  // The halves of this status, 0x1E, differ on every data pin.
+  prove any Pins.sample() returned nibble { nibble == 0x1 }
+  prove any Pins.sample() returned nibble { nibble == 0xe }
 }
 
 // Fails unless the controller is idle, in step, and has its cursor where it should be.
