@@ -76,10 +76,21 @@ pub fn Memory.update(edit self, picture: Picture) fails Fault {
 
   // The loads that remain could change slots that are on the screen, so those cells have to be
   // rewritten first.
-  var is_waiting = [false; slot_count]
-  for slot in 0..slot_count { is_waiting[slot] = @is_at_risk(slot, picture) }
+  is_waiting = @slots_at_risk(picture)
+
+  // The loads so far have put no other slot at risk.
+  prove every slot in 0..slot_count {
+    if is_waiting[slot] { (old self).must_hide(Code(slot), picture) }
+  }
+
   if is_waiting.has(true) {
     @write_cells(without_slots(picture.cells, @cells, is_waiting))
+
+    // Now nothing on the screen is in the way.
+    prove every slot in 0..slot_count {
+      if @needs_loading(slot, picture) { @can_load(slot, picture.slots[slot]) }
+    }
+
     @load_hidden_slots(picture)
   }
 
@@ -225,13 +236,9 @@ fn Memory.mend(edit self, damage: Damage) {
     damage.slots[slot].has(true) and (old @slots)[slot] == bitmap
   }
 
-  var is_waiting = [false; slot_count]
-  for slot in 0..slot_count {
-    is_waiting[slot] = damage.slots[slot].has(true) or damage.slots[slot_before(slot)][last_row]
-  }
-
   // The wrong cells go first, since an upset can make one show any slot.
   wanted = @cells
+  is_waiting = slots_at_risk_from(damage)
   @write_stale_cells(without_slots(wanted, wanted, is_waiting), damage.cells)
 
   for slot, is_wrong in damage.slots {
@@ -246,6 +253,20 @@ fn Memory.mend(edit self, damage: Damage) {
   }
 
   @write_cells(wanted)
+}
+
+// Returns which slots could be changed by rewriting the wrong rows.
+fn slots_at_risk_from(damage: Damage) -> [Bool; slot_count] {
+  claim every slot, is_at_risk in result { is_at_risk == is_hidden_by(damage, Code(slot)) }
+
+  var is_waiting = [false; slot_count]
+  for slot, is_wrong in damage.slots {
+    if is_wrong.has(true) {
+      Risk(slot, writes_last_row: is_wrong[last_row]).mark(edit is_waiting)
+    }
+  }
+
+  is_waiting
 }
 
 // Returns as much of the wanted text as can be shown without the waiting slots. A cell that's to
@@ -285,30 +306,53 @@ fn Memory.needs_loading(self, slot: Slot, picture: Picture) -> Bool {
   @slots[slot] != picture.slots[slot] and picture.cells.has(Code(slot))
 }
 
+// The slots that a load could change, which no cell may show until it's over.
+data Risk { slot: Slot, spill: Slot? }
+
 // A stray pulse makes a run one byte longer, and nothing can tell until that byte has landed. So a
 // load that writes a slot's last row may spill into the next slot.
-fn Memory.may_spill(self, slot: Slot, bitmap: Bitmap) -> Bool {
-  if @slots[slot] is some(loaded) { loaded.rows[last_row] != bitmap.rows[last_row] } else { true }
+fn Risk.new(slot: Slot, writes_last_row: Bool) -> Risk {
+  Risk { slot, spill: if writes_last_row { (slot + 1) % slot_count } else { none } }
 }
 
-// Whether a load that's still to be done could change this slot.
-fn Memory.is_at_risk(self, slot: Slot, picture: Picture) -> Bool {
-  previous = slot_before(slot)
-  @needs_loading(slot, picture)
-    or (@needs_loading(previous, picture) and @may_spill(previous, picture.slots[previous]))
+fn Risk.mark(self, edit is_waiting: [Bool; slot_count]) {
+  is_waiting[@slot] = true
+  if @spill is some(next) { is_waiting[next] = true }
+}
+
+fn Risk.is_shown_by(self, cells: [Code; cell_count]) -> Bool {
+  cells.has(Code(@slot)) or (@spill is some(next) and cells.has(Code(next)))
+}
+
+fn Memory.risk_of_loading(self, slot: Slot, bitmap: Bitmap) -> Risk {
+  keeps_last_row = @slots[slot] is some(loaded) and loaded.rows[last_row] == bitmap.rows[last_row]
+  Risk(slot, writes_last_row: not keeps_last_row)
+}
+
+// Returns which slots could be changed by the loads that are still to be done.
+fn Memory.slots_at_risk(self, picture: Picture) -> [Bool; slot_count] {
+  claim every slot, is_at_risk in result { is_at_risk == @must_hide(Code(slot), picture) }
+
+  var is_waiting = [false; slot_count]
+  for slot in 0..slot_count {
+    if @needs_loading(slot, picture) {
+      @risk_of_loading(slot, picture.slots[slot]).mark(edit is_waiting)
+    }
+  }
+
+  is_waiting
 }
 
 // Whether no cell shows anything that this load could change.
 fn Memory.can_load(self, slot: Slot, bitmap: Bitmap) -> Bool {
-  not @cells.has(Code(slot))
-    and not (@may_spill(slot, bitmap) and @cells.has(Code((slot + 1) % slot_count)))
+  not @risk_of_loading(slot, bitmap).is_shown_by(@cells)
 }
 
 fn Memory.load_hidden_slots(edit self, picture: Picture) {
   proved require @is_between_runs()
   claim if succeeds { @is_between_runs() }
   claim if succeeds {
-    every slot in 0..slot_count { @is_settled(slot, old self, picture) }
+    every slot in 0..slot_count { @is_loaded_or_blocked(slot, old self, picture) }
   }
 
   claim @cells == old @cells
@@ -325,7 +369,7 @@ fn Memory.load_hidden_slots(edit self, picture: Picture) {
     invariant @cells == old @cells
     invariant every other in slot..slot_count { @slots[other] == (old @slots)[other] }
     invariant every other in 0..slot {
-      @is_settled(other, old self, picture)
+      @is_loaded_or_blocked(other, old self, picture)
         and (@slots[other] == (old @slots)[other] or @slots[other] == picture.slots[other])
     }
 
@@ -470,10 +514,6 @@ fn Memory.write_stale_cells(edit self, wanted: [Code; cell_count], is_wrong: [Bo
   }
 }
 
-fn slot_before(slot: Slot) -> Slot {
-  if slot == 0 { slot_count - 1 } else { slot - 1 }
-}
-
 spec fn Memory.chip(self) -> Controller { @bus.wire.chip }
 
 // Every cell has the picture's code, and every slot that's shown has the picture's bitmap.
@@ -516,7 +556,7 @@ spec fn Memory.lacks(self, slot: Slot, picture: Picture) -> Bool {
 }
 
 // A slot that still needs loading is as it was before, and the screen is in the way.
-spec fn Memory.is_settled(self, slot: Slot, before: Memory, picture: Picture) -> Bool {
+spec fn Memory.is_loaded_or_blocked(self, slot: Slot, before: Memory, picture: Picture) -> Bool {
   if @needs_loading(slot, picture) {
     @slots[slot] == before.slots[slot] and not @can_load(slot, picture.slots[slot])
   }
