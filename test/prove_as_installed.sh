@@ -6,6 +6,6 @@ set -eu
 scratch=$(mktemp -d)
 trap 'rm -rf "$scratch"' EXIT
 
-cp ./*.stet "$scratch"
+cp -R ./*.stet memory "$scratch"
 cd "$scratch"
 stet prove --fresh
