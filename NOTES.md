@@ -49,7 +49,8 @@ For the display's settings, rules 3 and 5 have the limit that README.md gives.
   redrawn counts as new.
 - Symbols with the same bitmap share a slot, and their weights add up. Ó and Ż are drawn just as ó
   and ż are, and neither counts as a substitute.
-- A symbol stays in its slot after it leaves the screen. The one that's been away longest goes first.
+- A symbol stays in its slot after it leaves the screen. The one that's been away longest goes
+  first.
 - A cell that goes blank while its slot is loaded isn't given a substitute meanwhile. The next
   slot's cells go blank too for ç, which has dots in its last row, and for a slot's first load since
   a reset. So a moving name can blank a still symbol for part of a refresh.
@@ -74,7 +75,8 @@ For the display's settings, rules 3 and 5 have the limit that README.md gives.
 - The fixed alphabet is the HD44780's usual one, A00.
 - In a slip, either half of a mixed pair may decide what the pair does. A missed read gives 0xF.
 - When a refresh makes two passes over the cells, a cell goes in the first that can show it.
-- Only a reset clears the screen. An ordinary refresh never does, even if that would take fewer cycles.
+- Only a reset clears the screen. An ordinary refresh never does, even if that would take fewer
+  cycles.
 - A stray pulse in a refresh's last bus cycle may be left for the next refresh.
 - The test of the pins leaves the cursor on cell 30.
 - A stuck pin has no fault of its own. It's reported as no answer, or as a bus that's out of step.
